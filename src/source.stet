@@ -1,0 +1,57 @@
+// The lines of a fixed-format COBOL file. Columns 1 to 6 hold a sequence number, column 7 an
+// indicator, columns 8 to 72 the body, and whatever follows is a tag that compilers ignore.
+//
+// Lines are kept as bytes, since old files are seldom UTF-8, and a column is one byte.
+
+pub const body_start = 7
+pub const body_end = 72
+pub const body_width = body_end - body_start
+
+// `ending` is empty on a last line that has no line break.
+pub data Line { text: List<u8>, ending: Text }
+
+// Why a file can't be read as a copybook. `line` is an index into its lines.
+pub data Unreadable { line: Int, reason: Text }
+
+pub fn split(file: [u8]) -> List<Line> {
+  var lines = List<Line>(), start = 0
+  while start < file.size {
+    (text, rest) = file[start..].cut('\n')
+    start += text.size + 1
+    lines.push(
+      if rest is none {
+        Line { text, ending: "" }
+      } else if text.strip_suffix("\r") is some(shorter) {
+        Line { text: shorter, ending: "\r\n" }
+      } else {
+        Line { text, ending: "\n" }
+      }
+    )
+  }
+
+  lines
+}
+
+pub fn join(lines: [Line]) -> List<u8> {
+  var file = List<u8>()
+  for line in lines {
+    file.extend(line.text)
+    file.extend(line.ending)
+  }
+
+  file
+}
+
+// Returns as much of these columns as the line has. They count from 0.
+fn Line.columns(self, from: Size, to: Size) -> [u8] {
+  require from <= to
+
+  @text[min(from, @text.size)..min(to, @text.size)]
+}
+
+pub fn Line.indicator(self) -> u8 { @text.get(body_start - 1) else ' ' }
+pub fn Line.body(self) -> [u8] { @columns(body_start, body_end) }
+pub fn Line.tag(self) -> [u8] { @text[min(body_end, @text.size)..] }
+
+// Debugging lines count as comments, as they do for a compiler unless it's told otherwise.
+pub fn Line.is_comment(self) -> Bool { @indicator() is '*' | '/' | 'D' | 'd' }

@@ -1,0 +1,95 @@
+// Cuts a copybook into words, literals and periods, and remembers where each one is written.
+import ./source { Line, Unreadable }
+
+// Some columns of one line's body. They count from 0, which is column 8.
+pub data Span { line: Int, from: Int, to: Int }
+
+pub type Kind = word | literal | period
+
+// A literal that's continued has one token for each of its lines.
+pub data Token { kind: Kind, text: Text, span: Span }
+
+// Where a line's code ends, and its `*>` comment starts if it has one.
+pub fn code_size(line: Line) -> Int {
+  if line.is_comment() { return 0 }
+
+  body = line.body()
+  var at = 0
+  while at < body.size and not body[at..].starts_with("*>") {
+    at = if body[at] == ' ' { at + 1 } else { token_end(body, at) }
+  }
+
+  at
+}
+
+pub fn read(lines: [Line]) -> List<Token> {
+  var tokens = List<Token>()
+  for number, line in lines {
+    if line.is_comment() { continue }
+
+    code = line.body()[..code_size(line)]
+    if line.text.first_items(source.body_start + code.size).has('\t') {
+      fail Unreadable { line: number, reason: "a tab hides which columns the code is in" }
+    }
+
+    if line.indicator() is not ' ' | '-' {
+      fail Unreadable { line: number, reason: "column 7 isn't that of fixed-format COBOL" }
+    }
+
+    if line.indicator() == '-' and not (code.trim_start().first() is some(c) and is_quote(c)) {
+      fail Unreadable { line: number, reason: "only a literal in quotes may be continued" }
+    }
+
+    read_line(number, code, edit tokens)
+  }
+
+  tokens.retain(token => token.text.upper_ascii() is not "EJECT" | "SKIP1" | "SKIP2" | "SKIP3")
+  tokens
+}
+
+fn read_line(line: Int, code: [u8], edit tokens: List<Token>) {
+  var from = code.skip(0, " ")
+  while from < code.size {
+    end = token_end(code, from)
+
+    // Punctuation only separates when a space follows it, so the period in 9(5).99 stays.
+    last = code[end - 1]
+    is_open = open_quote(code[from..end]) is not none
+    to = if last is '.' | ',' | ';' and not is_open { end - 1 } else { end }
+    if to > from {
+      text = code[from..to]
+      kind: Kind = if text.any(c => is_quote(c)) { :literal } else { :word }
+      tokens.push(Token { kind, text: text.utf8_lossy(), span: Span { line, from, to } })
+    }
+
+    if to < end and last == '.' {
+      tokens.push(Token { kind: :period, text: ".", span: Span { line, from: to, to: end } })
+    }
+
+    from = code.skip(end, " ")
+  }
+}
+
+fn is_quote(c: u8) -> Bool { c is '\'' | '"' }
+
+// Returns the quote that's open once `c` has been read.
+fn quote_after(open: u8?, c: u8) -> u8? {
+  if open is none and is_quote(c) { c } else if open == c { none } else { open }
+}
+
+fn open_quote(text: [u8]) -> u8? {
+  var open: u8? = none
+  for c in text { open = quote_after(open, c) }
+  open
+}
+
+// Finds the first space that isn't in quotes.
+fn token_end(code: [u8], from: Int) -> Int {
+  var at = from, open: u8? = none
+  while at < code.size and (code[at] != ' ' or open is not none) {
+    open = quote_after(open, code[at])
+    at += 1
+  }
+
+  at
+}

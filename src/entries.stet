@@ -1,0 +1,177 @@
+// Reads the entries of a copybook, each of which runs from a level number to a period.
+import ./field { Count, Usage }
+import ./source { Unreadable }
+import ./tokens { Span, Token }
+
+// An FD or SD entry, which has no level number of its own.
+pub const file_level = 0
+pub const condition_level = 88
+
+// Names are kept in capitals, since COBOL ignores their case.
+pub data Entry {
+  level: Int,
+  spans: List<Span>,
+  name: Text? = none,  // This is none for filler.
+  redefines: Text? = none,
+  picture: Token? = none,
+  usage: Usage? = none,
+  separates_sign: Bool? = none,
+  occurs: Count = 1,
+  has_literal: Bool = false,  // It has a value other than one that fills a field of any size.
+  obstacle: Text? = none,     // Why the record that it's in can't be widened.
+}
+
+pub fn Entry.line(self) -> Int { @spans[0].line }
+
+pub fn read(all: [Token]) -> List<Entry> {
+  var entries = List<Entry>(), start = 0
+  while start < all.size {
+    size = all[start..].find_where(token => token.kind is :period)
+      else fail Unreadable { line: all[start].span.line, reason: "this entry has no period" }
+    if size > 0 { entries.push(read_entry(all[start..start + size + 1])) }
+    start += size + 1
+  }
+
+  entries
+}
+
+table usage_named(word: Str) -> Usage? {
+  "DISPLAY" or "DISPLAY-1"              => :display
+  "NATIONAL"                            => :national
+  "COMP-3" or "COMPUTATIONAL-3" or "PACKED-DECIMAL" => :packed
+  "COMP" or "COMPUTATIONAL" or "BINARY" => :binary
+  "COMP-4" or "COMPUTATIONAL-4"         => :binary
+  "COMP-5" or "COMPUTATIONAL-5"         => :binary
+  "COMP-1" or "COMPUTATIONAL-1"         => :without_picture(4)
+  "COMP-2" or "COMPUTATIONAL-2"         => :without_picture(8)
+  "POINTER" or "INDEX"                  => :without_picture(4)
+  else                                  => none
+}
+
+const clause_words: List<Text> = [
+  "PIC", "PICTURE", "USAGE", "REDEFINES", "OCCURS", "VALUE", "VALUES", "SIGN", "LEADING",
+  "TRAILING", "JUST", "JUSTIFIED", "BLANK", "SYNC", "SYNCHRONIZED", "GLOBAL", "EXTERNAL",
+]
+
+fn starts_clause(word: Str) -> Bool { clause_words.has(word) or usage_named(word) is not none }
+
+// Whether a value means the same in a field of any size.
+fn is_fill(word: Str) -> Bool {
+  word is "SPACE" | "SPACES" | "ZERO" | "ZEROS" | "ZEROES" | "LOW-VALUE" | "LOW-VALUES"
+    or word is "HIGH-VALUE" | "HIGH-VALUES" | "NULL" | "NULLS" | "' '" | `" "` | "0" | "+0"
+}
+
+// The tokens of one entry. The last is its period, which is never passed.
+type Cursor { tokens: [Token], at: Size = 0 }
+
+fn Cursor.word(self) -> Text { @tokens[@at].text.upper_ascii() }
+fn Cursor.is_done(self) -> Bool { @tokens[@at].kind is :period }
+
+fn Cursor.error(self, reason: Str) -> Unreadable {
+  Unreadable { line: @tokens[@at].span.line, reason }
+}
+
+fn Cursor.eat(edit self, word: Str) -> Bool {
+  if @word() != word { return false }
+  @at += 1
+  true
+}
+
+// Passes each of these optional words that comes next.
+fn Cursor.skip(edit self, words: Str) {
+  for word in words.words() { _ = @eat(word) }
+}
+
+fn Cursor.next_word(edit self, what: Str) -> Text {
+  if @tokens[@at].kind is not :word { fail @error("expected {what}") }
+  word = @word()
+  @at += 1
+  word
+}
+
+// After a missing period, the next entry would otherwise pass for more values or index names.
+fn Cursor.is_at_next_entry(self) -> Bool {
+  if @word().parse_digits(10) is none or @tokens[@at].span.line == @tokens[@at - 1].span.line {
+    return false
+  }
+
+  next = @tokens[@at + 1]
+  word = next.text.upper_ascii()
+  next.kind is :word and word.to_float() is none and word is not "THRU" | "THROUGH" | "TIMES"
+}
+
+// Returns the words up to the next clause.
+fn Cursor.operands(edit self) -> List<Text> {
+  var words = List<Text>()
+  while not @is_done() and not starts_clause(@word()) {
+    if @is_at_next_entry() { fail @error("the entry before this has no period") }
+    words.push(@word())
+    @at += 1
+  }
+
+  words
+}
+
+fn read_entry(all: [Token]) -> Entry {
+  var cursor = Cursor { tokens: all }
+  spans = all.map(token => token.span)
+  if cursor.word() is "FD" | "SD" { return Entry { level: file_level, spans } }
+
+  level = cursor.word().parse_digits(10)
+    else fail cursor.error("expected a level number, not {cursor.word()}")
+  if level is not 1..=49 | 77 | 88 { fail cursor.error("level {level} isn't supported") }
+
+  cursor.at += 1
+  var entry = Entry { level: Int(level), spans }
+  if not cursor.is_done() and not starts_clause(cursor.word()) and not cursor.eat("FILLER") {
+    entry.name = cursor.next_word("a name")
+  }
+
+  while not cursor.is_done() { read_clause(edit cursor, edit entry) }
+  entry
+}
+
+fn read_clause(edit cursor: Cursor, edit entry: Entry) {
+  word = cursor.next_word("a clause")
+  match word {
+    "PIC" | "PICTURE" => {
+      cursor.skip("IS")
+      if entry.picture is not none { fail cursor.error("a second picture: is a period missing?") }
+      entry.picture = cursor.tokens[cursor.at]
+      _ = cursor.next_word("a picture")
+    }
+    "USAGE" => cursor.skip("IS")
+    "REDEFINES" => entry.redefines = cursor.next_word("a name")
+    "OCCURS" => read_occurs(edit cursor, edit entry)
+    "VALUE" | "VALUES" => {
+      cursor.skip("IS ARE ALL")
+      entry.has_literal = not cursor.operands().all(value => is_fill(value))
+    }
+    "SIGN" => cursor.skip("IS")
+    "LEADING" | "TRAILING" => {
+      entry.separates_sign = cursor.eat("SEPARATE")
+      cursor.skip("CHARACTER")
+    }
+    "SYNC" | "SYNCHRONIZED" => {
+      cursor.skip("LEFT RIGHT")
+      entry.obstacle =
+        "SYNCHRONIZED on line {entry.line() + 1} adds bytes that depend on the compiler"
+    }
+    "JUST" | "JUSTIFIED" => cursor.skip("RIGHT")
+    "BLANK" => cursor.skip("WHEN ZERO ZEROS ZEROES")
+    "IS" | "GLOBAL" | "EXTERNAL" => {}
+    else =>
+      entry.usage = usage_named(word) else fail cursor.error("{word} isn't a supported clause")
+  }
+}
+
+fn read_occurs(edit cursor: Cursor, edit entry: Entry) {
+  count = cursor.next_word("a repeat count").parse_digits(10)
+  if cursor.operands().any(word => word is "TO" | "DEPENDING") {
+    entry.obstacle = "OCCURS DEPENDING ON on line {entry.line() + 1} makes its length vary"
+  } else if count is some(times) and 1 <= times <= field.max_bytes {
+    entry.occurs = Count(times)
+  } else {
+    fail cursor.error("a repeat count has to be from 1 to {field.max_bytes}")
+  }
+}

@@ -1,0 +1,184 @@
+// Arranges entries into record layouts, and works out where each item is.
+import ./entries { Entry }
+import ./field { Count, Field, Usage }
+import ./place { Place, Repeat }
+import ./source { Line, Unreadable }
+import ./tokens { Span }
+
+pub data Item {
+  name: Text?,
+  line: Int,
+  spans: List<Span>,
+  picture_span: Span?,
+  parent: Int?,
+  is_view: Bool,  // It starts where the item before it on its level does.
+  occurs: Count,
+  field: Field?,      // This is none for a group.
+  has_literal: Bool,  // Its value, or that of one of its conditions, spells out its bytes.
+  has_conditions: Bool = false,
+  place: Place = Place {},
+}
+
+pub fn Item.label(self) -> Text {
+  @name else if @spans.is_empty() { "the record" } else { "FILLER" }
+}
+
+// A record, and any others that are views of the same bytes. Items are in the order of the source.
+pub data Layout { items: List<Item> = [], obstacle: Text? = none }
+
+// The item at this index is longer than COBOL allows.
+pub data TooLong { index: Int }
+
+// A group that later entries may belong to, and the clauses that they inherit from it.
+data OpenItem { index: Int, level: Int, usage: Usage, separates_sign: Bool }
+
+type Builder {
+  layouts: List<Layout> = [],
+  open: List<OpenItem> = [],
+  is_in_file: Bool = false,  // The records of a file are all views of one another.
+}
+
+pub fn read(lines: [Line]) -> List<Layout> {
+  var builder = Builder {}
+  for entry in entries.read(tokens.read(lines)) { builder.add(entry) }
+
+  var layouts = take builder.layouts
+  layouts.retain(layout => not layout.items.is_empty())
+  for edit layout in layouts {
+    layout.check_groups()
+    layout.measure() catch e {
+      item = layout.items[e.index]
+      fail Unreadable { line: item.line, reason: "{item.label()} is longer than COBOL allows" }
+    }
+  }
+
+  layouts
+}
+
+fn Builder.add(edit self, entry: Entry) {
+  if entry.level == entries.file_level {
+    @start_layout()
+    @is_in_file = true
+  } else if entry.level == entries.condition_level {
+    @add_condition(entry)
+  } else if entry.level is 1 | 77 {
+    if @layouts.is_empty() or (entry.redefines is none and not @is_in_file) { @start_layout() }
+    @open.clear()
+    @add_item(entry)
+  } else {
+    // A copybook may hold just the inside of a record, whose level 01 is in the program.
+    if @open.is_empty() {
+      @add(Entry { level: 1, spans: entry.spans })
+      @layouts[@layouts.size - 1].items[0].spans.clear()
+    }
+
+    @open.retain(group => group.level < entry.level)
+    @add_item(entry)
+  }
+}
+
+fn Builder.start_layout(edit self) {
+  @layouts.push(Layout {})
+  @open.clear()
+}
+
+fn Builder.add_condition(edit self, entry: Entry) {
+  owner = @open.last()
+    else fail Unreadable { line: entry.line(), reason: "a condition needs a field" }
+  edit item = @layouts[@layouts.size - 1].items[owner.index]
+  item.has_conditions = true
+  if entry.has_literal { item.has_literal = true }
+}
+
+fn Builder.add_item(edit self, entry: Entry) {
+  edit layout = @layouts[@layouts.size - 1]
+  line = entry.line()
+  group = @open.last()
+  parent = group?.index
+  if entry.redefines is some(name) and not layout.can_redefine(parent, name) {
+    fail Unreadable { line, reason: "{name} isn't the item before this one on its level" }
+  }
+
+  usage = entry.usage else group?.usage else Usage.display
+  separates_sign = entry.separates_sign else group?.separates_sign else false
+  stored = field.of(entry.picture?.text else "", usage, separates_sign)
+  if entry.picture is some(picture) and stored is none {
+    fail Unreadable { line, reason: "the picture {picture.text} isn't valid here" }
+  }
+
+  // A group may have a usage such as COMP-2, which only shows once it's given a member.
+  if parent is some(index) and layout.items[index].picture_span is none {
+    layout.items[index].field = none
+  }
+
+  @open.push(OpenItem {
+    index: layout.items.size,
+    level: if parent is none { 1 } else { entry.level },
+    usage,
+    separates_sign,
+  })
+
+  layout.obstacle = layout.obstacle else entry.obstacle
+  layout.items.push(Item {
+    name: entry.name,
+    line,
+    spans: entry.spans,
+    picture_span: entry.picture?.span,
+    parent,
+    is_view: entry.redefines is not none or (parent is none and not layout.items.is_empty()),
+    occurs: entry.occurs,
+    field: stored,
+    has_literal: entry.has_literal,
+  })
+}
+
+// Whether the name is that of the last item in this group, or of another view of the same bytes.
+fn Layout.can_redefine(self, parent: Int?, name: Str) -> Bool {
+  for item in reverse @items {
+    if item.parent != parent { continue }
+    if item.name == name { return true }
+    if not item.is_view { break }
+  }
+
+  false
+}
+
+fn Layout.check_groups(self) {
+  for index, item in @items {
+    has_members = @items.get(index + 1)?.parent == index
+    if has_members == (item.field is none) { continue }
+
+    problem = if has_members { "both a picture and members" } else { "no picture and no members" }
+    fail Unreadable { line: item.line, reason: "{item.label()} has {problem}" }
+  }
+}
+
+// Sets each item's place from the sizes of the fields.
+pub fn Layout.measure(edit self) {
+  var next = 0
+  _ = place_members(edit @items, none, 0, edit next)
+  for index in 0..@items.size {
+    Item { parent, occurs, place: Place { start, size, .. }, .. } = @items[index]
+    var repeats: List<Repeat> = if parent is some(group) { @items[group].place.repeats } else { [] }
+    if occurs > 1 and size > 0 { repeats.push(Repeat { start, stride: size, count: occurs }) }
+    @items[index].place.repeats = repeats
+  }
+}
+
+// Places the members of a group, which begin at the index `next`, and returns where they end.
+fn place_members(edit items: List<Item>, parent: Int?, group_start: Int, edit next: Int) -> Int {
+  var start = group_start, end = group_start
+  while next < items.size and items[next].parent == parent {
+    index = next
+    next += 1
+    if not items[index].is_view { start = end }
+
+    size =
+      items[index].field?.bytes else (place_members(edit items, index, start, edit next) - start)
+    items[index].place = Place { start, size }
+    end = max(end, start + size * items[index].occurs)
+    if end > field.max_bytes { fail TooLong { index } }
+  }
+
+  end
+}

@@ -1,0 +1,64 @@
+import ./samples { copybook }
+import ./source
+
+fn layouts_of(code: Str) -> List<Layout> { read(source.split(copybook(code))) }
+
+// Shows each item as its name, offset and size.
+fn places(code: Str) -> Text {
+  layouts_of(code)
+    .map(
+      layout => layout.items
+        .map(item => "{item.label()} {item.place.start}+{item.place.size}")
+        .join(", ")
+    )
+    .join(" | ")
+}
+
+test "groups nest, and tables count every repetition" {
+  code = """
+    01 R.
+      05 A PIC X(2).
+      05 T OCCURS 3.
+        10 B PIC X.
+          88 IS-B VALUE 'B'.
+        10 C PIC X(2) OCCURS 2.
+      05 FILLER PIC X.
+    """
+  expect places(code) == "R 0+18, A 0+2, T 2+5, B 2+1, C 3+2, FILLER 17+1"
+  expect layouts_of(code)[0].items[4].place.repeats
+    == [Repeat { start: 2, stride: 5, count: 3 }, Repeat { start: 3, stride: 2, count: 2 }]
+}
+
+test "views share bytes, and the longest decides what follows" {
+  expect places(
+    "01 R. 05 A PIC X(4). 05 B REDEFINES A PIC X(6).\n05 C REDEFINES A PIC X. 05 D PIC X."
+  ) == "R 0+7, A 0+4, B 0+6, C 0+1, D 6+1"
+}
+
+test "records are apart unless one redefines another, or they're in one file" {
+  expect places("01 A PIC X. 01 B REDEFINES A PIC X. 77 C PIC X.") == "A 0+1, B 0+1 | C 0+1"
+  expect places("FD F. 01 A PIC X. 01 B PIC XX. FD G. 01 C PIC X.") == "A 0+1, B 0+2 | C 0+1"
+}
+
+test "a copybook may hold just the inside of a record" {
+  expect places("05 A PIC X. 05 B PIC X. 01 C PIC X.") == "the record 0+2, A 0+1, B 1+1 | C 0+1"
+}
+
+test "members inherit a group's usage and sign" {
+  expect places("01 R COMP-3. 05 A PIC 9(5).") == "R 0+3, A 0+3"
+  expect places("01 R COMP-2. 05 A. 05 B.") == "R 0+16, A 0+8, B 8+8"
+  expect places("01 R SIGN LEADING SEPARATE. 05 A PIC S9.") == "R 0+2, A 0+2"
+}
+
+test "entries that don't make a record are refused" {
+  code = each(
+    "01 R.",
+    "01 R PIC X. 05 A PIC X.",
+    "88 A VALUE 1.",
+    "01 R PIC X COMP.",
+    "01 R REDEFINES A PIC X.",
+    "05 A PIC X. 05 B PIC X. 05 C REDEFINES A PIC X.",
+    "05 A OCCURS 999999999. 10 B PIC X(999999999).",
+  )
+  expect layouts_of(code) fails Unreadable { line: 0, .. }
+}

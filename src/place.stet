@@ -11,3 +11,56 @@ pub fn Repeat.end(self) -> Int { @start + @stride * @count }
 pub data Place { start: Int = 0, size: Int = 0, repeats: List<Repeat> = [] }
 
 pub fn Place.end(self) -> Int { @start + @size }
+
+// How many times it occurs in the record.
+pub fn Place.count(self) -> Int { repetitions(@repeats) }
+
+pub fn repetitions(repeats: [Repeat]) -> Int {
+  var product = 1
+  for repeat in repeats { product *= repeat.count }
+  product
+}
+
+// Counts its bytes that come before an offset, in all of its repetitions.
+pub fn Place.bytes_before(self, offset: Int) -> Int {
+  var passed = 0, at = offset
+  for repeat in @repeats {
+    // Step back to the same spot in the table's first repetition.
+    index = ((at - repeat.start) / repeat.stride).clamp(0, repeat.count - 1)
+    passed = passed * repeat.count + index
+    at -= index * repeat.stride
+  }
+
+  passed * @size + (at - @start).clamp(0, @size)
+}
+
+pub fn Place.bytes_between(self, from: Int, to: Int) -> Int {
+  @bytes_before(to) - @bytes_before(from)
+}
+
+// Counts the repetitions whose last byte is in this range.
+pub fn Place.ends_between(self, from: Int, to: Int) -> Int {
+  @bytes_before(to) / @size - @bytes_before(from) / @size
+}
+
+// Whether the offset falls between two bytes of one repetition.
+pub fn Place.is_split_at(self, offset: Int) -> Bool { @bytes_before(offset) % @size != 0 }
+
+// Returns its tables apart from those that the other place repeats with too. What's true of the two
+// places in the first repetition of a table that they share is true in all the rest.
+pub fn Place.repeats_without(self, other: Place) -> [Repeat] {
+  var same = 0
+  while same < @repeats.size and other.repeats.get(same) == @repeats[same] { same += 1 }
+  @repeats[same..]
+}
+
+// How far a repetition is from the first, if those of these tables are numbered in order.
+pub fn distance_of(repetition: Int, repeats: [Repeat]) -> Int {
+  var distance = 0, left = repetition
+  for repeat in reverse repeats {
+    distance += left % repeat.count * repeat.stride
+    left /= repeat.count
+  }
+
+  distance
+}

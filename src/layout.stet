@@ -182,3 +182,47 @@ fn place_members(edit items: List<Item>, parent: Int?, group_start: Int, edit ne
 
   end
 }
+
+// Whether an item has the first of these names, and is inside groups that have the rest.
+pub fn Layout.is_named(self, index: Int, names: [Text]) -> Bool {
+  if @items[index].name != names[0] { return false }
+
+  var matched = 1, next = @items[index].parent
+  while next is some(group) and matched < names.size {
+    if @items[group].name == names[matched] { matched += 1 }
+    next = @items[group].parent
+  }
+
+  matched == names.size
+}
+
+// Says of each item whether it's true filler: bytes that the program has no use for. That leaves
+// out a constant, bytes that a condition or a group's value describes, and all that a group has.
+pub fn Layout.find_filler(self) -> List<Bool> {
+  var is_filler = @items.map(
+    item => item.name is none
+      and not item.has_literal
+      and not item.has_conditions
+      and item.field?.is_plain() == true
+  )
+
+  var holds_data = List.filled(@items.size, false)
+  for index, item in reverse @items {
+    if item.field is not none and not is_filler[index] { holds_data[index] = true }
+    if item.parent is some(group) and holds_data[index] { holds_data[group] = true }
+  }
+
+  var is_described = @items.map(item => item.has_literal)
+  for index, item in @items {
+    group = item.parent else continue
+    if is_described[group] { is_described[index] = true }
+    if is_described[index] or not holds_data[group] { is_filler[index] = false }
+  }
+
+  is_filler
+}
+
+// The length of each level-01 record.
+pub fn Layout.lengths(self) -> List<Int> {
+  @items.filter_map(item => if item.parent is none { item.place.size * item.occurs } else { none })
+}

@@ -1,0 +1,133 @@
+// Decides the new size of every field in a layout.
+//
+// Widening inserts bytes into the record at the end of each repetition of the field. Every item in
+// every view grows by the bytes that were inserted in it, so the views can't drift apart.
+import ./field { Field }
+import ./layout { Item, Layout }
+import ./place { Place }
+
+// The field's name, and then those of any groups that it has to be in.
+pub type Names = List<Text> where it.size > 0
+pub type Positions = Int where 1 <= it <= field.max_bytes
+
+pub data Request { names: Names, positions: Positions, may_grow: Bool = false }
+
+pub type Reason =
+  | obstacle(Text)
+  | is_group
+  | has_no_plain_picture
+  | too_wide
+  | cuts_across
+  | repeats_unevenly
+  | cannot_follow
+  | has_literal
+  | no_room(missing_bytes: Int)
+
+// `item` is the index of the item that's in the way.
+pub data Refusal { item: Int, reason: Reason }
+
+pub fn find_targets(layout: Layout, request: Request) -> List<Int> {
+  var targets = List<Int>()
+  for index in 0..layout.items.size {
+    if layout.is_named(index, request.names) { targets.push(index) }
+  }
+
+  targets
+}
+
+// Widens every field of that name that's narrower than was asked. The items keep their indexes.
+pub fn widen(before: Layout, request: Request) -> Layout {
+  var layout = copy before
+  for target in find_targets(before, request) {
+    narrow = layout.items[target].field else fail Refusal { item: target, reason: :is_group }
+    if narrow.form is :other { fail Refusal { item: target, reason: :has_no_plain_picture } }
+    if narrow.positions >= request.positions { continue }
+    if layout.obstacle is some(why) { fail Refusal { item: target, reason: :obstacle(why) } }
+
+    wide = narrow.resized(request.positions) else fail Refusal { item: target, reason: :too_wide }
+    layout = widen_one(layout, Insertion { place: layout.items[target].place, wide })
+  }
+
+  for index, item in before.items {
+    growth = (layout.items[index].place.size - item.place.size) * item.occurs
+    if item.parent is none and growth != 0 and not request.may_grow {
+      fail Refusal { item: index, reason: :no_room(growth) }
+    }
+  }
+
+  layout
+}
+
+// The field at this place becomes `wide`.
+data Insertion { place: Place, wide: Field }
+
+fn Insertion.bytes(self) -> Int { @wide.bytes - @place.size }
+
+fn widen_one(before: Layout, insertion: Insertion) -> Layout {
+  is_filler = before.find_filler()
+  var after = copy before
+  for index, item in before.items {
+    if item.place.size == 0 { continue }
+
+    after.items[index].field = new_field(item, is_filler[index], insertion) catch reason {
+      fail Refusal { item: index, reason }
+    }
+  }
+
+  after.measure() catch e { fail Refusal { item: e.index, reason: :too_wide } }
+  after
+}
+
+fn new_field(item: Item, is_filler: Bool, insertion: Insertion) -> Field? {
+  target = insertion.place
+  held = target.ends_between(item.place.start, item.place.end())
+  if item.field is not none { check_repetitions(item.place, is_filler, target, held) }
+
+  is_alias = held == 1 and item.place.size == target.size
+  if held > 0 and not is_alias and item.has_literal { fail Reason.has_literal }
+
+  current = try item.field
+  if held == 0 { return current }
+
+  growth = held * insertion.bytes()
+  positions = if is_filler {
+    current.positions + growth
+  } else {
+    positions_to_follow(current, insertion.wide, is_alias, growth) else fail Reason.cannot_follow
+  }
+
+  if positions == current.positions { return current }
+  current.resized(positions) else fail Reason.cannot_follow
+}
+
+// Each repetition of a field has to hold the same number of the target's, as they share one
+// picture. Only filler may hold a part of one, since nothing says which part gets the new bytes.
+fn check_repetitions(own: Place, is_filler: Bool, target: Place, held: Int) {
+  repeats = own.repeats_without(target)
+  if repeats.first() is some(outer) and target.bytes_between(outer.start, outer.end()) == 0 {
+    return
+  }
+
+  for repetition in 0..place.repetitions(repeats) {
+    start = own.start + place.distance_of(repetition, repeats)
+    end = start + own.size
+    if not is_filler and (target.is_split_at(start) or target.is_split_at(end)) {
+      fail Reason.cuts_across
+    }
+
+    if target.ends_between(start, end) != held { fail Reason.repeats_unevenly }
+  }
+}
+
+// The positions that a field needs if it holds the widened one, or none if its bytes mean something
+// else. An alias is a field with exactly the same bytes, as the widened one itself is.
+fn positions_to_follow(holder: Field, wide: Field, is_alias: Bool, growth: Int) -> Int? {
+  match holder.form {
+    :text => holder.positions + growth
+    :zoned if wide.form is :text | :zoned and (is_alias or holder.is_plain()) =>
+      holder.positions + growth
+    :packed | :binary if is_alias and wide.form == holder.form =>
+      max(holder.positions, wide.positions + wide.number.decimals - holder.number.decimals)
+    :zoned | :packed | :binary | :other => none
+  }
+}

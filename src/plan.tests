@@ -1,0 +1,98 @@
+import ./samples { copybook }
+import ./source
+
+fn layout_of(code: Str) -> Layout { layout.read(source.split(copybook(code)))[0] }
+
+// Widens NO, and shows the pictures of the layout's fields.
+fn pictures(
+  code: Str,
+  positions: Positions,
+  may_grow: Bool = false,
+  names: Names = ["NO"],
+) -> Text {
+  widen(layout_of(code), Request { names, positions, may_grow }).items
+    .filter_map(item => item.field?.picture)
+    .join(" ")
+}
+
+fn grown(code: Str, positions: Positions) -> Text { pictures(code, positions, may_grow: true) }
+
+// Widens NO from 4 to 6 in a record where it's bytes 3 to 6 of 8, and which has this other view.
+fn with_view(members: Str) -> Text {
+  grown("01 R. 05 A PIC XX. 05 NO PIC 9(4). 05 B PIC XX.\n01 V REDEFINES R.\n{members}", 6)
+    .trim_prefix("XX 9(6) XX ")
+}
+
+test "a record grows only if that's permitted, by the bytes of every repetition" {
+  code = "01 R. 05 T OCCURS 3. 10 NO PIC 9(4) OCCURS 2."
+  expect pictures(code, 6) fails Refusal { item: 0, reason: :no_room(12) }
+  expect grown(code, 6) == "9(6)"
+}
+
+test "more digits may need no more bytes" {
+  expect pictures("01 R. 05 NO PIC 9(8) COMP-3.", 9) == "9(9)"
+  expect pictures("01 R. 05 NO PIC S9(5) COMP.", 9) == "S9(9)"
+}
+
+test "a field is never narrowed" { expect pictures("01 NO PIC X(9).", each(8, 9)) == "X(9)" }
+
+test "every field of the name is widened, unless groups pick one" {
+  code = "01 R. 05 A. 10 NO PIC X. 05 B. 10 C. 15 NO PIC X."
+  expect grown(code, 2) == "X(2) X(2)"
+  expect pictures(code, 2, may_grow: true, names: ["NO", "B", "R"]) == "X X(2)"
+  expect pictures(code, 2, may_grow: true, names: ["NO", "R", "B"]) == "X X"
+}
+
+test "fields that can't be widened" {
+  expect grown("05 NO. 10 A PIC X.", 6) fails Refusal { reason: :is_group, .. }
+  expect grown("05 NO PIC ZZ9.", 6) fails Refusal { reason: :has_no_plain_picture, .. }
+  expect grown("05 NO PIC 9 COMP.", 19) fails Refusal { reason: :too_wide, .. }
+  expect grown("05 NO PIC X OCCURS 2.", 999_999_999) fails Refusal { reason: :too_wide, .. }
+  expect grown("05 NO PIC X. 05 A PIC 9 COMP SYNC.", 6) fails Refusal { reason: :obstacle(_), .. }
+}
+
+test "what holds the field in another view grows with it" {
+  expect with_view("05 RAW PIC X(8).") == "X(10)"
+  expect with_view("05 KEY1 PIC 9(6). 05 C PIC XX.") == "9(8) XX"
+  expect with_view("05 C PIC XX. 05 SAME PIC S99V99.") == "XX S9(4)V99"
+  expect with_view("05 PIC X(3). 05 PIC X(4). 05 C PIC X.") == "X(3) X(6) X"
+  expect with_view("05 C PIC X. 05 PIC X(3).") == "X X(3)"
+}
+
+test "a packed alias gains the same digits, and text gains the bytes" {
+  code =
+    "05 NO PIC 9(8) COMP-3.\n05 A REDEFINES NO PIC 9(6)V99 COMP-3.\n05 B REDEFINES NO PIC X(5)."
+  expect grown(code, 12) == "9(12) 9(10)V99 X(7)"
+}
+
+test "a view that cuts across the field is ambiguous" {
+  members = each(
+    "05 C PIC XX. 05 BRANCH PIC 99. 05 SERIAL PIC 99.",
+    "05 C PIC X(3). 05 PIC X(5).",
+    "05 PIC X(5). 05 C PIC X(3).",
+    "05 C PIC X OCCURS 8.",
+    "05 PIC X(3) VALUE 'ABC'. 05 PIC X(4). 05 C PIC X.",
+  )
+  expect with_view(members) fails Refusal { reason: :cuts_across, .. }
+}
+
+test "so is a view whose bytes mean something else" {
+  members = each("05 C PIC XX. 05 D PIC 9(7) COMP-3.", "05 C PIC 9(6)V99.", "05 C PIC Z(7)9.")
+  expect with_view(members) fails Refusal { reason: :cannot_follow, .. }
+}
+
+test "a value that spells out the field among other bytes would no longer line up" {
+  members = each("05 C PIC X(8) VALUE 'AB1234CD'.", "88 IS-BANK VALUE 'AB1234'. 05 C PIC X(8).")
+  expect with_view(members) fails Refusal { reason: :has_literal, .. }
+  expect with_view("05 C PIC X(8). 88 IS-END VALUE HIGH-VALUES.") == "X(10)"
+}
+
+test "a table in another view has to hold the field alike in each repetition" {
+  code = "01 R. 05 NO PIC 99 OCCURS 4.\n01 V REDEFINES R."
+  expect grown("{code} 05 PAIR PIC X(4) OCCURS 2.", 3) == "9(3) X(6)"
+  expect grown("{code} 05 ONE PIC XX. 05 REST PIC X(6).", 3) == "9(3) X(3) X(9)"
+  expect grown("{code} 05 PAIR PIC X(4) OCCURS 3.", 3) fails Refusal {
+    reason: :repeats_unevenly,
+    ..,
+  }
+}

@@ -54,6 +54,16 @@ pub fn Place.repeats_without(self, other: Place) -> [Repeat] {
   @repeats[same..]
 }
 
+pub data Range { from: Int, to: Int }
+
+pub fn Range.overlaps(self, other: Range) -> Bool { max(@from, other.from) < min(@to, other.to) }
+
+// The bytes within which it repeats, in the first repetition of the tables that it shares.
+pub fn Place.reach_beside(self, other: Place) -> Range {
+  outer = @repeats_without(other).first() else return Range { from: @start, to: @end() }
+  Range { from: outer.start, to: outer.end() }
+}
+
 // How far a repetition is from the first, if those of these tables are numbered in order.
 pub fn distance_of(repetition: Int, repeats: [Repeat]) -> Int {
   var distance = 0, left = repetition

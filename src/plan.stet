@@ -1,10 +1,13 @@
 // Decides the new size of every field in a layout.
 //
-// Widening inserts bytes into the record at the end of each repetition of the field. Every item in
-// every view grows by the bytes that were inserted in it, so the views can't drift apart.
-import ./field { Field }
+// Widening inserts bytes into the record at the end of each repetition of the field, and removes
+// spare bytes further on. Every item in every view changes by the bytes that were inserted in it
+// and removed from it, so the views can't drift apart.
+import ./field { Count, Field }
 import ./layout { Item, Layout }
 import ./place { Place }
+import ./share { Offer }
+import ./spare
 
 // The field's name, and then those of any groups that it has to be in.
 pub type Names = List<Text> where it.size > 0
@@ -35,7 +38,8 @@ pub fn find_targets(layout: Layout, request: Request) -> List<Int> {
   targets
 }
 
-// Widens every field of that name that's narrower than was asked. The items keep their indexes.
+// Widens every field of that name that's narrower than was asked. The items keep their indexes,
+// so filler that's used up stays, with a size of 0.
 pub fn widen(before: Layout, request: Request) -> Layout {
   var layout = copy before
   for target in find_targets(before, request) {
@@ -45,7 +49,7 @@ pub fn widen(before: Layout, request: Request) -> Layout {
     if layout.obstacle is some(why) { fail Refusal { item: target, reason: :obstacle(why) } }
 
     wide = narrow.resized(request.positions) else fail Refusal { item: target, reason: :too_wide }
-    layout = widen_one(layout, Insertion { place: layout.items[target].place, wide })
+    layout = widen_one(layout, target, wide)
   }
 
   for index, item in before.items {
@@ -58,18 +62,30 @@ pub fn widen(before: Layout, request: Request) -> Layout {
   layout
 }
 
-// The field at this place becomes `wide`.
-data Insertion { place: Place, wide: Field }
+// The field at `target` becomes `wide`, and the bytes at `removals` go.
+data Change { target: Place, wide: Field, removals: List<Place> }
 
-fn Insertion.bytes(self) -> Int { @wide.bytes - @place.size }
-
-fn widen_one(before: Layout, insertion: Insertion) -> Layout {
+fn widen_one(before: Layout, target_index: Int, wide: Field) -> Layout {
   is_filler = before.find_filler()
+  target = before.items[target_index].place
+  need = Count.of((wide.bytes - target.size) * target.count())
+    else fail Refusal { item: target_index, reason: :too_wide }
+
+  // Filler past the end of a record that holds the field can't keep that record's length, so it's
+  // a last resort.
+  shortest = before.lengths().filter(length => length >= target.end()).min()
+    else panic("the field is in a record")
+  var removals = borrow(spare.find(before, is_filler, target, shortest), need)
+  if removals.sum(removal => removal.size * removal.count()) < need {
+    removals = borrow(spare.find(before, is_filler, target, field.max_bytes), need)
+  }
+
+  change = Change { target, wide, removals }
   var after = copy before
   for index, item in before.items {
     if item.place.size == 0 { continue }
 
-    after.items[index].field = new_field(item, is_filler[index], insertion) catch reason {
+    after.items[index].field = new_field(item, is_filler[index], change) catch reason {
       fail Refusal { item: index, reason }
     }
   }
@@ -78,22 +94,37 @@ fn widen_one(before: Layout, insertion: Insertion) -> Layout {
   after
 }
 
-fn new_field(item: Item, is_filler: Bool, insertion: Insertion) -> Field? {
-  target = insertion.place
-  held = target.ends_between(item.place.start, item.place.end())
+// Returns the parts of these stretches to remove.
+fn borrow(stretches: [Place], need: Count) -> List<Place> {
+  offers = stretches.map(stretch => Offer { size: stretch.size, times: stretch.count() })
+  var removals = List<Place>()
+  for index, size in share.choose(offers, need) {
+    if size > 0 { removals.push(Place { ..stretches[index], size }) }
+  }
+
+  removals
+}
+
+fn new_field(item: Item, is_filler: Bool, change: Change) -> Field? {
+  Change { target, wide, removals } = change
+  (start, end) = (item.place.start, item.place.end())
+  held = target.ends_between(start, end)
   if item.field is not none { check_repetitions(item.place, is_filler, target, held) }
 
   is_alias = held == 1 and item.place.size == target.size
   if held > 0 and not is_alias and item.has_literal { fail Reason.has_literal }
 
   current = try item.field
-  if held == 0 { return current }
-
-  growth = held * insertion.bytes()
+  growth =
+    held * (wide.bytes - target.size) - removals.sum(removal => removal.bytes_between(start, end))
   positions = if is_filler {
     current.positions + growth
+  } else if held > 0 {
+    positions_to_follow(current, wide, is_alias, growth) else fail Reason.cannot_follow
+  } else if growth == 0 {
+    current.positions
   } else {
-    positions_to_follow(current, insertion.wide, is_alias, growth) else fail Reason.cannot_follow
+    panic("only spare bytes are removed")
   }
 
   if positions == current.positions { return current }

@@ -96,3 +96,67 @@ test "a table in another view has to hold the field alike in each repetition" {
     ..,
   }
 }
+
+test "space comes from the nearest later filler, and never from earlier filler" {
+  code = "05 PIC X(9). 05 NO PIC 9(4). 05 PIC X(3). 05 A PIC X.\n05 G. 10 B PIC X. 10 PIC X(5)."
+  expect pictures(code, 6) == "X(9) 9(6) X(1) X X X(5)"
+  expect pictures(code, 9) == "X(9) 9(9) X(0) X X X(3)"
+  expect pictures(code, 13) fails Refusal { reason: :no_room(1), .. }
+  expect grown(code, 13) == "X(9) 9(13) X(0) X X X(0)"
+}
+
+test "a repeated field uses its own group's filler, and then the record's for each repetition" {
+  code = "05 T OCCURS 5. 10 NO PIC 9(4). 10 PIC X. 05 PIC X(12)."
+  expect pictures(code, 7) == "9(7) X(0) X(2)"
+  expect pictures(code, 8) fails Refusal { reason: :no_room(3), .. }
+}
+
+test "repeated filler gives a byte from each repetition" {
+  code = "05 NO PIC 9(4). 05 T OCCURS 3. 10 A PIC X. 10 PIC X(4)."
+  expect pictures(code, 10) == "9(10) X X(2)"
+  expect pictures(code, 8) fails Refusal { reason: :no_room(1), .. }
+}
+
+test "filler that has a use isn't spare" {
+  rest = each(
+    "05 PIC X(4) VALUE 'BANK'.",
+    "05 PIC X(4). 88 IS-BLANK VALUE SPACES.",
+    "05 NAME. 10 PIC X(4).",
+    "05 G VALUE 'ABCDE'. 10 A PIC X. 10 PIC X(4).",
+    "05 A PIC X(4). 05 REDEFINES A. 10 B PIC X. 10 PIC X(3).",
+    "05 A PIC X OCCURS 4. 05 REDEFINES A PIC X(4).",
+  )
+  expect pictures("05 NO PIC 9(4).\n{rest}", 5) fails Refusal { reason: :no_room(1), .. }
+  expect pictures("05 NO PIC 9(4). 05 PIC X(4) VALUE SPACES.", 5) == "9(5) X(3)"
+}
+
+test "only bytes that are filler in every view are spare, and they count once" {
+  code = """
+    01 R. 05 NO PIC 9(4). 05 PIC X(6).
+    01 V REDEFINES R. 05 PIC X(5). 05 A PIC X(3). 05 PIC XX.
+    """
+  expect pictures(code, 7) == "9(7) X(3) X(7) X(3) X(0)"
+  expect pictures(code, 8) fails Refusal { reason: :no_room(1), .. }
+}
+
+test "text that holds both the field and the filler keeps its size, but a number needs it all" {
+  view = "05 V REDEFINES RAW. 10 NO PIC 9(4). 10 PIC X(6). 05 PIC X(9)."
+  expect pictures("05 RAW PIC X(10).\n{view}", 7) == "X(10) 9(7) X(3) X(9)"
+  expect pictures("05 RAW PIC X(10).\n{view}", 12) == "X(12) 9(12) X(0) X(7)"
+  expect pictures("05 RAW PIC 9(10).\n{view}", 7) == "9(13) 9(7) X(6) X(6)"
+}
+
+test "tables that repeat alike give up filler together" {
+  code = """
+    01 R. 05 T OCCURS 3. 10 NO PIC 9(4). 10 PIC X(4).
+    01 V REDEFINES R. 05 U OCCURS 3. 10 PIC X(7). 10 A PIC X.
+    01 W REDEFINES R PIC X(24).
+    """
+  expect pictures(code, 7) == "9(7) X(1) X(7) X X(24)"
+}
+
+test "a shorter record of the same file keeps its own length" {
+  code = "FD F. 01 A. 05 NO PIC 9(4). 01 B. 05 PIC X(9). 05 C PIC X."
+  expect pictures(code, 6) fails Refusal { item: 0, reason: :no_room(2) }
+  expect grown(code, 6) == "9(6) X(9) X"
+}

@@ -1,0 +1,86 @@
+// Finds the filler that can be given up without harming any view.
+import ./field
+import ./layout { Layout }
+import ./place { Place, Range, Repeat }
+
+// Returns the stretches of filler after the target and before the offset `limit`, nearest first. No
+// two of them overlap, and each is spare in all of its repetitions.
+pub fn find(layout: Layout, is_filler: [Bool], target: Place, limit: Int) -> List<Place> {
+  var stretches = List<Place>()
+  for index, filler in layout.items {
+    if not is_filler[index] or filler.place.size == 0 { continue }
+
+    own = filler.place
+    var used = List<Range>()
+    mark(Range { from: 0, to: target.end() }, own.repeats, edit used)
+    mark(Range { from: limit, to: field.max_bytes }, own.repeats, edit used)
+    for other_index, other in layout.items {
+      stored = other.field else continue
+      reach = other.place.reach_beside(own)
+      if not reach.overlaps(own.reach_beside(other.place)) { continue }
+
+      // Bytes can only leave a table from every repetition, so its own filler has to offer them.
+      // Where two fillers repeat alike, the first one does.
+      own_repeats = own.repeats_without(other.place)
+      is_in_the_way = if not other.place.repeats_without(own).is_empty() {
+        true
+      } else if is_filler[other_index] {
+        own_repeats.is_empty() and other_index < index
+      } else {
+        not (stored.form is :text and holds_whole(other.place, target))
+      }
+
+      if is_in_the_way { mark(reach, own_repeats, edit used) }
+    }
+
+    stretches.append(unused_parts(own, used))
+  }
+
+  stretches.sort_by_int(stretch => stretch.start)
+  stretches
+}
+
+// Text that holds the target gains at least as many bytes as any filler under it gives up.
+fn holds_whole(holder: Place, target: Place) -> Bool {
+  reach = target.reach_beside(holder)
+  holder.repeats_without(target).is_empty()
+    and holder.start <= reach.from
+    and reach.to <= holder.end()
+}
+
+// Records a range as used, after moving each part of it into the first repetition of these tables.
+fn mark(range: Range, repeats: [Repeat], edit used: List<Range>) {
+  outer = repeats.first() else return used.push(range)
+  from = max(range.from, outer.start)
+  size = min(min(range.to, outer.end()) - from, outer.stride)
+  if size <= 0 { return }
+
+  first_end = outer.start + outer.stride
+  start = if size == outer.stride {
+    outer.start
+  } else {
+    outer.start + (from - outer.start) % outer.stride
+  }
+
+  mark(Range { from: start, to: min(start + size, first_end) }, repeats[1..], edit used)
+  if start + size > first_end {
+    mark(Range { from: outer.start, to: start + size - outer.stride }, repeats[1..], edit used)
+  }
+}
+
+fn unused_parts(filler: Place, take used: List<Range>) -> List<Place> {
+  used.push(Range { from: filler.end(), to: filler.end() })
+  used.sort_by_int(range => range.from)
+
+  var parts = List<Place>(), start = filler.start
+  for range in used {
+    end = min(range.from, filler.end())
+    if start < end {
+      parts.push(Place { start, size: end - start, repeats: filler.repeats })
+    }
+
+    start = max(start, range.to)
+  }
+
+  parts
+}

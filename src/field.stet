@@ -2,6 +2,7 @@
 
 // No item can be longer than this in IBM's COBOL.
 pub const max_bytes = 999_999_999
+const max_picture_size = 50  // This is IBM's limit too. It leaves any picture room on a line.
 
 pub type Count = Int where 0 <= it <= max_bytes
 
@@ -65,6 +66,8 @@ pub fn of(picture: Str, usage: Usage, separates_sign: Bool) -> Field? {
       none
     }
   }
+
+  if picture.size > max_picture_size { return none }
 
   all = try runs(picture)
   stored = try Count.of(all.sum(run => run.count) - total(all, "SVP"))
@@ -130,7 +133,10 @@ pub fn Field.resized(self, positions: Int) -> Field? {
   }
 
   bytes = try Count.of(size_of(@form, positions + @number.decimals, @number.has_sign_byte))
-  Field { ..self, picture: picture_with(@picture, positions), positions, bytes }
+  picture = picture_with(@picture, positions)
+  if picture.size > max_picture_size { return none }
+
+  Field { ..self, picture, positions, bytes }
 }
 
 // Keeps the sign, the decimals, the letter's case and a count's leading zeros as they were written.

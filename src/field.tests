@@ -55,3 +55,8 @@ test "a resized picture reads back as the same field" {
   field = of(picture, usage, separates_sign)?.resized(each(1..=18)) else panic("it's in range")
   expect of(field.picture, usage, separates_sign) == field
 }
+
+test "a picture has at most 50 characters" {
+  expect bytes_of("X".repeat(50)) == 50 and bytes_of("X".repeat(51)) is none
+  expect resize("9V9({1.zero_pad(45)})", 2) is none
+}

@@ -55,3 +55,20 @@ pub fn Line.tag(self) -> [u8] { @text[min(body_end, @text.size)..] }
 
 // Debugging lines count as comments, as they do for a compiler unless it's told otherwise.
 pub fn Line.is_comment(self) -> Bool { @indicator() is '*' | '/' | 'D' | 'd' }
+
+// Returns the line with a new body. A line that was padded with spaces keeps its length.
+pub fn Line.with_body(self, body: [u8]) -> Line {
+  require body.size <= body_width
+
+  var text = padded(@columns(0, body_start), body_start)
+  text.extend(body)
+  if @text.size > body_end or @text.last() == ' ' { text = padded(text, min(@text.size, body_end)) }
+  text.extend(@tag())
+  Line { text, ending: @ending }
+}
+
+pub fn padded(text: [u8], size: Int) -> List<u8> {
+  var longer = copy text
+  longer.grow_to(size, ' ')
+  longer
+}

@@ -22,6 +22,8 @@ pub fn code_size(line: Line) -> Int {
   at
 }
 
+pub fn has_code(line: Line) -> Bool { not line.body()[..code_size(line)].trim().is_empty() }
+
 pub fn read(lines: [Line]) -> List<Token> {
   var tokens = List<Token>()
   for number, line in lines {

@@ -1,0 +1,54 @@
+// The last check on a rewritten copybook. It compares the layouts that are read from the old and
+// the new text, and knows nothing of how the change was planned.
+import ./layout { Item, Layout }
+
+pub fn is_safe(before: [Layout], after: [Layout], may_grow: Bool) -> Bool {
+  before.size == after.size and every i in 0..before.size {
+    keeps_lengths(before[i].lengths(), after[i].lengths(), may_grow)
+      and keeps_fields(named_fields(before[i]), named_fields(after[i]))
+  }
+}
+
+fn keeps_lengths(before: [Int], after: [Int], may_grow: Bool) -> Bool {
+  before.size == after.size
+    and every i in 0..before.size { after[i] == before[i] or (may_grow and after[i] > before[i]) }
+}
+
+fn named_fields(layout: Layout) -> List<Item> {
+  layout.items.filter(item => item.name is not none and item.field is not none)
+}
+
+fn keeps_fields(before: [Item], after: [Item]) -> Bool {
+  before.size == after.size
+    and (every i in 0..before.size { loses_nothing(before[i], after[i]) })
+    and keeps_alignment(before, after)
+}
+
+fn loses_nothing(before: Item, after: Item) -> Bool {
+  (some(was), some(now)) = (before.field, after.field) else return false
+  after.name == before.name
+    and after.occurs == before.occurs
+    and now.form == was.form
+    and now.number == was.number
+    and now.bytes >= was.bytes
+    and now.positions >= was.positions
+}
+
+// Edges of fields that met still meet, and none has passed another. Of a table, this only sees the
+// first repetition.
+fn keeps_alignment(before: [Item], after: [Item]) -> Bool {
+  var edges = List<(Int, Int)>()
+  for index, item in before {
+    edges.push((item.place.start, after[index].place.start))
+    edges.push((item.place.end(), after[index].place.end()))
+  }
+
+  edges.sort()
+  every i in 1..edges.size {
+    if edges[i - 1].0 == edges[i].0 {
+      edges[i - 1].1 == edges[i].1
+    } else {
+      edges[i - 1].1 <= edges[i].1
+    }
+  }
+}

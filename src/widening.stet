@@ -1,0 +1,44 @@
+// Widens a field throughout one copybook, from the old bytes to the new.
+import ./layout { Layout }
+import ./plan { Refusal, Request }
+import ./rewrite
+import ./safety
+import ./source
+
+pub type Outcome = absent | wide_enough | widened(Layout) | refused(Refusal)
+
+// There's an outcome for each of the layouts, which are as they were before.
+pub data Widening { file: List<u8>, layouts: List<Layout>, outcomes: List<Outcome> }
+
+pub fn widen(file: [u8], request: Request) -> Widening {
+  lines = source.split(file)
+  before = layout.read(lines)
+  outcomes = before.map(each => outcome_of(each, request))
+  planned =
+    List.filled_by(before.size, i => if outcomes[i] is :widened(after) { after } else { before[i] })
+  new_file = source.join(rewrite.apply(lines, before, planned))
+
+  // The report is made from the plan, so the text has to say just what the plan does.
+  written = layout.read(source.split(new_file)) catch _ { panic("the new text can be read") }
+  if not (written.size == planned.size
+      and every i in 0..planned.size { matches(written[i], planned[i]) }) {
+    panic("the new text describes the planned layouts")
+  }
+
+  if not safety.is_safe(before, written, request.may_grow) { panic("a plan is safe") }
+
+  Widening { file: new_file, layouts: before, outcomes }
+}
+
+fn outcome_of(before: Layout, request: Request) -> Outcome {
+  if plan.find_targets(before, request).is_empty() { return :absent }
+
+  after = plan.widen(before, request) catch refusal { return :refused(refusal) }
+  if after == before { :wide_enough } else { :widened(after) }
+}
+
+fn matches(written: Layout, planned: Layout) -> Bool {
+  kept = planned.items.filter(item => item.place.size > 0)
+  written.items.map(item => (item.name, item.field, item.place))
+    == kept.map(item => (item.name, item.field, item.place))
+}

@@ -1,0 +1,100 @@
+// Says in words what became of a layout. Positions count from 1, and lines are the old file's.
+import printf
+import unicode
+import ./layout { Item, Layout }
+import ./place { Place }
+import ./plan { Reason, Request }
+import ./widening { Outcome }
+
+// Returns whole lines, or nothing for a layout that doesn't have the field.
+pub fn describe(file_name: Str, before: Layout, outcome: Outcome, request: Request) -> Text {
+  var rows = ""
+  verdict = match outcome {
+    :absent => return ""
+    :wide_enough => "is wide enough already"
+    :refused(refusal) => {
+      item = before.items[refusal.item]
+      "stays unchanged: {item.label()} (line {item.line + 1}) {explain(refusal.reason, request)}"
+    }
+    :widened(after) => {
+      rows = table_of_changes(before, after, request)
+      (was, now) = (before.lengths()[0], after.lengths()[0])
+      if was == now {
+        "keeps its {was.with_noun("byte", "bytes")}"
+      } else {
+        "grows from {was} to {now} bytes"
+      }
+    }
+  }
+
+  printf.replace_control_chars("{file_name}: {before.items[0].label()} {verdict}") + "\n" + rows
+}
+
+fn explain(reason: Reason, request: Request) -> Text {
+  name = request.names[0]
+  match reason {
+    :obstacle(why) => "has no certain place, since {why}"
+    :is_group => "is a group, so name the field in it to widen"
+    :has_no_plain_picture => "isn't plain text or a plain number"
+    :too_wide => "would be longer than COBOL allows"
+    :cuts_across => "cuts across {name} in another view"
+    :repeats_unevenly => "repeats in another view, and its repetitions don't hold {name} alike"
+    :cannot_follow => "holds {name} in another view, and its picture can't be widened to match"
+    :has_literal => "holds {name}, and has a value that would no longer line up"
+    :no_room(missing) => "needs {missing.with_noun("more byte", "more bytes")} than later filler can give (--grow permits that)"
+  }
+}
+
+fn table_of_changes(before: Layout, after: Layout, request: Request) -> Text {
+  targets = plan.find_targets(before, request)
+  resized = targets.filter(index => after.items[index].place.size != before.items[index].place.size)
+  var rows = List<List<Text>>()
+  for index, was in before.items {
+    now = after.items[index]
+    holds_target = was.field is not none
+      and not targets.has(index)
+      and resized.any(
+        target => before.items[target].place.bytes_between(was.place.start, was.place.end()) > 0
+      )
+    word = verb(was, now, targets.has(index), holds_target) else continue
+
+    var details = List<Text>()
+    if now.place.size > 0 {
+      if (was.field, now.field) is (some(old_field), some(new_field)) and old_field != new_field {
+        details.push("{old_field.picture} -> {new_field.picture}")
+      }
+
+      if strides(was.place) != strides(now.place) {
+        details.push("every {strides(was.place)} -> {strides(now.place)} bytes")
+      }
+    }
+
+    if holds_target and was.name is not none { details.push("{request.names[0]} is in it") }
+
+    var row: List<Text> = ["  {word}", was.label(), "line {was.line + 1}", positions(was.place)]
+    if now.place.size > 0 { row.push("-> {positions(now.place)}") }
+    if not details.is_empty() { row.push(details.join(", ")) }
+    rows.push(row)
+  }
+
+  unicode.format_table(rows, [])
+}
+
+// Returns none for an item that there's nothing to say of.
+fn verb(was: Item, now: Item, is_target: Bool, holds_target: Bool) -> Text? {
+  if now.place.size == 0 { return "removed" }
+  if now.place.size < was.place.size { return "shrank" }
+  if now.place.size > was.place.size or now.field != was.field {
+    return if is_target { "widened" } else { "grew" }
+  }
+
+  // A table's first repetition may stay where it was while the others move.
+  if now.place.start != was.place.start or strides(now.place) != strides(was.place) {
+    return "moved"
+  }
+
+  if holds_target and was.name is not none { "refilled" } else { none }
+}
+
+fn positions(place: Place) -> Text { "{place.start + 1}-{place.end()}" }
+fn strides(place: Place) -> Text { place.repeats.map(repeat => "{repeat.stride}").join("/") }

@@ -1,0 +1,48 @@
+import ./samples { copybook }
+
+fn report_on(code: Str, may_grow: Bool = false) -> Text {
+  request = Request { names: ["NO"], positions: 6, may_grow }
+  done = widening.widen(copybook(code), request)
+  describe("a.cpy", done.layouts[0], done.outcomes[0], request)
+}
+
+test "everything that changed is listed, and nothing else" {
+  code = """
+    01 R.
+      05 KIND PIC X.
+      05 RAW PIC X(12).
+      05 V REDEFINES RAW.
+        10 NO PIC 9(4).
+        10 PIC X.
+        10 NAME PIC X(4).
+        10 PIC X(3).
+      05 LAST PIC X.
+    """
+  expect report_on(code) == """
+    a.cpy: R keeps its 14 bytes
+      refilled  RAW     line 3  2-13   -> 2-13   NO is in it
+      widened   NO      line 5  2-5    -> 2-7    9(4) -> 9(6)
+      removed   FILLER  line 6  6-6
+      moved     NAME    line 7  7-10   -> 8-11
+      shrank    FILLER  line 8  11-13  -> 12-13  X(3) -> X(2)
+
+    """
+}
+
+test "a field has moved even if only its later repetitions have" {
+  expect report_on("01 R.\n05 T OCCURS 3.\n10 A PIC X.\n10 NO PIC X(4).", may_grow: true) == """
+    a.cpy: R grows from 15 to 21 bytes
+      grew     R   line 1  1-15  -> 1-21
+      grew     T   line 2  1-5   -> 1-7   every 5 -> 7 bytes
+      moved    A   line 3  1-1   -> 1-1   every 5 -> 7 bytes
+      widened  NO  line 4  2-5   -> 2-7   X(4) -> X(6), every 5 -> 7 bytes
+
+    """
+}
+
+test "layouts that aren't changed" {
+  expect report_on("01 A PIC X.") == ""
+  expect report_on("01 NO PIC X(7).") == "a.cpy: NO is wide enough already\n"
+  expect report_on("01 R. 05 NO PIC XX.\n05 HALF REDEFINES NO PIC X.")
+    == "a.cpy: R stays unchanged: HALF (line 2) cuts across NO in another view\n"
+}

@@ -66,12 +66,7 @@ fn Builder.add(edit self, entry: Entry) {
     @open.clear()
     @add_item(entry)
   } else {
-    // A copybook may hold just the inside of a record, whose level 01 is in the program.
-    if @open.is_empty() {
-      @add(Entry { level: 1, spans: entry.spans })
-      @layouts[@layouts.size - 1].items[0].spans.clear()
-    }
-
+    if @open.is_empty() { @add_implied_record(entry) }
     @open.retain(group => group.level < entry.level)
     @add_item(entry)
   }
@@ -80,6 +75,13 @@ fn Builder.add(edit self, entry: Entry) {
 fn Builder.start_layout(edit self) {
   @layouts.push(Layout {})
   @open.clear()
+}
+
+// A copybook may hold just the inside of a record, whose level 01 is in the program.
+fn Builder.add_implied_record(edit self, first: Entry) {
+  @start_layout()
+  @add_item(Entry { level: 1, spans: first.spans })
+  @layouts[@layouts.size - 1].items[0].spans.clear()
 }
 
 fn Builder.add_condition(edit self, entry: Entry) {

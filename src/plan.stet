@@ -29,6 +29,20 @@ pub type Reason =
 // `item` is the index of the item that's in the way.
 pub data Refusal { item: Int, reason: Reason }
 
+// Reads a name as COBOL writes one, such as CUST-NO or CUST-NO OF PAYER IN PAYMENT.
+pub fn parse_names(text: Str) -> Names? {
+  var names = List<Text>()
+  capitals = text.upper_ascii()
+  words = capitals.words().list()
+  if words.size % 2 == 0 { return none }
+
+  for index, word in words {
+    if index % 2 == 0 { names.push(word) } else if word is not "OF" | "IN" { return none }
+  }
+
+  names
+}
+
 pub fn find_targets(layout: Layout, request: Request) -> List<Int> {
   var targets = List<Int>()
   for index in 0..layout.items.size {

@@ -1,0 +1,106 @@
+// Finds the offsets and lengths that a comment mentions, such as POS 9-16 or LEN=8, and changes
+// them.
+
+// A `bare` term has no keyword: it's a range, or a number that's the whole comment.
+pub type Kind = offset | position | bare | length
+
+// A number, and where its digits are in the comment.
+pub data Number { value: Int, from: Int, to: Int }
+
+// `last` is the end of a range.
+pub data Term { kind: Kind, first: Number, last: Number? = none }
+
+// `has_prose` says that the comment has words or numbers beside its terms.
+pub data Terms { all: List<Term> = [], has_prose: Bool = false }
+
+table keyword(word: Str) -> Kind? {
+  "OFFSET" or "OFFSETS" or "OFF" or "DISP"     => :offset
+  "POS" or "POSN" or "POSITION" or "POSITIONS" => :position
+  "COL" or "COLS" or "BYTE" or "BYTES" or "START" => :position
+  "LEN" or "LENGTH" or "SIZE" or "LRECL"       => :length
+  else                                         => none
+}
+
+const digits = ascii_set("0123456789")
+const name_bytes = ascii_set_where(c => c is 'A'..='Z' | '0'..='9' | '-')
+const after_keyword = ascii_set(" :=.(")
+const frame = ascii_set(" *>")
+
+pub fn find(comment: [u8]) -> Terms {
+  text = comment.upper_ascii()
+  var found = Terms {}, at = 0
+  while at < text.size {
+    if not text[at].is_letter() and not text[at].is_digit() {
+      at += 1
+    } else if read_term(text, at) is some((term, end)) {
+      found.all.push(term)
+      at = end
+    } else {
+      found.has_prose = true
+      at = text.skip(at, name_bytes)
+    }
+  }
+
+  found
+}
+
+// Returns the term that starts here, and where it ends.
+fn read_term(text: [u8], at: Int) -> (Term, Int)? {
+  word_end = text.skip(at, name_bytes)
+  kind = keyword(text[at..word_end].utf8_lossy())
+  first = try read_number(text, if kind is none { at } else { text.skip(word_end, after_keyword) })
+  last = if kind == :length { none } else { read_range_end(text, first) }
+  end = (last else first).to
+  if goes_on(text[end..]) { return none }
+  if kind is not none or last is not none {
+    return (Term { kind: kind else :bare, first, last }, end)
+  }
+
+  unit_at = text.skip(end, " ")
+  unit_end = text.skip(unit_at, name_bytes)
+  if text[unit_at..unit_end].utf8_lossy() is "BYTE" | "BYTES" {
+    return (Term { kind: :length, first }, unit_end)
+  }
+
+  is_alone = text.skip(0, frame) == at and text.skip(end, frame) == text.size
+  if is_alone { (Term { kind: :bare, first }, end) } else { none }
+}
+
+fn read_number(text: [u8], from: Int) -> Number? {
+  to = text.skip(from, digits)
+  Number { value: try text[from..to].to_int(), from, to }
+}
+
+fn read_range_end(text: [u8], first: Number) -> Number? {
+  at = text.skip(first.to, " ")
+  link = try ["-", "..", "TO", "THRU"].first_where(word => text[at..].starts_with(word))
+  read_number(text, text.skip(at + link.size, " "))
+}
+
+// Whether the digits before this are part of something longer, such as a date, a name or a price.
+fn goes_on(rest: [u8]) -> Bool {
+  next = rest.first() else return false
+  name_bytes.has(next) or (next is '.' | ',' | '/' | ':' and rest.get(1)?.is_digit() == true)
+}
+
+// Gives numbers new values. They have to be in the order of the comment.
+pub fn replace(comment: [u8], changes: [(Number, Int)]) -> List<u8> {
+  var text = copy comment
+  for (number, value) in reverse changes { text = replace_one(text, number, value) }
+  text
+}
+
+// Keeps leading zeros, and uses a wide gap to keep the rest of the comment in its columns.
+fn replace_one(text: [u8], number: Number, value: Int) -> List<u8> {
+  width = number.to - number.from
+  written = value.zero_pad(if text[number.from] == '0' { width } else { 1 })
+  (head, tail) = (text[..number.from], text[number.to..])
+  growth = written.size - width
+  gap = " ".repeat(max(growth, 1) + 1)
+  if growth > 0 and head.ends_with(gap) {
+    return concat([head[..head.size - growth], written, tail])
+  }
+
+  gap_at = tail.find_bytes(gap) else return concat([head, written, tail])
+  concat([head, written, tail[..gap_at], " ".repeat(gap.size - growth), tail[gap_at + gap.size..]])
+}

@@ -1,0 +1,57 @@
+fn terms_in(comment: Str) -> Text {
+  found = find(comment)
+  var words = found.all.map(
+    term => "{term.kind.name} {term.first.value}" + (term.last.map(last => "-{last.value}") else "")
+  )
+  if found.has_prose { words.push("prose") }
+  words.join(", ")
+}
+
+fn with_first(comment: Str, value: Int) -> Text {
+  replace(comment, [(find(comment).all[0].first, value)]).utf8_lossy()
+}
+
+test "the ways to write a position and a length" {
+  expect terms_in(each("*> POS 9-16", "pos. 009 - 016", "BYTES 9 THRU 16", "COLS(9..16)"))
+    == "position 9-16"
+  expect terms_in("*> offset=8, len: 4") == "offset 8, length 4"
+  expect terms_in("KEY 1-8 (8 BYTES)") == "bare 1-8, length 8, prose"
+  expect terms_in("*> 0009") == "bare 9"
+}
+
+test "other numbers aren't terms" {
+  comment = each(
+    "2019-03-04",
+    "CR-12-15",
+    "SEE 9",
+    "POS 9A",
+    "1-2.50",
+    "POS TERMINAL",
+    "LEN 99999999999999999999",
+  )
+  expect terms_in(comment) == "prose"
+}
+
+test "a new number keeps its zeros, and a box keeps its border" {
+  expect with_first("POS 009 A", 13) == "POS 013 A"
+  expect with_first("POS 9 A", 13) == "POS 13 A"
+  expect with_first("POS  9 A", 13) == "POS 13 A"
+  expect with_first("POS 9 A    *", 113) == "POS 113 A  *"
+  expect with_first("LEN 10 A  *", 6) == "LEN 6 A   *"
+}
+
+test "any comment can be searched and changed" (pieces: List<Piece>, value: u16) {
+  comment = concat(pieces.map(piece => piece.text))
+  changed = replace(comment, find(comment).all.map(term => (term.first, Int(value))))
+  expect changed.count(c => c.is_letter()) == comment.count(c => c.is_letter())
+}
+
+table Piece | text: Str {
+  keyword   | "POS"
+  unit      | "BYTES"
+  space     | " "
+  dash      | "-"
+  zero      | "0"
+  nine      | "9"
+  accent    | "é"
+}

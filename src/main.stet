@@ -94,6 +94,12 @@ fn widen_file(file: cli.File, request: Request, is_dry_run: Bool, edit tally: Ta
       Console.print(line)
     }
   }
+
+  for note in done.notes {
+    Console.print(
+      printf.replace_control_chars("{file.text()}:{note.line + 1}: {note.remark.message}")
+    )
+  }
 }
 
 fn main() -> u8 {

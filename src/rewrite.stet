@@ -1,4 +1,5 @@
 // Writes a plan into a copybook's lines, changing as little as it can and staying within column 72.
+import ./comments { Refresh }
 import ./layout { Layout }
 import ./source { Line, body_width, padded }
 import ./tokens { Span }
@@ -7,16 +8,31 @@ import ./tokens { Span }
 data Edits { pictures: List<(Span, Text)> = [], removals: List<Span> = [] }
 
 // `before` has the layouts that these lines describe, and `after` what they're to become.
-pub fn apply(lines: [Line], before: [Layout], after: [Layout]) -> List<Line> {
+pub fn apply(lines: [Line], before: [Layout], after: [Layout], refresh: Refresh) -> List<Line> {
   edits = find_edits(before, after)
   var output = List<Line>()
-  for number, line in lines {
-    if edits.get(number) is some(found) {
-      rows = edit_code(line, found, is_continued(lines, number))
-      output.append(assemble(line, rows, lines[0].ending))
-    } else {
-      output.push(line)
+  for number, old_line in lines {
+    var line = copy old_line
+    if refresh.tags.get(number) is some(tag) {
+      line.text = concat([line.text[..source.body_end], tag])
     }
+
+    if not edits.has(number) and not refresh.comments.has(number) {
+      output.push(line)
+      continue
+    }
+
+    // A comment is dropped with the code that was beside it.
+    var rows = edit_code(line, edits.get(number) else Edits {}, is_continued(lines, number))
+    if not rows.is_empty() or not tokens.has_code(line) {
+      add_comment(
+        edit rows,
+        refresh.comments.get(number) else tokens.comment(line),
+        tokens.code_size(line),
+      )
+    }
+
+    output.append(assemble(line, rows, lines[0].ending))
   }
 
   output
@@ -95,13 +111,9 @@ fn replace_word(row: [u8], span: Span, text: Str, is_pinned: Bool) -> List<List<
 
 fn indented(text: [u8], column: Int) -> List<u8> { concat([padded([], column), text]) }
 
-// Puts the comment back, and turns the rows into lines. Only the first has a sequence number and a
-// tag.
-fn assemble(line: Line, take rows: List<List<u8>>, usual_ending: Str) -> List<Line> {
+// Turns rows into lines. Only the first has a sequence number and a tag.
+fn assemble(line: Line, rows: [List<u8>], usual_ending: Str) -> List<Line> {
   if rows.is_empty() { return [] }
-
-  column = tokens.code_size(line)
-  add_comment(edit rows, line.body()[column..].trim_end(), column)
 
   has_padding = line.text.size > source.body_end or line.text.last() == ' '
   blank = Line { text: padded([], if has_padding { line.text.size } else { 0 }), ending: "" }
@@ -126,10 +138,9 @@ fn assemble(line: Line, take rows: List<List<u8>>, usual_ending: Str) -> List<Li
 fn add_comment(edit rows: List<List<u8>>, comment: [u8], old_column: Int) {
   if comment.is_empty() { return }
 
-  edit last = rows[rows.size - 1]
   furthest = body_width - comment.size
-  if last.size < furthest {
-    last = concat([padded(last, old_column.clamp(last.size + 1, furthest)), comment])
+  if rows.last() is some(last) and last.size < furthest {
+    rows[rows.size - 1] = concat([padded(last, old_column.clamp(last.size + 1, furthest)), comment])
   } else {
     rows.push(indented(comment, min(old_column, furthest)))
   }

@@ -6,7 +6,7 @@ fn rewritten(file: Str) -> Text {
   lines = source.split(file)
   before = layout.read(lines)
   after = [plan.widen(before[0], Request { names: ["NO"], positions: 12, may_grow: true })]
-  source.join(apply(lines, before, after)).utf8_lossy()
+  source.join(apply(lines, before, after, Refresh {})).utf8_lossy()
 }
 
 // Code that ends in column 72.

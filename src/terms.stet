@@ -1,8 +1,9 @@
 // Finds the offsets and lengths that a comment mentions, such as POS 9-16 or LEN=8, and changes
 // them.
 
-// A `bare` term has no keyword: it's a range, or a number that's the whole comment.
-pub type Kind = offset | position | bare | length
+// A `loose` term may well be a position, but needn't be. It has a keyword with other meanings, or
+// it's just a range, or a number that's the whole comment.
+pub type Kind = offset | position | loose | length
 
 // A number, and where its digits are in the comment.
 pub data Number { value: Int, from: Int, to: Int }
@@ -14,9 +15,10 @@ pub data Term { kind: Kind, first: Number, last: Number? = none }
 pub data Terms { all: List<Term> = [], has_prose: Bool = false }
 
 table keyword(word: Str) -> Kind? {
-  "OFFSET" or "OFFSETS" or "OFF" or "DISP"     => :offset
+  "OFFSET" or "OFFSETS"                        => :offset
   "POS" or "POSN" or "POSITION" or "POSITIONS" => :position
-  "COL" or "COLS" or "BYTE" or "BYTES" or "START" => :position
+  "COL" or "COLS" or "BYTE" or "BYTES"         => :loose
+  "START" or "OFF" or "DISP"                   => :loose
   "LEN" or "LENGTH" or "SIZE" or "LRECL"       => :length
   else                                         => none
 }
@@ -53,7 +55,7 @@ fn read_term(text: [u8], at: Int) -> (Term, Int)? {
   end = (last else first).to
   if goes_on(text[end..]) { return none }
   if kind is not none or last is not none {
-    return (Term { kind: kind else :bare, first, last }, end)
+    return (Term { kind: kind else :loose, first, last }, end)
   }
 
   unit_at = text.skip(end, " ")
@@ -63,7 +65,7 @@ fn read_term(text: [u8], at: Int) -> (Term, Int)? {
   }
 
   is_alone = text.skip(0, frame) == at and text.skip(end, frame) == text.size
-  if is_alone { (Term { kind: :bare, first }, end) } else { none }
+  if is_alone { (Term { kind: :loose, first }, end) } else { none }
 }
 
 fn read_number(text: [u8], from: Int) -> Number? {

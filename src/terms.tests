@@ -12,11 +12,12 @@ fn with_first(comment: Str, value: Int) -> Text {
 }
 
 test "the ways to write a position and a length" {
-  expect terms_in(each("*> POS 9-16", "pos. 009 - 016", "BYTES 9 THRU 16", "COLS(9..16)"))
+  expect terms_in(each("*> POS 9-16", "pos. 009 - 016", "POSITIONS 9 THRU 16", "POS(9..16)"))
     == "position 9-16"
   expect terms_in("*> offset=8, len: 4") == "offset 8, length 4"
-  expect terms_in("KEY 1-8 (8 BYTES)") == "bare 1-8, length 8, prose"
-  expect terms_in("*> 0009") == "bare 9"
+  expect terms_in("KEY 1-8 (8 BYTES)") == "loose 1-8, length 8, prose"
+  expect terms_in("COLS 9-16, START 9") == "loose 9-16, loose 9"
+  expect terms_in("*> 0009") == "loose 9"
 }
 
 test "other numbers aren't terms" {

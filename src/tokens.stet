@@ -24,6 +24,8 @@ pub fn code_size(line: Line) -> Int {
 
 pub fn has_code(line: Line) -> Bool { not line.body()[..code_size(line)].trim().is_empty() }
 
+pub fn comment(line: Line) -> [u8] { line.body()[code_size(line)..].trim_end() }
+
 pub fn read(lines: [Line]) -> List<Token> {
   var tokens = List<Token>()
   for number, line in lines {

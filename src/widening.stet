@@ -1,4 +1,5 @@
 // Widens a field throughout one copybook, from the old bytes to the new.
+import ./comments { Note }
 import ./layout { Layout }
 import ./plan { Refusal, Request }
 import ./rewrite
@@ -8,7 +9,12 @@ import ./source
 pub type Outcome = absent | wide_enough | widened(Layout) | refused(Refusal)
 
 // There's an outcome for each of the layouts, which are as they were before.
-pub data Widening { file: List<u8>, layouts: List<Layout>, outcomes: List<Outcome> }
+pub data Widening {
+  file: List<u8>,
+  layouts: List<Layout>,
+  outcomes: List<Outcome>,
+  notes: List<Note>,
+}
 
 pub fn widen(file: [u8], request: Request) -> Widening {
   lines = source.split(file)
@@ -16,7 +22,8 @@ pub fn widen(file: [u8], request: Request) -> Widening {
   outcomes = before.map(each => outcome_of(each, request))
   planned =
     List.filled_by(before.size, i => if outcomes[i] is :widened(after) { after } else { before[i] })
-  new_file = source.join(rewrite.apply(lines, before, planned))
+  refresh = comments.refresh(lines, before, planned)
+  new_file = source.join(rewrite.apply(lines, before, planned, refresh))
 
   // The report is made from the plan, so the text has to say just what the plan does.
   written = layout.read(source.split(new_file)) catch _ { panic("the new text can be read") }
@@ -27,7 +34,7 @@ pub fn widen(file: [u8], request: Request) -> Widening {
 
   if not safety.is_safe(before, written, request.may_grow) { panic("a plan is safe") }
 
-  Widening { file: new_file, layouts: before, outcomes }
+  Widening { file: new_file, layouts: before, outcomes, notes: refresh.notes }
 }
 
 fn outcome_of(before: Layout, request: Request) -> Outcome {

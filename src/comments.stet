@@ -1,0 +1,227 @@
+// Brings offset comments up to date.
+//
+// A comment belongs to the entry on its line. One on a line of its own belongs to whichever it
+// describes best of the entries around it and their records. A number is only taken for an offset
+// if it was right before, or if the comment can't mean anything else.
+import ./layout { Item, Layout }
+import ./source { Line }
+import ./terms { Kind, Number, Term, Terms }
+import ./tokens
+
+// The new comments and tags, by line. An empty comment is one to remove.
+pub data Refresh {
+  comments: Map<Int, List<u8>> = Map(),
+  tags: Map<Int, List<u8>> = Map(),
+  notes: List<Note> = [],
+}
+
+pub data Note { line: Int, remark: Remark }
+
+pub table Remark | message: Str {
+  corrected      | "this offset comment was wrong before, and is right now"
+  unmatched      | "this comment doesn't match the old layout, so check it by hand"
+  orphaned       | "this comment is about filler that's gone, so check it by hand"
+  too_long       | "this comment has no room for its new offsets, so change it by hand"
+}
+
+// Where an item is. `whole` counts all of its own repetitions.
+data Extent { start: Int, size: Int, whole: Int }
+
+// An item that a comment may describe.
+data Owner { was: Extent, now: Extent, is_in_changed_layout: Bool }
+
+type Spot = beside_code | own_line | tag
+data Comment { line: Int, spot: Spot, text: List<u8>, terms: Terms, owners: List<Owner> }
+
+// The kinds of term that a file counts from 0.
+data Counting { from_zero: List<Kind> }
+
+pub fn refresh(lines: [Line], before: [Layout], after: [Layout]) -> Refresh {
+  all = find_comments(lines, before, after)
+  counting = find_counting(all)
+  var result = Refresh {}
+  for comment in all { result.add(comment, counting) }
+  result
+}
+
+fn extent_of(item: Item) -> Extent {
+  Extent { start: item.place.start, size: item.place.size, whole: item.place.size * item.occurs }
+}
+
+// An item's first and last lines, and the record that it's in.
+data Entry { first: Int, last: Int, owner: Owner, record: Owner }
+
+fn list_entries(before: [Layout], after: [Layout]) -> List<Entry> {
+  var entries = List<Entry>()
+  for at, layout in before {
+    is_in_changed_layout = after[at] != layout
+    owners = List.filled_by(layout.items.size, i => Owner {
+      was: extent_of(layout.items[i]),
+      now: extent_of(after[at].items[i]),
+      is_in_changed_layout,
+    })
+
+    var record = owners[0]
+    for index, item in layout.items {
+      if item.parent is none { record = owners[index] }
+      end = item.spans.last() else continue
+      entries.push(Entry { first: item.line, last: end.line, owner: owners[index], record })
+    }
+  }
+
+  entries
+}
+
+fn find_comments(lines: [Line], before: [Layout], after: [Layout]) -> List<Comment> {
+  entries = list_entries(before, after)
+  var all = List<Comment>()
+  for number, line in lines {
+    if line.indicator() is 'D' | 'd' { continue }
+
+    passed = entries.partition_point(entry => entry.last < number)
+    begun = entries.partition_point(entry => entry.first <= number)
+    has_code = tokens.has_code(line)
+    var owners = entries[passed..begun].map(entry => entry.owner)
+    if owners.is_empty() and not has_code {
+      around = entries[passed..].first_items(1) + entries[..passed].last_items(1)
+      owners = around.map(entry => entry.owner) + around.reversed().map(entry => entry.record)
+    }
+
+    if owners.is_empty() { continue }
+
+    text = tokens.comment(line)
+    var found = terms.find(text)
+
+    // A comment that runs past column 72 may have more to it than was read.
+    if line.body().last() != ' ' and line.tag().first() is some(next) and next != ' ' {
+      found.has_prose = true
+    }
+
+    all.push(Comment {
+      line: number,
+      spot: if has_code { :beside_code } else { :own_line },
+      text,
+      terms: found,
+      owners,
+    })
+
+    // A lone number in the tag is a sequence number.
+    var in_tag = terms.find(line.tag())
+    in_tag.all.retain(term => term.kind is not :loose or term.last is not none)
+    if has_code {
+      all.push(Comment { line: number, spot: :tag, text: line.tag(), terms: in_tag, owners })
+    }
+  }
+
+  all.retain(comment => not comment.terms.all.is_empty())
+  all
+}
+
+// Offsets count from 0 and positions from 1, unless more of the file's comments fit the other way.
+fn find_counting(all: [Comment]) -> Counting {
+  var from_zero = List<Kind>()
+  for kind in Kind.all {
+    zero = count_fits(all, kind, Counting { from_zero: [kind] })
+    one = count_fits(all, kind, Counting { from_zero: [] })
+    if zero > one or (zero == one and kind is :offset) { from_zero.push(kind) }
+  }
+
+  Counting { from_zero }
+}
+
+fn count_fits(all: [Comment], kind: Kind, counting: Counting) -> Int {
+  all.sum(
+    comment => comment.terms.all.count(
+      term => term.kind == kind and comment.owners.any(owner => counting.fits(term, owner))
+    )
+  )
+}
+
+// The numbers that a term should have, for an item of this start and size.
+fn Counting.values(self, term: Term, start: Int, size: Int) -> List<Int> {
+  if term.kind is :length { return [size] }
+
+  first = if @from_zero.has(term.kind) { start } else { start + 1 }
+  if term.last is none { [first] } else { [first, first + size - 1] }
+}
+
+fn numbers(term: Term) -> List<Number> {
+  if term.last is some(last) { [term.first, last] } else { [term.first] }
+}
+
+// Returns none if the term wasn't right. It may describe a table's first repetition or all of them.
+fn Counting.new_values(self, term: Term, owner: Owner) -> List<Int>? {
+  Owner { was, now, .. } = owner
+  written = numbers(term).map(number => number.value)
+  if written == @values(term, was.start, was.whole) { return @values(term, now.start, now.whole) }
+  if written == @values(term, was.start, was.size) { return @values(term, now.start, now.size) }
+  none
+}
+
+fn Counting.fits(self, term: Term, owner: Owner) -> Bool { @new_values(term, owner) is not none }
+
+// The first of the owners that most of the comment's terms fit.
+fn Counting.best_owner(self, comment: Comment) -> Owner {
+  comment.owners.min_by(owner => -comment.terms.all.count(term => @fits(term, owner)))
+    else panic("a comment has an owner")
+}
+
+fn Refresh.add(edit self, comment: Comment, counting: Counting) {
+  owner = counting.best_owner(comment)
+  if not owner.is_in_changed_layout { return }
+  if owner.now.size == 0 { return @add_orphan(comment, owner, counting) }
+
+  Owner { was, now, .. } = owner
+  is_unmistakable =
+    comment.spot is :beside_code and comment.owners.size == 1 and not comment.terms.has_prose
+  var changes = List<(Number, Int)>(), remarks = List<Remark>()
+  for term in comment.terms.all {
+    right = counting.values(term, now.start, now.whole)
+    var values = counting.new_values(term, owner)
+    if values is none and is_unmistakable and term.kind is :offset | :position {
+      values = right
+      remarks.push_unique(:corrected)
+    }
+
+    if values is some(new) {
+      for index, number in numbers(term) {
+        if number.value != new[index] { changes.push((number, new[index])) }
+      }
+    } else if right != counting.values(term, was.start, was.whole)
+        and not (term.kind is :loose and comment.terms.has_prose) {
+      remarks.push_unique(:unmatched)
+    }
+  }
+
+  if not changes.is_empty() and not @set_text(comment, terms.replace(comment.text, changes)) {
+    remarks = [:too_long]
+  }
+
+  for remark in remarks { @notes.push(Note { line: comment.line, remark }) }
+}
+
+// A comment that only gave the place of filler goes with it, as does all that's on its lines.
+fn Refresh.add_orphan(edit self, comment: Comment, owner: Owner, counting: Counting) {
+  if comment.spot is not :own_line and comment.owners.all(each => each.now.size == 0) { return }
+
+  if not comment.terms.has_prose and comment.terms.all.all(term => counting.fits(term, owner)) {
+    _ = @set_text(comment, [])
+  } else {
+    @notes.push(Note { line: comment.line, remark: :orphaned })
+  }
+}
+
+const tag_width = 8
+
+// Returns false if there's no room for the text.
+fn Refresh.set_text(edit self, comment: Comment, text: [u8]) -> Bool {
+  if comment.spot is :tag {
+    if text.trim_end().size > max(tag_width, comment.text.size) { return false }
+    @tags[comment.line] = source.padded(text.trim_end(), comment.text.size)
+  } else {
+    if text.size > source.body_width { return false }
+    @comments[comment.line] = text
+  }
+
+  true
+}

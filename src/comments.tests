@@ -1,0 +1,84 @@
+import ./plan { Request }
+import ./samples { copybook }
+import ./widening
+
+// Widens NO to 12, and returns the new file followed by the notes.
+fn refreshed(file: Str) -> Text {
+  done = widening.widen(file, Request { names: ["NO"], positions: 12, may_grow: true })
+  done.file.utf8_lossy() + done.notes.map(note => "{note.line + 1} {note.remark.name}\n").join("")
+}
+
+// What becomes of a comment beside a field that moves from 9-12 to 13-16.
+fn beside(comment: Str) -> Text {
+  refreshed(copybook("05 NO PIC X(8).\n05 A PIC X(4). *> {comment}")).cut_text("*> ").1?.trim()
+    else panic("the comment stays")
+}
+
+test "a comment keeps its own way of counting" {
+  expect beside("POS 9-12") == "POS 13-16" and beside("009-012") == "013-016"
+  expect beside("OFFSET 8 LEN 4") == "OFFSET 12 LEN 4" and beside("OFFSET 9") == "OFFSET 13"
+  expect beside("0008") == "0012"
+  expect beside("BRANCH, 9 TO 12, VALUES 1-5, 1998-01-05")
+    == "BRANCH, 13 TO 16, VALUES 1-5, 1998-01-05"
+}
+
+test "a wrong position is corrected only if it can't be anything else" {
+  expect beside("POS 30-33") == "POS 13-16\n2 corrected"
+  expect beside("POS 2 IS THE REGION") == "POS 2 IS THE REGION\n2 unmatched"
+  expect beside("START 100") == "START 100\n2 unmatched"
+  expect beside("1-12") == "1-12\n2 unmatched"
+}
+
+test "a comment that's off by one is told from another way of counting" {
+  expect refreshed(
+    copybook("05 NO PIC X(8).  *> POS 1\n05 A PIC X. *> POS 8\n05 B PIC X. *> POS 10")
+  )
+    == copybook("05 NO PIC X(12). *> POS 1\n05 A PIC X. *> POS 13\n05 B PIC X. *> POS 14")
+      + "2 corrected\n"
+}
+
+test "a comment on its own line may be above or below its field, or about the record" {
+  before = "* RECORD LENGTH 16\n* POS 1-8 LEN 8\n05 NO PIC X(8).\n05 A PIC X(8).\n  *> POS 9-16 LEN 8\n* 16 BYTES"
+  after = "* RECORD LENGTH 20\n* POS 1-12 LEN 12\n05 NO PIC X(12).\n05 A PIC X(8).\n  *> POS 13-20 LEN 8\n* 20 BYTES"
+  expect refreshed(copybook(before)) == copybook(after)
+}
+
+test "a table's comment may cover one repetition or all" {
+  expect refreshed(
+    copybook("05 T OCCURS 3. *> 1-24\n10 NO PIC X(8)\nOCCURS 1. *> 1-8\n88 A VALUE 1. *> 1-8")
+  ) == copybook("05 T OCCURS 3. *> 1-36\n10 NO PIC X(12)\nOCCURS 1. *> 1-12\n88 A VALUE 1. *> 1-8")
+}
+
+test "comments on filler that's gone" {
+  expect refreshed(
+    copybook("05 NO PIC X(8).\n* POS 9-10\n05 PIC XX. *> 9-10\n* SPARE 11-12\n05 PIC XX.")
+  ) == copybook("05 NO PIC X(12).\n* SPARE 11-12") + "4 orphaned\n"
+}
+
+fn tagged(code: Str, tag: Str) -> Text { "       {code}".pad_end(72) + "{tag}\n" }
+
+test "a tag changes only if it's the field's place" {
+  expect refreshed(
+    tagged("05 NO PIC X(8).", "001-008 ")
+      + tagged("05 A PIC X.", "00000009")
+      + tagged("05 B PIC X.", "CR10-10")
+  )
+    == tagged("05 NO PIC X(12).", "001-012 ")
+      + tagged("05 A PIC X.", "00000009")
+      + tagged("05 B PIC X.", "CR10-10")
+}
+
+test "a comment never passes its last column" {
+  expect refreshed(tagged("05 NO PIC X(8).", "POS  1-8"))
+    == tagged("05 NO PIC X(12).", "POS  1-8") + "1 too_long\n"
+  full = "* POS 1-8 {"A".repeat(56)}"
+  expect refreshed(copybook("{full}\n05 NO PIC X(8)."))
+    == copybook("{full}\n05 NO PIC X(12).") + "1 too_long\n"
+  expect refreshed(copybook("05 NO PIC X(8)." + "*> POS 1-8".pad_start(50)))
+    == copybook("05 NO PIC X(12)." + "*> POS 1-12".pad_start(49))
+}
+
+test "comments in a layout that isn't widened stay, even if they're wrong" {
+  other = "01 B.\n05 C PIC X. *> POS 7"
+  expect refreshed(copybook("01 NO PIC X.\n{other}")) == copybook("01 NO PIC X(12).\n{other}")
+}

@@ -5,6 +5,7 @@ import ./tokens { Span, Token }
 
 // An FD or SD entry, which has no level number of its own.
 pub const file_level = 0
+pub const renames_level = 66
 pub const condition_level = 88
 
 // Names are kept in capitals, since COBOL ignores their case.
@@ -13,6 +14,7 @@ pub data Entry {
   spans: List<Span>,
   name: Text? = none,  // This is none for filler.
   redefines: Text? = none,
+  renames: List<List<Text>> = [],  // A level 66's first and last items, each with its groups.
   picture: Token? = none,
   usage: Usage? = none,
   separates_sign: Bool? = none,
@@ -119,7 +121,7 @@ fn read_entry(all: [Token]) -> Entry {
 
   level = cursor.word().parse_digits(10)
     else fail cursor.error("expected a level number, not {cursor.word()}")
-  if level is not 1..=49 | 77 | 88 { fail cursor.error("level {level} isn't supported") }
+  if level is not 1..=49 | 66 | 77 | 88 { fail cursor.error("level {level} isn't supported") }
 
   cursor.at += 1
   var entry = Entry { level: Int(level), spans }
@@ -127,6 +129,7 @@ fn read_entry(all: [Token]) -> Entry {
     entry.name = cursor.next_word("a name")
   }
 
+  if level == renames_level { entry.renames = read_renames(edit cursor) }
   while not cursor.is_done() { read_clause(edit cursor, edit entry) }
   entry
 }
@@ -163,6 +166,20 @@ fn read_clause(edit cursor: Cursor, edit entry: Entry) {
     else =>
       entry.usage = usage_named(word) else fail cursor.error("{word} isn't a supported clause")
   }
+}
+
+fn read_renames(edit cursor: Cursor) -> List<List<Text>> {
+  if not cursor.eat("RENAMES") { fail cursor.error("expected RENAMES") }
+
+  var ends = List<List<Text>>()
+  while ends.is_empty() or cursor.eat("THRU") or cursor.eat("THROUGH") {
+    var names: List<Text> = [cursor.next_word("a name")]
+    while cursor.eat("OF") or cursor.eat("IN") { names.push(cursor.next_word("a name")) }
+    ends.push(names)
+  }
+
+  if ends.size > 2 or not cursor.is_done() { fail cursor.error("expected a period") }
+  ends
 }
 
 fn read_occurs(edit cursor: Cursor, edit entry: Entry) {

@@ -16,12 +16,16 @@ pub data Item {
   field: Field?,      // This is none for a group.
   has_literal: Bool,  // Its value, or that of one of its conditions, spells out its bytes.
   has_conditions: Bool = false,
+  renames: (Int, Int)? = none,  // A level 66 has no bytes of its own, but names a run of items.
   place: Place = Place {},
 }
 
 pub fn Item.label(self) -> Text {
   @name else if @spans.is_empty() { "the record" } else { "FILLER" }
 }
+
+// Where the last of its own repetitions ends.
+fn Item.end(self) -> Int { @place.start + @place.size * @occurs }
 
 // A record, and any others that are views of the same bytes. Items are in the order of the source.
 pub data Layout { items: List<Item> = [], obstacle: Text? = none }
@@ -61,6 +65,8 @@ fn Builder.add(edit self, entry: Entry) {
     @is_in_file = true
   } else if entry.level == entries.condition_level {
     @add_condition(entry)
+  } else if entry.level == entries.renames_level {
+    @add_renaming(entry)
   } else if entry.level is 1 | 77 {
     if @layouts.is_empty() or (entry.redefines is none and not @is_in_file) { @start_layout() }
     @open.clear()
@@ -90,6 +96,29 @@ fn Builder.add_condition(edit self, entry: Entry) {
   edit item = @layouts[@layouts.size - 1].items[owner.index]
   item.has_conditions = true
   if entry.has_literal { item.has_literal = true }
+}
+
+fn Builder.add_renaming(edit self, entry: Entry) {
+  if @open.is_empty() {
+    fail Unreadable { line: entry.line(), reason: "RENAMES needs a record" }
+  }
+
+  @open.truncate(1)
+  record = @open[0].index
+  @add_item(entry)
+  edit layout = @layouts[@layouts.size - 1]
+  own = layout.items.size - 1
+  ends = entry.renames.map(names => {
+    [index] = layout.find_named(names).filter(found => record < found < own) else fail Unreadable {
+      line: entry.line(),
+      reason: "{names[0]} isn't one item of this record",
+    }
+
+    index
+  })
+
+  layout.items[own].field = none
+  layout.items[own].renames = (ends[0], ends[ends.size - 1])
 }
 
 fn Builder.add_item(edit self, entry: Entry) {
@@ -148,7 +177,7 @@ fn Layout.can_redefine(self, parent: Int?, name: Str) -> Bool {
 fn Layout.check_groups(self) {
   for index, item in @items {
     has_members = @items.get(index + 1)?.parent == index
-    if has_members == (item.field is none) { continue }
+    if has_members == (item.field is none and item.renames is none) { continue }
 
     problem = if has_members { "both a picture and members" } else { "no picture and no members" }
     fail Unreadable { line: item.line, reason: "{item.label()} has {problem}" }
@@ -173,20 +202,39 @@ fn place_members(edit items: List<Item>, parent: Int?, group_start: Int, edit ne
   while next < items.size and items[next].parent == parent {
     index = next
     next += 1
+    if items[index].renames is some((first, last)) {
+      items[index].place = place_across(items[first], items[last])
+      continue
+    }
+
     if not items[index].is_view { start = end }
 
     size =
       items[index].field?.bytes else (place_members(edit items, index, start, edit next) - start)
     items[index].place = Place { start, size }
-    end = max(end, start + size * items[index].occurs)
+    end = max(end, items[index].end())
     if end > field.max_bytes { fail TooLong { index } }
   }
 
   end
 }
 
-// Whether an item has the first of these names, and is inside groups that have the rest.
-pub fn Layout.is_named(self, index: Int, names: [Text]) -> Bool {
+fn place_across(first: Item, last: Item) -> Place {
+  start = min(first.place.start, last.place.start)
+  Place { start, size: max(first.end(), last.end()) - start }
+}
+
+// Finds the items that have the first of these names, and are inside groups that have the rest.
+pub fn Layout.find_named(self, names: [Text]) -> List<Int> {
+  var found = List<Int>()
+  for index in 0..@items.size {
+    if @is_named(index, names) { found.push(index) }
+  }
+
+  found
+}
+
+fn Layout.is_named(self, index: Int, names: [Text]) -> Bool {
   if @items[index].name != names[0] { return false }
 
   var matched = 1, next = @items[index].parent
@@ -226,5 +274,5 @@ pub fn Layout.find_filler(self) -> List<Bool> {
 
 // The length of each level-01 record.
 pub fn Layout.lengths(self) -> List<Int> {
-  @items.filter_map(item => if item.parent is none { item.place.size * item.occurs } else { none })
+  @items.filter_map(item => if item.parent is none { item.end() } else { none })
 }

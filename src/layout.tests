@@ -62,3 +62,12 @@ test "entries that don't make a record are refused" {
   )
   expect layouts_of(code) fails Unreadable { line: 0, .. }
 }
+
+test "a level 66 names a run of its record's items" {
+  record = "01 R. 05 A PIC X. 05 G. 10 A PIC XX. 05 B PIC X(3).\n"
+  expect places("{record}66 C RENAMES A OF G THRU B. 66 D RENAMES G.")
+    == "R 0+6, A 0+1, G 1+2, A 1+2, B 3+3, C 1+5, D 1+2"
+
+  clause = each("RENAMES A", "RENAMES C", "RENAMES", "PIC X", "RENAMES B PIC X")
+  expect layouts_of("{record}66 C {clause}.") fails Unreadable { line: 1, .. }
+}

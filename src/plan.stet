@@ -43,20 +43,11 @@ pub fn parse_names(text: Str) -> Names? {
   names
 }
 
-pub fn find_targets(layout: Layout, request: Request) -> List<Int> {
-  var targets = List<Int>()
-  for index in 0..layout.items.size {
-    if layout.is_named(index, request.names) { targets.push(index) }
-  }
-
-  targets
-}
-
 // Widens every field of that name that's narrower than was asked. The items keep their indexes,
 // so filler that's used up stays, with a size of 0.
 pub fn widen(before: Layout, request: Request) -> Layout {
   var layout = copy before
-  for target in find_targets(before, request) {
+  for target in before.find_named(request.names) {
     narrow = layout.items[target].field else fail Refusal { item: target, reason: :is_group }
     if narrow.form is :other { fail Refusal { item: target, reason: :has_no_plain_picture } }
     if narrow.positions >= request.positions { continue }
@@ -126,11 +117,11 @@ fn new_field(item: Item, is_filler: Bool, change: Change) -> Field? {
   if item.field is not none { check_repetitions(item.place, is_filler, target, held) }
 
   is_alias = held == 1 and item.place.size == target.size
-  if held > 0 and not is_alias and item.has_literal { fail Reason.has_literal }
+  removed = removals.sum(removal => removal.bytes_between(start, end))
+  if item.has_literal and ((held > 0 and not is_alias) or removed > 0) { fail Reason.has_literal }
 
   current = try item.field
-  growth =
-    held * (wide.bytes - target.size) - removals.sum(removal => removal.bytes_between(start, end))
+  growth = held * (wide.bytes - target.size) - removed
   positions = if is_filler {
     current.positions + growth
   } else if held > 0 {

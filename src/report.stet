@@ -40,13 +40,13 @@ fn explain(reason: Reason, request: Request) -> Text {
     :cuts_across => "cuts across {name} in another view"
     :repeats_unevenly => "repeats in another view, and its repetitions don't hold {name} alike"
     :cannot_follow => "holds {name} in another view, and its picture can't be widened to match"
-    :has_literal => "holds {name}, and has a value that would no longer line up"
+    :has_literal => "has a value that would no longer line up with its fields"
     :no_room(missing) => "needs {missing.with_noun("more byte", "more bytes")} than later filler can give (--grow permits that)"
   }
 }
 
 fn table_of_changes(before: Layout, after: Layout, request: Request) -> Text {
-  targets = plan.find_targets(before, request)
+  targets = before.find_named(request.names)
   resized = targets.filter(index => after.items[index].place.size != before.items[index].place.size)
   var rows = List<List<Text>>()
   for index, was in before.items {

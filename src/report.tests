@@ -46,3 +46,14 @@ test "layouts that aren't changed" {
   expect report_on("01 R. 05 NO PIC XX.\n05 HALF REDEFINES NO PIC X.")
     == "a.cpy: R stays unchanged: HALF (line 2) cuts across NO in another view\n"
 }
+
+test "a level 66 follows the fields that it names" {
+  expect report_on("05 NO PIC X(4).\n05 A PIC X.\n05 PIC XX.\n66 B RENAMES A.") == """
+    a.cpy: the record keeps its 7 bytes
+      widened  NO      line 1  1-4  -> 1-6  X(4) -> X(6)
+      moved    A       line 2  5-5  -> 7-7
+      removed  FILLER  line 3  6-7
+      moved    B       line 4  5-5  -> 7-7
+
+    """
+}

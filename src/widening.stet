@@ -38,7 +38,7 @@ pub fn widen(file: [u8], request: Request) -> Widening {
 }
 
 fn outcome_of(before: Layout, request: Request) -> Outcome {
-  if plan.find_targets(before, request).is_empty() { return :absent }
+  if before.find_named(request.names).is_empty() { return :absent }
 
   after = plan.widen(before, request) catch refusal { return :refused(refusal) }
   if after == before { :wide_enough } else { :widened(after) }

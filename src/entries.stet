@@ -19,8 +19,9 @@ pub data Entry {
   usage: Usage? = none,
   separates_sign: Bool? = none,
   occurs: Count = 1,
-  has_literal: Bool = false,  // It has a value other than one that fills a field of any size.
-  obstacle: Text? = none,     // Why the record that it's in can't be widened.
+  has_literal: Bool = false,    // It has a value other than one that fills a field of any size.
+  obstacle: Text? = none,       // Why the record that it's in can't be widened.
+  states_length: Bool = false,  // It's a file's entry, and says how long the records are.
 }
 
 pub fn Entry.line(self) -> Int { @spans[0].line }
@@ -117,7 +118,9 @@ fn Cursor.operands(edit self) -> List<Text> {
 fn read_entry(all: [Token]) -> Entry {
   var cursor = Cursor { tokens: all }
   spans = all.map(token => token.span)
-  if cursor.word() is "FD" | "SD" { return Entry { level: file_level, spans } }
+  if cursor.word() is "FD" | "SD" {
+    return Entry { level: file_level, spans, states_length: states_length(all) }
+  }
 
   level = cursor.word().parse_digits(10)
     else fail cursor.error("expected a level number, not {cursor.word()}")
@@ -132,6 +135,15 @@ fn read_entry(all: [Token]) -> Entry {
   if level == renames_level { entry.renames = read_renames(edit cursor) }
   while not cursor.is_done() { read_clause(edit cursor, edit entry) }
   entry
+}
+
+// RECORD has other uses, as in LABEL RECORD IS STANDARD.
+fn states_length(all: [Token]) -> Bool {
+  words = all.map(token => token.text.upper_ascii()).filter(word => word != "IS")
+  any i in 1..words.size {
+    words[i - 1] == "RECORD"
+      and (words[i] is "CONTAINS" | "VARYING" or words[i].to_int() is not none)
+  }
 }
 
 fn read_clause(edit cursor: Cursor, edit entry: Entry) {

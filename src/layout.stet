@@ -28,7 +28,7 @@ pub fn Item.label(self) -> Text {
 fn Item.end(self) -> Int { @place.start + @place.size * @occurs }
 
 // A record, and any others that are views of the same bytes. Items are in the order of the source.
-pub data Layout { items: List<Item> = [], obstacle: Text? = none }
+pub data Layout { items: List<Item> = [], obstacle: Text? = none, has_stated_length: Bool = false }
 
 // The item at this index is longer than COBOL allows.
 pub data TooLong { index: Int }
@@ -62,6 +62,7 @@ pub fn read(lines: [Line]) -> List<Layout> {
 fn Builder.add(edit self, entry: Entry) {
   if entry.level == entries.file_level {
     @start_layout()
+    @layouts[@layouts.size - 1].has_stated_length = entry.states_length
     @is_in_file = true
   } else if entry.level == entries.condition_level {
     @add_condition(entry)
@@ -85,7 +86,7 @@ fn Builder.start_layout(edit self) {
 
 // A copybook may hold just the inside of a record, whose level 01 is in the program.
 fn Builder.add_implied_record(edit self, first: Entry) {
-  @start_layout()
+  if not @is_in_file { @start_layout() }
   @add_item(Entry { level: 1, spans: first.spans })
   @layouts[@layouts.size - 1].items[0].spans.clear()
 }

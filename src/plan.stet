@@ -24,6 +24,7 @@ pub type Reason =
   | repeats_unevenly
   | cannot_follow
   | has_literal
+  | has_stated_length
   | no_room(missing_bytes: Int)
 
 // `item` is the index of the item that's in the way.
@@ -59,9 +60,9 @@ pub fn widen(before: Layout, request: Request) -> Layout {
 
   for index, item in before.items {
     growth = (layout.items[index].place.size - item.place.size) * item.occurs
-    if item.parent is none and growth != 0 and not request.may_grow {
-      fail Refusal { item: index, reason: :no_room(growth) }
-    }
+    if item.parent is not none or growth == 0 { continue }
+    if not request.may_grow { fail Refusal { item: index, reason: :no_room(growth) } }
+    if before.has_stated_length { fail Refusal { item: index, reason: :has_stated_length } }
   }
 
   layout

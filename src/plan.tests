@@ -160,3 +160,11 @@ test "a shorter record of the same file keeps its own length" {
   expect pictures(code, 6) fails Refusal { item: 0, reason: :no_room(2) }
   expect grown(code, 6) == "9(6) X(9) X"
 }
+
+test "a record can't outgrow the length that its file states" {
+  record = "01 A. 05 NO PIC 9(4). 05 PIC X."
+  clause = each("RECORD CONTAINS 5 CHARACTERS", "RECORD 5", "RECORD IS VARYING")
+  expect grown("FD F {clause}.\n{record}", 6) fails Refusal { reason: :has_stated_length, .. }
+  expect grown("FD F {clause}.\n{record}", 5) == "9(5) X(0)"
+  expect grown("FD F LABEL RECORD IS STANDARD.\n{record}", 6) == "9(6) X(0)"
+}

@@ -21,3 +21,37 @@ test "a file with no layouts stays as it is" {
   file = each("", "\n", "      * NOTHING")
   expect widen(file, Request { names: ["NO"], positions: 4 }).file == file.bytes
 }
+
+const example: [u8] = embed "../examples/customer.cpy"
+
+// Bytes that mean something in a copybook, and so lead further than random ones.
+const marks = " \n.,()'*>-0169XSV"
+
+fn expect_survives(file: [u8], may_grow: Bool) {
+  request = Request { names: ["CUST-NO"], positions: 25, may_grow }
+  done = widen(file, request) catch _ { return }  // It may be unreadable.
+  expect (done.file != file) == done.outcomes.any(outcome => outcome is :widened(_))
+  expect widen(done.file, request).file == done.file
+}
+
+test "a damaged copybook is widened once or left alone, and never a crash" (
+  changes: [(u16, u8); 3],
+  is_any_byte: Bool,
+) {
+  var file = copy example
+  for (at, byte) in changes {
+    file[Int(at) % file.size] = if is_any_byte { byte } else { marks[Int(byte) % marks.size] }
+    expect_survives(file, may_grow: true)
+  }
+}
+
+test "the same goes for any one mark in any column" {
+  set_time_limit(120s)
+  for at in 0..example.size {
+    for mark in marks.bytes {
+      var file = copy example
+      file[at] = mark
+      expect_survives(file, may_grow: false)
+    }
+  }
+}

@@ -1,0 +1,29 @@
+#!/bin/sh
+# Runs the built program, $PROGRAM, on hundreds of copybooks and on the longest possible record.
+set -eu
+
+awk 'BEGIN {
+  for (n = 1; n <= 500; n++) {
+    file = "layout" n ".cpy"
+    print "       01 RAW PIC X(4018)." > file
+    print "       01 R REDEFINES RAW." > file
+    print "       05 CUST-NO PIC 9(8)." > file
+    for (i = 0; i < 400; i++) print "       05 F" i " PIC X(10). *> POS " 9 + 10 * i > file
+    print "       05 FILLER PIC X(10)." > file
+    close(file)
+  }
+}'
+"$PROGRAM" CUST-NO 12 layout*.cpy > out
+grep -qx '500 layouts widened' out
+test "$(grep -c '^  moved ' out)" = 200000
+grep -q 'F399 PIC X(10). \*> POS 4003$' layout500.cpy
+
+cat > longest.cpy <<END
+       01 R.
+       05 T OCCURS 50000000.
+       10 CUST-NO PIC 9(8).
+       05 FILLER PIC X(599999999).
+END
+"$PROGRAM" CUST-NO 12 longest.cpy > out
+grep -q 'keeps its 999,999,999 bytes' out
+grep -q 'FILLER PIC X(399999999)' longest.cpy

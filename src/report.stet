@@ -22,7 +22,7 @@ pub fn describe(file_name: Str, before: Layout, outcome: Outcome, request: Reque
       if was == now {
         "keeps its {was.with_noun("byte", "bytes")}"
       } else {
-        "grows from {was} to {now} bytes"
+        "grows from {was.with_commas()} to {now.with_commas()} bytes"
       }
     }
   }
@@ -94,7 +94,7 @@ fn verb(was: Item, now: Item, is_target: Bool, holds_target: Bool) -> Text? {
     return "moved"
   }
 
-  if holds_target and was.name is not none { "refilled" } else { none }
+  if holds_target and was.name is not none { "affected" } else { none }
 }
 
 fn positions(place: Place) -> Text { "{place.start + 1}-{place.end()}" }

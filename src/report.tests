@@ -20,7 +20,7 @@ test "everything that changed is listed, and nothing else" {
     """
   expect report_on(code) == """
     a.cpy: R keeps its 14 bytes
-      refilled  RAW     line 3  2-13   -> 2-13   NO is in it
+      affected  RAW     line 3  2-13   -> 2-13   NO is in it
       widened   NO      line 5  2-5    -> 2-7    9(4) -> 9(6)
       removed   FILLER  line 6  6-6
       moved     NAME    line 7  7-10   -> 8-11

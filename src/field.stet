@@ -126,8 +126,27 @@ fn size_of(form: Form, positions: Count, has_sign_byte: Bool) -> Int {
 // Whether each byte is one position, with no sign or decimal point to give some a special meaning.
 pub fn Field.is_plain(self) -> Bool { @form is :text | :zoned and @number == Number {} }
 
+// A packed number has two digits in a byte, less one for its sign.
+spec fn can_hold(form: Form, bytes: Int, positions: Int) -> Bool {
+  match form {
+    :packed => positions <= 2 * bytes - 1
+    :binary => (bytes == 2 and positions <= 4)
+      or (bytes == 4 and positions <= 9)
+      or (bytes == 8 and positions <= 18)
+    :text | :zoned | :other => positions <= bytes
+  }
+}
+
 // Returns the field with another number of positions, or none if its form can't have that many.
 pub fn Field.resized(self, positions: Int) -> Field? {
+  // It keeps its form, sign and decimals, and has the bytes for all of its positions.
+  claim if result is some(new) {
+    new.positions == positions
+      and new.form == @form
+      and new.number == @number
+      and can_hold(new.form, new.bytes, positions + @number.decimals)
+  }
+
   if @form is :other or not (0 <= positions <= @form.max_positions - @number.decimals) {
     return none
   }

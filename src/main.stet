@@ -9,7 +9,7 @@ import ./report
 import ./source { Unreadable }
 import ./widening { Outcome, Widening }
 
-// With the claim on `widen_file`, this says that a dry run changes no file.
+// With the claim on `run`, this says that a dry run changes no file.
 claim never uses files except [files.read, widen_in_place]
 
 // Widens a field in COBOL copybooks, in place, and lists every field that moved.
@@ -80,8 +80,6 @@ fn widen_in_place(path: Path, request: Request) -> Widening {
 
 // The report comes after the save, so that it never tells of a change that wasn't made.
 fn widen_file(file: cli.File, request: Request, is_dry_run: Bool, edit tally: Tally) {
-  claim if is_dry_run { widen_in_place never called }
-
   done = if is_dry_run {
     widening.widen(io.read(file.path()), request)
   } else {
@@ -102,8 +100,9 @@ fn widen_file(file: cli.File, request: Request, is_dry_run: Bool, edit tally: Ta
   }
 }
 
-fn main() -> u8 {
-  options = cli.read<Options>("widen") catch e { return cli.report(e) }
+fn run(options: Options) -> u8 {
+  claim if options.dry_run { widen_in_place never called }
+
   names = plan.parse_names(options.field)
     else return cli.report(cli.invalid("widen", "FIELD has to be a name, or \"NAME OF GROUP\""))
   request = Request { names, positions: options.size, may_grow: options.grow }
@@ -123,4 +122,9 @@ fn main() -> u8 {
 
   Console.print(tally.summary(options.dry_run))
   tally.exit_code()
+}
+
+fn main() -> u8 {
+  options = cli.read<Options>("widen") catch e { return cli.report(e) }
+  run(options)
 }

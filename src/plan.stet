@@ -47,6 +47,15 @@ pub fn parse_names(text: Str) -> Names? {
 // Widens every field of that name that's narrower than was asked. The items keep their indexes,
 // so filler that's used up stays, with a size of 0.
 pub fn widen(before: Layout, request: Request) -> Layout {
+  // Without permission to grow, every record keeps its exact length.
+  claim if succeeds and not request.may_grow {
+    every i in 0..before.items.size {
+      if before.items[i].parent is none {
+        result.items.get(i)?.place.size == before.items[i].place.size
+      }
+    }
+  }
+
   var layout = copy before
   for target in before.find_named(request.names) {
     narrow = layout.items[target].field else fail Refusal { item: target, reason: :is_group }
@@ -59,9 +68,12 @@ pub fn widen(before: Layout, request: Request) -> Layout {
   }
 
   for index, item in before.items {
-    growth = (layout.items[index].place.size - item.place.size) * item.occurs
+    growth = layout.items[index].place.size - item.place.size
     if item.parent is not none or growth == 0 { continue }
-    if not request.may_grow { fail Refusal { item: index, reason: :no_room(growth) } }
+    if not request.may_grow {
+      fail Refusal { item: index, reason: :no_room(growth * item.occurs) }
+    }
+
     if before.has_stated_length { fail Refusal { item: index, reason: :has_stated_length } }
   }
 
@@ -104,8 +116,10 @@ fn widen_one(before: Layout, target_index: Int, wide: Field) -> Layout {
 fn borrow(stretches: [Place], need: Count) -> List<Place> {
   offers = stretches.map(stretch => Offer { size: stretch.size, times: stretch.count() })
   var removals = List<Place>()
-  for index, size in share.choose(offers, need) {
-    if size > 0 { removals.push(Place { ..stretches[index], size }) }
+  for index, taken in share.choose(offers, need) {
+    if taken.size > 0 {
+      removals.push(Place { ..stretches[index], size: taken.size })
+    }
   }
 
   removals

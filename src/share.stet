@@ -5,34 +5,52 @@ import ./field { Count }
 pub data Offer { size: Count, times: Times }
 pub type Times = Int where 1 <= it <= field.max_bytes
 
-// Returns the bytes to take from each offer, to come as close to the need as is possible without
+spec fn is_within(offers: [Offer], taken: [Offer]) -> Bool {
+  taken.size == offers.size and every i in 0..offers.size {
+    taken[i].size <= offers[i].size and taken[i].times == offers[i].times
+  }
+}
+
+spec fn bytes_in(offers: [Offer]) -> Int { offers.sum(offer => offer.size * offer.times) }
+
+// Returns the part to take of each offer, to come as close to the need as is possible without
 // passing it. Earlier offers are preferred.
-pub fn choose(offers: [Offer], need: Count) -> List<Int> {
-  var taken = List<Int>(), left: Int = need
+pub fn choose(offers: [Offer], need: Count) -> List<Offer> {
+  // No filler gives more than it has, and together they give no more than is needed.
+  claim is_within(offers, result) and bytes_in(result) <= need
+
+  var taken = List<Offer>(), left: Int = need
   for offer in offers {
-    bytes = min(offer.size, left / offer.times)
-    taken.push(bytes)
-    left -= bytes * offer.times
+    invariant left >= 0 and bytes_in(taken) + left == need
+
+    size = min(offer.size, left / offer.times)
+    taken.push(Offer { ..offer, size })
+    left -= size * offer.times
   }
 
-  is_all_taken = every i in 0..offers.size { taken[i] == offers[i].size }
-  if left == 0 or is_all_taken { taken } else { search(offers, need) }
+  if left == 0 or taken == offers { taken } else { search(offers, need) }
 }
 
 // Taking the most from each in turn can leave a remainder that no later table divides.
-fn search(offers: [Offer], need: Count) -> List<Int> {
+fn search(offers: [Offer], need: Count) -> List<Offer> {
+  claim is_within(offers, result) and bytes_in(result) <= need
+
   fewest = fewest_offers(offers, need)
   var left = fewest.find_last_where(count => count is not none) else panic("0 takes no offers")
-  var taken = List.filled(offers.size, 0)
+  var taken = offers.map(offer => Offer { ..offer, size: 0 })
   for index, offer in reverse offers {
-    var bytes = 0
+    invariant left >= 0 and bytes_in(taken) + left <= need
+
+    var size = 0
     while not (fewest[left] is some(count) and count <= index) {
-      if bytes == offer.size or left < offer.times { panic("this total can be made") }
-      bytes += 1
+      invariant left >= 0 and size >= 0 and bytes_in(taken) + size * offer.times + left <= need
+
+      if size == offer.size or left < offer.times { panic("this total can be made") }
+      size += 1
       left -= offer.times
     }
 
-    taken[index] = bytes
+    taken[index] = Offer { ..offer, size }
   }
 
   taken

@@ -1,20 +1,20 @@
-fn offers_of(pairs: [(Int, Int)]) -> List<Offer> {
-  pairs.map(((size, times)) => Offer { size, times })
+fn sizes_taken(pairs: [(Int, Int)], need: Count) -> List<Int> {
+  choose(pairs.map(((size, times)) => Offer { size, times }), need).map(taken => taken.size)
 }
 
 test "the nearest filler goes first" {
-  expect choose(offers_of([(3, 1), (9, 1), (9, 1)]), 4) == [3, 1, 0]
-  expect choose(offers_of([(3, 1)]), 4) == [3] and choose([], 4).is_empty()
+  expect sizes_taken([(3, 1), (9, 1), (9, 1)], 4) == [3, 1, 0]
+  expect sizes_taken([(3, 1)], 4) == [3] and sizes_taken([], 4).is_empty()
 }
 
 test "a table gives a byte from each repetition, and never too many" {
-  expect choose(offers_of([(5, 3), (9, 1)]), 4) == [1, 1]
-  expect choose(offers_of([(5, 3)]), 4) == [1]
+  expect sizes_taken([(5, 3), (9, 1)], 4) == [1, 1]
+  expect sizes_taken([(5, 3)], 4) == [1]
 }
 
 test "near filler is passed over if only that makes the sum come out" {
-  expect choose(offers_of([(3, 1), (2, 2)]), 4) == [2, 1]
-  expect choose(offers_of([(1, 2), (1, 3)]), 3) == [0, 1]
+  expect sizes_taken([(3, 1), (2, 2)], 4) == [2, 1]
+  expect sizes_taken([(1, 2), (1, 3)], 3) == [0, 1]
 }
 
 type Small = Int where 1 <= it <= 6
@@ -30,7 +30,7 @@ test "no other choice comes closer" (pairs: [(Small, Small); 4], need: Need) {
   }
 
   var total = 0
-  for index, bytes in choose(offers, need) {
+  for index, bytes in sizes_taken(offers.map(offer => (Int(offer.size), Int(offer.times))), need) {
     expect 0 <= bytes <= offers[index].size
     total += bytes * offers[index].times
   }

@@ -60,6 +60,15 @@ pub fn Line.is_comment(self) -> Bool { @indicator() is '*' | '/' | 'D' | 'd' }
 pub fn Line.with_body(self, body: [u8]) -> Line {
   require body.size <= body_width
 
+  // The sequence number, the indicator and the tag keep their columns.
+  claim every i in 0..@text.size {
+    if i < 7 or i >= 72 { result.text.get(i) == @text[i] }
+  }
+
+  // The body is in columns 8 to 72, and nothing new is past them.
+  claim every i in 0..body.size { result.text.get(7 + i) == body[i] }
+  claim result.text.size <= max(72, @text.size)
+
   var text = padded(@columns(0, body_start), body_start)
   text.extend(body)
   if @text.size > body_end or @text.last() == ' ' { text = padded(text, min(@text.size, body_end)) }

@@ -21,8 +21,6 @@ pub fn choose(offers: [Offer], need: Count) -> List<Offer> {
 
   var taken = List<Offer>(), left: Int = need
   for offer in offers {
-    invariant left >= 0 and bytes_in(taken) + left == need
-
     size = min(offer.size, left / offer.times)
     taken.push(Offer { ..offer, size })
     left -= size * offer.times

@@ -29,13 +29,12 @@ pub fn comment(line: Line) -> [u8] { line.body()[code_size(line)..].trim_end() }
 pub fn read(lines: [Line]) -> List<Token> {
   var tokens = List<Token>()
   for number, line in lines {
-    if line.is_comment() { continue }
-
     code = line.body()[..code_size(line)]
     if line.text.first_items(source.body_start + code.size).has('\t') {
       fail Unreadable { line: number, reason: "a tab hides which columns the code is in" }
     }
 
+    if line.is_comment() { continue }
     if line.indicator() is not ' ' | '-' {
       fail Unreadable { line: number, reason: "column 7 isn't that of fixed-format COBOL" }
     }

@@ -25,6 +25,12 @@ test "a token knows its columns" {
 }
 
 test "lines whose columns or words can't be trusted are refused" {
-  line = each("\t05 A PIC X.", "       05\tA.", "01 CUSTOMER.", "      -    MER-NO PIC X.")
+  line = each(
+    "\t05 A PIC X.",
+    "\t05 ADDR PIC X.",
+    "       05\tA.",
+    "01 CUSTOMER.",
+    "      -    MER-NO PIC X.",
+  )
   expect texts("\n{line}") fails Unreadable { line: 1, .. }
 }

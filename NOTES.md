@@ -2,12 +2,50 @@
 
 ## Open questions
 - **What language are the layouts in?** SPEC.md doesn't name one. Nested fields, repeat counts, filler, alternate views and fixed columns describe COBOL copybooks, so that's what is read, with the field sizes of IBM's mainframe compiler.
+- **Is filler spare if a text field in another view covers it?** With `BODY PIC X(100)` redefined by some fields and filler it usually is, but a view may also use filler to skip the rest of a key, and the two look alike. It's taken only if that text field holds the widened field too, and the report then lists the text field.
+- **May a later named group get shorter by giving up its own filler?** It may, nearest first, and the report says that it shrank.
+- **Are a copybook's level-01 records views of one another?** Only if one redefines another, or they follow an FD or SD in the same copybook. Otherwise each is a layout of its own, which is widened or refused by itself. An FD in the program that copies them can't be seen.
+- **What does an offset comment look like?** SPEC.md gives no form, so the usual ones are recognized, as below.
 
 ## Rules that must always hold
 1. A record keeps its exact length unless I permit growth, counting every repetition of a repeated group.
 2. Only filler shrinks. No field that holds data loses a byte or a digit, in any view.
 3. Fields that shared bytes still share the same bytes, and fields that didn't still don't.
 4. A layout that can't be widened safely, as when another view cuts across the field, stays exactly as it was, and I'm told why.
-5. Code stays within columns 8 to 72, and sequence numbers, tags and unrelated lines stay as they were.
-6. Every field that moved is reported, and its offset comments say where it is now.
+5. Code stays within columns 8 to 72, and sequence numbers, unrelated lines and tags that aren't offsets stay as they were.
+6. Every field that moved is reported, and its offset comments say where it is now, or I'm told to check them.
 7. A file is either its old self or wholly rewritten, and a dry run changes nothing.
+
+## Other rules
+**The field**
+- Every field of the name is widened, in any letter case. If one in a layout can't be, none in that layout is.
+- It has to be plain text or a displayed, packed or binary number. Groups, and edited, mixed, scaled, double-byte and floating-point fields are refused.
+- IBM's limits apply: 18 digits for binary, 31 for other numbers, 50 characters for a picture and 999,999,999 bytes for a record.
+- The field's own `VALUE` and conditions stay as they're written.
+
+**Filler**
+- Only an unnamed item or `FILLER` with a plain text or unsigned whole-number picture is filler. A name such as `RESERVED` isn't, nor are the bytes past the end of a short view.
+- Filler isn't spare if it has a condition, if it or a group around it has a value other than spaces, zeros or the like, or if its group has nothing else.
+- A byte is spare only if it's after the field and no view has data there, apart from text that holds the field too. Filler under a table of another shape isn't taken.
+- The nearest filler goes first, unless only another choice makes the sum come out. Repeated filler gives the same from every repetition, and repeat counts never change.
+- Filler that's used up is deleted, with its lines.
+- With `--grow`, filler is still used first. A record whose FD states a length never grows.
+- Each level-01 view keeps its own length.
+
+**Views**
+- In another view, filler or text that holds the field grows with it. So does a number of the same usage on exactly the same bytes, and an unsigned whole displayed number that holds a displayed field.
+- The layout is refused if any other field holds it, if a field has just a part of it, if a table's repetitions don't hold it alike, or if a value spells it out among other bytes.
+
+**Offset comments**
+- They may be after `*>`, on a comment line above or below the entry, or in columns 73 to 80.
+- The forms are `POS 9-16`, `POS 9`, `OFFSET 8`, `LEN 8`, `RECORD LENGTH 80`, `8 BYTES`, `009-016`, a comment that's one number, and close variants. Leading zeros are kept.
+- `OFFSET` counts from 0 and the rest from 1, unless more of the file's comments fit the other way.
+- A number is changed only if it was right for the old layout. But in a widened layout, a wrong `POS` or `OFFSET` is corrected if it's beside its entry and the comment has no other words.
+- The report points out a comment that was corrected, doesn't match or has no room. That doesn't affect the exit code.
+
+**The source**
+- A column is one byte. Any encoding that extends ASCII will do, and line ends are kept. EBCDIC has to be converted first.
+- Code or a `*>` comment that would pass column 72 goes on a new line, with no sequence number or tag.
+- A copybook without a level 01 is one record. Debugging lines count as comments.
+- A layout with `SYNCHRONIZED` or `OCCURS DEPENDING ON` is refused.
+- A file with tabs in its code, a continued word, `COPY` or anything else that isn't a data entry fails, whether or not it has the field.

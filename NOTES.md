@@ -26,7 +26,7 @@
 **Filler**
 - Only an unnamed item or `FILLER` with a plain text or unsigned whole-number picture is filler. A name such as `RESERVED` isn't, nor are the bytes past the end of a short view.
 - Filler isn't spare if it has a condition, if it or a group around it has a value other than spaces, zeros or the like, or if its group has nothing else.
-- A byte is spare only if it's after the field and no view has data there, apart from text that holds the field too. Filler under a table of another shape isn't taken.
+- A byte is spare only if it's after the field and no view has data there, apart from text that holds the field too. If the field repeats, that text has to hold each repetition that the byte would go to: those in its own repetition of any table that they share. Filler under a table of another shape isn't taken.
 - The nearest filler goes first, unless only another choice makes the sum come out. Repeated filler gives the same from every repetition, and repeat counts never change.
 - Filler that's used up is deleted, with its lines.
 - With `--grow`, filler is still used first. A record whose FD states a length never grows.

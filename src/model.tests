@@ -1,7 +1,7 @@
 // Widens random layouts, and judges the new text by a plain model that spells out every repetition.
 // The model uses none of the program's code.
 import random
-import ./plan { Request }
+import ./plan { Reason, Request }
 import ./report
 import ./widening
 
@@ -19,15 +19,22 @@ data Node {
   members: List<Node> = [],
 }
 
-// One repetition of one item.
-data Cell { id: Int, kind: Kind, is_target: Bool, start: Int, end: Int }
+// A table that's in another one is a different table in each of that one's repetitions.
+data Table { start: Int, stride: Int, count: Int }
+
+fn Table.repetition_at(self, offset: Int) -> Int { (offset - @start) / @stride }
+
+// One repetition of one item. Its tables are listed from the outermost.
+data Cell { id: Int, kind: Kind, is_target: Bool, start: Int, end: Int, tables: List<Table> = [] }
 
 fn Cell.is_data(self) -> Bool { @kind is :text | :digits | :packed }
+fn Cell.has(self, offset: Int) -> Bool { @start <= offset < @end }
 fn Cell.overlaps(self, other: Cell) -> Bool { @start < other.end and other.start < @end }
 fn Cell.holds(self, other: Cell) -> Bool { @start <= other.start and other.end <= @end }
 
 // Adds the cells of all of a node's repetitions, and returns where they end.
 fn spell_out(node: Node, from: Int, edit cells: List<Cell>) -> Int {
+  first = cells.size
   var start = from
   for _ in 0..node.occurs {
     var end = start + if node.kind is :packed { node.positions / 2 + 1 } else { node.positions }
@@ -39,6 +46,11 @@ fn spell_out(node: Node, from: Int, edit cells: List<Cell>) -> Int {
 
     cells.push(Cell { id: node.id, kind: node.kind, is_target: node.is_target, start, end })
     start = end
+  }
+
+  if node.occurs > 1 {
+    own = Table { start: from, stride: (start - from) / node.occurs, count: node.occurs }
+    for i in first..cells.size { cells[i].tables.insert(0, own) }
   }
 
   start
@@ -69,10 +81,10 @@ fn random_node(edit rng: random.Rng, shape: Shape, depth: Int) -> Node {
     member = random_node(edit rng, shape, depth + 1)
     members.push(member)
     while shape.has_views and member.kind is not :filler and rng.below(3) == 0 {
-      view = if rng.below(4) == 0 {
-        random_node(edit rng, shape, depth + 1)
-      } else {
-        blur(edit rng, member)
+      view = match rng.below(4) {
+        0 => random_node(edit rng, shape, depth + 1)
+        1 => slice(edit rng, member, shape)
+        else => blur(edit rng, member)
       }
 
       members.push(Node { ..view, is_view: true })
@@ -105,6 +117,26 @@ fn blur(edit rng: random.Rng, node: Node) -> Node {
   occurs = if rng.below(2) == 0 { node.occurs } else { 1 }
   bytes = cells_of(node).last()?.end else panic("it has one")
   Node { kind: if rng.below(3) == 0 { :text } else { :filler }, positions: bytes / occurs, occurs }
+}
+
+// Makes a view that cuts the same bytes into pieces where fields end, with no regard for groups or
+// repetitions. It may be a table of another shape.
+fn slice(edit rng: random.Rng, node: Node, shape: Shape) -> Node {
+  ends = Set.of(cells_of(node).map(cell => cell.end)).keys().sorted()
+  bytes = ends[ends.size - 1]
+  times = 2 + rng.below(3)
+  occurs = if shape.has_tables and bytes % times == 0 { times } else { 1 }
+  var members = List<Node>(), start = 0
+  for end in ends.filter(end => end < bytes / occurs) + [bytes / occurs] {
+    if end < bytes / occurs and rng.below(3) > 0 { continue }
+
+    kind: Kind = if rng.below(2) == 0 { :text } else { :filler }
+    members.push(Node { kind, positions: end - start })
+    start = end
+  }
+
+  if members.all(member => member.kind is :filler) { members[0].kind = :text }
+  Node { kind: :group, occurs, members }
 }
 
 fn number(edit node: Node, edit next: Int) {
@@ -181,46 +213,79 @@ fn is_cut_across(cells: [Cell]) -> Bool {
   )
 }
 
-// Says whether later filler can give exactly this many bytes, unless there are both views and
-// tables.
-fn has_room(cells: [Cell], target: Cell, need: Int, shape: Shape) -> Bool? {
-  if not shape.has_tables {
-    var spare = 0
-    for at in target.end..cells[cells.size - 1].end {
-      users = cells.filter(cell => cell.start <= at < cell.end)
-      if users.any(cell => cell.kind is :filler)
-          and users.all(cell => not cell.is_data() or (cell.kind is :text and cell.holds(target))) {
-        spare += 1
-      }
-    }
-
-    return spare >= need
+// Whether the repetitions of some field or filler would gain different numbers of bytes.
+fn is_uneven(cells: [Cell]) -> Bool {
+  targets = cells.filter(cell => cell.is_target)
+  var gains = Map<Int, Int>()
+  for cell in cells {
+    gain = targets.count(target => cell.has(target.end - 1))
+    if cell.kind is not :group and gains.get_or_insert(cell.id, gain) != gain { return true }
   }
 
-  if shape.has_views { return none }
-
-  var totals = Set.of([0])
-  for filler in cells {
-    if filler.kind is not :filler
-        or filler.start < target.end
-        or filler != first_cell(cells, filler.id) {
-      continue
-    }
-
-    times = cells.count(cell => cell.id == filler.id)
-    for total in totals.keys() {
-      for bytes in 0..=filler.end - filler.start {
-        if total + bytes * times <= need { totals.add(total + bytes * times) }
-      }
-    }
-  }
-
-  totals.has(need)
+  false
 }
 
-fn expect_data_is_kept(before: [Cell], after: [Cell]) {
+// The repetitions of the field that a byte of filler would go to: those in its own repetition of
+// each table that they're both in.
+fn served_by(filler: Cell, targets: [Cell]) -> List<Cell> {
+  var served = copy targets
+  for around in filler.tables {
+    if served.any(target => target.tables.has(around)) {
+      served.retain(
+        target => around.repetition_at(target.start) == around.repetition_at(filler.start)
+      )
+    }
+  }
+
+  served
+}
+
+fn is_spare(cells: [Cell], targets: [Cell], filler: Cell, offset: Int) -> Bool {
+  offset >= targets[0].end
+    and cells
+      .filter(cell => cell.has(offset))
+      .all(
+        cell => filler.tables.first_items(cell.tables.size) == cell.tables
+          and (not cell.is_data()
+            or (cell.kind is :text
+              and served_by(filler, targets).all(target => cell.holds(target))))
+      )
+}
+
+// Lists the spare bytes. Those in one list are the same byte of each repetition of some filler, and
+// can only be taken together.
+fn spare_bytes(cells: [Cell]) -> List<List<Int>> {
+  targets = cells.filter(cell => cell.is_target)
+  var spare = Set<List<Int>>()
+  for id in Set.of(cells.filter(cell => cell.kind is :filler).map(cell => cell.id)) {
+    fillers = cells.filter(cell => cell.id == id)
+    for at in 0..fillers[0].end - fillers[0].start {
+      if fillers.all(filler => is_spare(cells, targets, filler, filler.start + at)) {
+        spare.add(fillers.map(filler => filler.start + at))
+      }
+    }
+  }
+
+  spare.keys()
+}
+
+// The most bytes that filler can give without passing the need.
+fn most_room(spare: [List<Int>], need: Int) -> Int {
+  var totals = Set.of([0])
+  for bytes in spare {
+    for total in totals.keys() {
+      if total + bytes.size <= need { totals.add(total + bytes.size) }
+    }
+  }
+
+  totals.keys().max() else panic("it has 0")
+}
+
+// Cuts the record wherever data begins or ends. The pieces have to stay in order, and all that may
+// happen to one is that it's the field and grows, or that it loses spare bytes.
+fn expect_data_is_kept(before: [Cell], after: [Cell], spare: [List<Int>], gain: Int) {
   targets = before.filter(cell => cell.is_target)
-  var edges = List<(Int, Int)>()
+  var edges: List<(Int, Int)> = [(0, 0), (before[before.size - 1].end, after[after.size - 1].end)]
   for i, was in before {
     if not was.is_data() { continue }
 
@@ -235,8 +300,13 @@ fn expect_data_is_kept(before: [Cell], after: [Cell]) {
 
   edges.sort()
   for i in 1..edges.size {
-    expect edges[i - 1].1 <= edges[i].1
-    if edges[i - 1].0 == edges[i].0 { expect edges[i - 1].1 == edges[i].1 }
+    (from, to) = (edges[i - 1].0, edges[i].0)
+    growth = (edges[i].1 - edges[i - 1].1) - (to - from)
+    if targets.any(target => target.start == from and target.end == to) {
+      expect growth == gain
+    } else {
+      expect -spare.sum(bytes => bytes.count(offset => from <= offset < to)) <= growth <= 0
+    }
   }
 }
 
@@ -250,8 +320,8 @@ fn expect_moves_are_told(before: [Cell], after: [Cell], file: Str, printed: Str)
   }
 }
 
-// Returns whether the layout was widened.
-fn check_case(seed: u64, shape: Shape) -> Bool {
+// Returns why the layout was refused, if it was.
+fn check_case(seed: u64, shape: Shape) -> Reason? {
   var rng = random.new(seed), next = 0
   var record = random_node(edit rng, shape, 0)
   while cells_of(record).size > 150 { record = random_node(edit rng, shape, 0) }
@@ -269,14 +339,16 @@ fn check_case(seed: u64, shape: Shape) -> Bool {
   new_file = done.file.utf8_lossy()
 
   new_bytes = if target.kind is :packed { positions / 2 + 1 } else { positions }
-  need = (new_bytes - (target.end - target.start)) * before.count(cell => cell.is_target)
-  room = has_room(before, target, need, shape)
+  gain = new_bytes - (target.end - target.start)
+  need = gain * before.count(cell => cell.is_target)
+  spare = spare_bytes(before)
+  lack = need - most_room(spare, need)
   if done.outcomes[0] is :refused(refusal) {
     expect new_file == file
     match refusal.reason {
       :cuts_across => expect is_cut_across(before)
-      :no_room(_) => expect room != true and not request.may_grow
-      :repeats_unevenly => expect shape.has_views and shape.has_tables
+      :no_room(missing) => expect missing == lack and lack > 0 and not request.may_grow
+      :repeats_unevenly => expect is_uneven(before)
       :cannot_follow => expect before.any(
         cell => cell.kind is :digits | :packed
           and not cell.is_target
@@ -285,18 +357,18 @@ fn check_case(seed: u64, shape: Shape) -> Bool {
       else => expect target.kind is :digits | :packed and positions > 31
     }
 
-    return false
+    return refusal.reason
   }
 
-  expect not is_cut_across(before)
+  expect not is_cut_across(before) and not is_uneven(before)
   expect new_file.lines().all(line => line.size == 80) and done.notes.is_empty()
 
   read_back(edit record, new_file)
   after = cells_of(record)
   expect positions_of(record, target.id) == positions
   growth = after[after.size - 1].end - before[before.size - 1].end
-  expect growth == 0 or (growth > 0 and request.may_grow and room != true)
-  expect_data_is_kept(before, after)
+  expect growth == lack and (growth == 0 or request.may_grow)
+  expect_data_is_kept(before, after, spare, gain)
   expect_moves_are_told(
     before,
     after,
@@ -304,7 +376,7 @@ fn check_case(seed: u64, shape: Shape) -> Bool {
     report.describe("a", done.layouts[0], done.outcomes[0], request),
   )
   expect widening.widen(done.file, request).file == done.file
-  true
+  none
 }
 
 test "any layout is widened by the rules, or refused for a true reason" (seed: u64, shape: Shape) {
@@ -317,8 +389,17 @@ test "many of the model's layouts are widened, and some are refused" {
   shape = Shape { has_views: each(false, true), has_tables: each(false, true) }
   var widened = 0
   for seed in 0..200 {
-    if check_case(u64(seed), shape) { widened += 1 }
+    if check_case(u64(seed), shape) is none { widened += 1 }
   }
 
   expect 60 <= widened < 200
+}
+
+test "layouts with both views and tables are refused for each reason" {
+  set_time_limit(120s)
+  shape = Shape { has_views: true, has_tables: true }
+  reasons = List.filled_by(1500, seed => check_case(u64(seed), shape))
+  expect reasons.count(reason => reason is some(:no_room(_))) >= 100
+  expect reasons.count(reason => reason == :repeats_unevenly) >= 10
+  expect reasons.count(reason => reason == :cuts_across) >= 10
 }

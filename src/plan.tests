@@ -155,6 +155,16 @@ test "tables that repeat alike give up filler together" {
   expect pictures(code, 7) == "9(7) X(1) X(7) X X(24)"
 }
 
+test "text may hold just some repetitions of the field, each with its own filler" {
+  code = "01 R. 05 T OCCURS 3. 10 NO PIC 9(4). 10 PIC X(4).\n01 V REDEFINES R."
+  expect pictures("{code} 05 HEAD PIC X(8). 05 REST PIC X(16).", 6) == "9(6) X(2) X(8) X(16)"
+
+  // REST has two bytes of the first repetition's filler, but not its field.
+  split = "{code} 05 HEAD PIC X(6). 05 REST PIC X(18)."
+  expect pictures(split, 6) == "9(6) X(2) X(6) X(18)"
+  expect pictures(split, 7) fails Refusal { reason: :no_room(3), .. }
+}
+
 test "a shorter record of the same file keeps its own length" {
   code = "FD F. 01 A. 05 NO PIC 9(4). 01 B. 05 PIC X(9). 05 C PIC X."
   expect pictures(code, 6) fails Refusal { item: 0, reason: :no_room(2) }

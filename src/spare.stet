@@ -16,21 +16,21 @@ pub fn find(layout: Layout, is_filler: [Bool], target: Place, limit: Int) -> Lis
     mark(Range { from: limit, to: field.max_bytes }, own.repeats, edit used)
     for other_index, other in layout.items {
       stored = other.field else continue
-      reach = other.place.reach_beside(own)
+      var reach = other.place.reach_beside(own)
       if not reach.overlaps(own.reach_beside(other.place)) { continue }
 
       // Bytes can only leave a table from every repetition, so its own filler has to offer them.
       // Where two fillers repeat alike, the first one does.
       own_repeats = own.repeats_without(other.place)
-      is_in_the_way = if not other.place.repeats_without(own).is_empty() {
-        true
-      } else if is_filler[other_index] {
-        own_repeats.is_empty() and other_index < index
-      } else {
-        not (stored.form is :text and holds_whole(other.place, target))
+      if other.place.repeats_without(own).is_empty() {
+        if is_filler[other_index] {
+          if other_index >= index or not own_repeats.is_empty() { continue }
+        } else if stored.form is :text {
+          reach.to = min(reach.to, start_of_room(other.place, own, target))
+        }
       }
 
-      if is_in_the_way { mark(reach, own_repeats, edit used) }
+      mark(reach, own_repeats, edit used)
     }
 
     stretches.append(unused_parts(own, used))
@@ -40,12 +40,21 @@ pub fn find(layout: Layout, is_filler: [Bool], target: Place, limit: Int) -> Lis
   stretches
 }
 
-// Text that holds the target gains at least as many bytes as any filler under it gives up.
-fn holds_whole(holder: Place, target: Place) -> Bool {
-  reach = target.reach_beside(holder)
-  holder.repeats_without(target).is_empty()
-    and holder.start <= reach.from
-    and reach.to <= holder.end()
+// Returns the offset from which this filler may be taken from under a text field. Filler serves the
+// targets in its own repetition of the tables that it shares with them. Text that holds all of
+// those gains at least as many bytes as it gives up.
+fn start_of_room(text: Place, filler: Place, target: Place) -> Int {
+  reach = target.reach_beside(filler)
+  served = Place {
+    start: reach.from,
+    size: reach.to - reach.from,
+    repeats: target.repeats[..target.repeats.size - target.repeats_without(filler).size],
+  }
+
+  begun = served.bytes_before(text.start).ceil_div(served.size)
+  if begun == served.count() or not text.repeats_without(target).is_empty() { return text.end() }
+
+  served.start + place.distance_of(begun, served.repeats)
 }
 
 // Records a range as used, after moving each part of it into the first repetition of these tables.

@@ -56,10 +56,10 @@ fn spell_out(node: Node, from: Int, edit cells: List<Cell>) -> Int {
   start
 }
 
-// The last cell is the record's.
-fn cells_of(record: Node) -> List<Cell> {
+// The last cell is the node's own.
+fn cells_of(node: Node) -> List<Cell> {
   var cells = List<Cell>()
-  _ = spell_out(record, 0, edit cells)
+  _ = spell_out(node, 0, edit cells)
   cells
 }
 
@@ -67,7 +67,21 @@ fn first_cell(cells: [Cell], id: Int) -> Cell {
   cells.first_where(cell => cell.id == id) else panic("it has one")
 }
 
-data Shape { has_views: Bool, has_tables: Bool }
+data Shape { has_views: Bool, has_tables: Bool, has_records: Bool }
+
+// A layout is a group that isn't written, whose members are its level-01 records.
+fn random_layout(edit rng: random.Rng, shape: Shape) -> Node {
+  first = random_node(edit rng, shape, 0)
+  var records: List<Node> = [first]
+  while shape.has_records and (records.size == 1 or rng.below(3) == 0) {
+    view = random_view(edit rng, first, shape, 0)
+    record = if view.occurs == 1 { view } else { Node { kind: :group, members: [view] } }
+    records.push(Node { ..record, is_view: true })
+  }
+
+  layout = Node { kind: :group, members: records }
+  if cells_of(layout).size <= 150 { layout } else { random_layout(edit rng, shape) }
+}
 
 fn random_node(edit rng: random.Rng, shape: Shape, depth: Int) -> Node {
   occurs = if shape.has_tables and depth > 0 and rng.below(5) == 0 { 2 + rng.below(2) } else { 1 }
@@ -81,17 +95,19 @@ fn random_node(edit rng: random.Rng, shape: Shape, depth: Int) -> Node {
     member = random_node(edit rng, shape, depth + 1)
     members.push(member)
     while shape.has_views and member.kind is not :filler and rng.below(3) == 0 {
-      view = match rng.below(4) {
-        0 => random_node(edit rng, shape, depth + 1)
-        1 => slice(edit rng, member, shape)
-        else => blur(edit rng, member)
-      }
-
-      members.push(Node { ..view, is_view: true })
+      members.push(Node { ..random_view(edit rng, member, shape, depth + 1), is_view: true })
     }
   }
 
   Node { kind: :group, occurs, members: with_data(members) }
+}
+
+fn random_view(edit rng: random.Rng, base: Node, shape: Shape, depth: Int) -> Node {
+  match rng.below(4) {
+    0 => random_node(edit rng, shape, depth)
+    1 => slice(edit rng, base, shape)
+    else => blur(edit rng, base)
+  }
 }
 
 // The filler of a group that has nothing else isn't spare, and plain tests cover that.
@@ -120,10 +136,10 @@ fn blur(edit rng: random.Rng, node: Node) -> Node {
 }
 
 // Makes a view that cuts the same bytes into pieces where fields end, with no regard for groups or
-// repetitions. It may be a table of another shape.
+// repetitions. It may stop short, or be a table of another shape.
 fn slice(edit rng: random.Rng, node: Node, shape: Shape) -> Node {
   ends = Set.of(cells_of(node).map(cell => cell.end)).keys().sorted()
-  bytes = ends[ends.size - 1]
+  bytes = ends[if rng.below(3) == 0 { rng.below(ends.size) } else { ends.size - 1 }]
   times = 2 + rng.below(3)
   occurs = if shape.has_tables and bytes % times == 0 { times } else { 1 }
   var members = List<Node>(), start = 0
@@ -155,6 +171,18 @@ fn Node.name(self) -> Text {
 }
 
 fn tag_of(id: Int) -> Text { "ID{id.zero_pad(6)}" }
+
+// The records are views of one another either by REDEFINES, or by being those of one file.
+fn write_layout(layout: Node, is_file: Bool) -> Text {
+  cells = cells_of(layout)
+  var file = (if is_file { "000000 FD F." } else { "000000* A LAYOUT" }).pad_end(80) + "\n"
+  for record in layout.members {
+    base = layout.members[0].name()
+    write(Node { ..record, is_view: record.is_view and not is_file }, 1, base, cells, edit file)
+  }
+
+  file
+}
 
 // Some entries end at column 72, so that they have to be wrapped.
 fn write(node: Node, level: Int, base: Str, cells: [Cell], edit file: Text) {
@@ -269,16 +297,25 @@ fn spare_bytes(cells: [Cell]) -> List<List<Int>> {
   spare.keys()
 }
 
-// The most bytes that filler can give without passing the need.
-fn most_room(spare: [List<Int>], need: Int) -> Int {
-  var totals = Set.of([0])
+// Tries every choice of spare bytes that makes no record shorter. For each, lists how much the
+// records would grow.
+fn possible_growths(
+  records: [Cell],
+  targets: [Cell],
+  spare: [List<Int>],
+  gain: Int,
+) -> Set<List<Int>> {
+  var growths =
+    Set.of([records.map(record => gain * targets.count(target => record.has(target.end - 1)))])
   for bytes in spare {
-    for total in totals.keys() {
-      if total + bytes.size <= need { totals.add(total + bytes.size) }
+    losses = records.map(record => bytes.count(offset => record.has(offset)))
+    for growth in growths.keys() {
+      less = List.filled_by(records.size, i => growth[i] - losses[i])
+      if less.all(each => each >= 0) { growths.add(less) }
     }
   }
 
-  totals.keys().max() else panic("it has 0")
+  growths
 }
 
 // Cuts the record wherever data begins or ends. The pieces have to stay in order, and all that may
@@ -311,7 +348,7 @@ fn expect_data_is_kept(before: [Cell], after: [Cell], spare: [List<Int>], gain: 
 }
 
 fn expect_moves_are_told(before: [Cell], after: [Cell], file: Str, printed: Str) {
-  for id in Set.of(before.map(cell => cell.id)) {
+  for id in 1..=(before.map(cell => cell.id).max() else 0) {
     has_changed = any i in 0..before.size { before[i].id == id and before[i] != after[i] }
     if has_changed { expect printed.contains("line {id + 1} ") }
     if entry_text(file, id) is some(text) {
@@ -323,31 +360,33 @@ fn expect_moves_are_told(before: [Cell], after: [Cell], file: Str, printed: Str)
 // Returns why the layout was refused, if it was.
 fn check_case(seed: u64, shape: Shape) -> Reason? {
   var rng = random.new(seed), next = 0
-  var record = random_node(edit rng, shape, 0)
-  while cells_of(record).size > 150 { record = random_node(edit rng, shape, 0) }
-  number(edit record, edit next)
-  fields = cells_of(record).filter(cell => cell.is_data())
+  var layout = random_layout(edit rng, shape)
+  number(edit layout, edit next)
+  fields = cells_of(layout).filter(cell => cell.is_data())
   target = first_cell(fields, fields[rng.below(fields.size)].id)
-  choose_target(edit record, target.id)
+  choose_target(edit layout, target.id)
 
-  before = cells_of(record)
-  var file = ""
-  write(record, 1, "", before, edit file)
-  positions = positions_of(record, target.id) + 1 + rng.below(8)
+  before = cells_of(layout)
+  file = write_layout(layout, is_file: rng.below(2) == 0)
+  positions = positions_of(layout, target.id) + 1 + rng.below(8)
   request = Request { names: ["NO"], positions, may_grow: rng.below(3) == 0 }
   done = widening.widen(file, request)
   new_file = done.file.utf8_lossy()
 
   new_bytes = if target.kind is :packed { positions / 2 + 1 } else { positions }
   gain = new_bytes - (target.end - target.start)
-  need = gain * before.count(cell => cell.is_target)
   spare = spare_bytes(before)
-  lack = need - most_room(spare, need)
+  records = layout.members.map(record => first_cell(before, record.id))
+  growths = possible_growths(records, before.filter(cell => cell.is_target), spare, gain)
+  least = growths.keys().min_by(growth => growth.sum()) else panic("taking nothing is a choice")
   if done.outcomes[0] is :refused(refusal) {
     expect new_file == file
     match refusal.reason {
       :cuts_across => expect is_cut_across(before)
-      :no_room(missing) => expect missing == lack and lack > 0 and not request.may_grow
+      :no_room(missing) => {
+        expect least.sum() > 0 and not request.may_grow
+        if records.size == 1 { expect missing == least[0] }
+      }
       :repeats_unevenly => expect is_uneven(before)
       :cannot_follow => expect before.any(
         cell => cell.kind is :digits | :packed
@@ -363,11 +402,12 @@ fn check_case(seed: u64, shape: Shape) -> Reason? {
   expect not is_cut_across(before) and not is_uneven(before)
   expect new_file.lines().all(line => line.size == 80) and done.notes.is_empty()
 
-  read_back(edit record, new_file)
-  after = cells_of(record)
-  expect positions_of(record, target.id) == positions
-  growth = after[after.size - 1].end - before[before.size - 1].end
-  expect growth == lack and (growth == 0 or request.may_grow)
+  read_back(edit layout, new_file)
+  after = cells_of(layout)
+  expect positions_of(layout, target.id) == positions
+  growth = records.map(record => first_cell(after, record.id).end - record.end)
+  expect growths.has(growth) and (growth.sum() == 0 or request.may_grow)
+  if records.size == 1 or least.sum() == 0 { expect growth == least }
   expect_data_is_kept(before, after, spare, gain)
   expect_moves_are_told(
     before,
@@ -386,7 +426,12 @@ test "any layout is widened by the rules, or refused for a true reason" (seed: u
 
 test "many of the model's layouts are widened, and some are refused" {
   set_time_limit(120s)
-  shape = Shape { has_views: each(false, true), has_tables: each(false, true) }
+  shape = Shape {
+    has_views: each(false, true),
+    has_tables: each(false, true),
+    has_records: each(false, true),
+  }
+
   var widened = 0
   for seed in 0..200 {
     if check_case(u64(seed), shape) is none { widened += 1 }
@@ -397,7 +442,7 @@ test "many of the model's layouts are widened, and some are refused" {
 
 test "layouts with both views and tables are refused for each reason" {
   set_time_limit(120s)
-  shape = Shape { has_views: true, has_tables: true }
+  shape = Shape { has_views: true, has_tables: true, has_records: each(false, true) }
   reasons = List.filled_by(1500, seed => check_case(u64(seed), shape))
   expect reasons.count(reason => reason is some(:no_room(_))) >= 100
   expect reasons.count(reason => reason == :repeats_unevenly) >= 10

@@ -91,11 +91,9 @@ fn widen_one(before: Layout, target_index: Int, wide: Field) -> Layout {
 
   // Filler past the end of a record that holds the field can't keep that record's length, so it's
   // a last resort.
-  shortest = before.lengths().filter(length => length >= target.end()).min()
-    else panic("the field is in a record")
-  var removals = borrow(spare.find(before, is_filler, target, shortest), need)
+  var removals = borrow(spare.find(before, is_filler, target, before.lengths()), need)
   if removals.sum(removal => removal.size * removal.count()) < need {
-    removals = borrow(spare.find(before, is_filler, target, field.max_bytes), need)
+    removals = borrow(spare.find(before, is_filler, target, []), need)
   }
 
   change = Change { target, wide, removals }

@@ -171,6 +171,16 @@ test "a shorter record of the same file keeps its own length" {
   expect grown(code, 6) == "9(6) X(9) X"
 }
 
+test "a record that ends within the field's table needs that table's own filler" {
+  code = """
+    01 R. 05 T OCCURS 2. 10 NO PIC X.
+    10 PIC X OCCURS 2. 10 PIC X OCCURS 3. 05 PIC X(9).
+    01 V REDEFINES R PIC X(6).
+    """
+  expect pictures(code, 4) == "X(4) X X(0) X(9) X(6)"
+  expect pictures(code, 5) fails Refusal { item: 6, reason: :no_room(2) }
+}
+
 test "a record can't outgrow the length that its file states" {
   record = "01 A. 05 NO PIC 9(4). 05 PIC X."
   clause = each("RECORD CONTAINS 5 CHARACTERS", "RECORD 5", "RECORD IS VARYING")

@@ -3,9 +3,9 @@ import ./field
 import ./layout { Layout }
 import ./place { Place, Range, Repeat }
 
-// Returns the stretches of filler after the target and before the offset `limit`, nearest first. No
-// two of them overlap, and each is spare in all of its repetitions.
-pub fn find(layout: Layout, is_filler: [Bool], target: Place, limit: Int) -> List<Place> {
+// Returns the stretches of filler after the target that can help records of these lengths to keep
+// them, nearest first. No two of them overlap, and each is spare in all of its repetitions.
+pub fn find(layout: Layout, is_filler: [Bool], target: Place, lengths: [Int]) -> List<Place> {
   var stretches = List<Place>()
   for index, filler in layout.items {
     if not is_filler[index] or filler.place.size == 0 { continue }
@@ -13,7 +13,10 @@ pub fn find(layout: Layout, is_filler: [Bool], target: Place, limit: Int) -> Lis
     own = filler.place
     var used = List<Range>()
     mark(Range { from: 0, to: target.end() }, own.repeats, edit used)
-    mark(Range { from: limit, to: field.max_bytes }, own.repeats, edit used)
+    for length in lengths {
+      used.push(Range { from: end_of_room(length, own, target), to: field.max_bytes })
+    }
+
     for other_index, other in layout.items {
       stored = other.field else continue
       var reach = other.place.reach_beside(own)
@@ -38,6 +41,16 @@ pub fn find(layout: Layout, is_filler: [Bool], target: Place, limit: Int) -> Lis
 
   stretches.sort_by_int(stretch => stretch.start)
   stretches
+}
+
+// Returns the offset up to which this filler helps a record to keep its length. A record that ends
+// among the target's repetitions needs as large a share of the filler's as it has of those.
+fn end_of_room(length: Int, filler: Place, target: Place) -> Int {
+  share = target.ends_between(0, length) * filler.count()
+  if share == 0 { return filler.end() }
+  if share % target.count() != 0 { return 0 }
+
+  length - place.distance_of(share / target.count() - 1, filler.repeats)
 }
 
 // Returns the offset from which this filler may be taken from under a text field. Filler serves the

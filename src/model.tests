@@ -1,165 +1,11 @@
 // Widens random layouts, and judges the new text by a plain model that spells out every repetition.
 // The model uses none of the program's code.
 import random
+import ./cells { Cell, Node, cells_of, first_cell }
 import ./plan { Reason, Request }
+import ./random_layouts { Shape, random_layout }
 import ./report
 import ./widening
-
-type Kind = text | digits | packed | filler | group
-
-// `id` is written in the entry's tag, by which it's found again. Filler that's gone has 0
-// positions.
-data Node {
-  id: Int = 0,
-  kind: Kind,
-  is_target: Bool = false,
-  positions: Int = 0,
-  occurs: Int = 1,
-  is_view: Bool = false,
-  members: List<Node> = [],
-}
-
-// A table that's in another one is a different table in each of that one's repetitions.
-data Table { start: Int, stride: Int, count: Int }
-
-fn Table.repetition_at(self, offset: Int) -> Int { (offset - @start) / @stride }
-
-// One repetition of one item. Its tables are listed from the outermost.
-data Cell { id: Int, kind: Kind, is_target: Bool, start: Int, end: Int, tables: List<Table> = [] }
-
-fn Cell.is_data(self) -> Bool { @kind is :text | :digits | :packed }
-fn Cell.has(self, offset: Int) -> Bool { @start <= offset < @end }
-fn Cell.overlaps(self, other: Cell) -> Bool { @start < other.end and other.start < @end }
-fn Cell.holds(self, other: Cell) -> Bool { @start <= other.start and other.end <= @end }
-
-// Adds the cells of all of a node's repetitions, and returns where they end.
-fn spell_out(node: Node, from: Int, edit cells: List<Cell>) -> Int {
-  first = cells.size
-  var start = from
-  for _ in 0..node.occurs {
-    var end = start + if node.kind is :packed { node.positions / 2 + 1 } else { node.positions }
-    var shared_start = start
-    for member in node.members {
-      if not member.is_view { shared_start = end }
-      end = max(end, spell_out(member, shared_start, edit cells))
-    }
-
-    cells.push(Cell { id: node.id, kind: node.kind, is_target: node.is_target, start, end })
-    start = end
-  }
-
-  if node.occurs > 1 {
-    own = Table { start: from, stride: (start - from) / node.occurs, count: node.occurs }
-    for i in first..cells.size { cells[i].tables.insert(0, own) }
-  }
-
-  start
-}
-
-// The last cell is the node's own.
-fn cells_of(node: Node) -> List<Cell> {
-  var cells = List<Cell>()
-  _ = spell_out(node, 0, edit cells)
-  cells
-}
-
-fn first_cell(cells: [Cell], id: Int) -> Cell {
-  cells.first_where(cell => cell.id == id) else panic("it has one")
-}
-
-data Shape { has_views: Bool, has_tables: Bool, has_records: Bool }
-
-// A layout is a group that isn't written, whose members are its level-01 records.
-fn random_layout(edit rng: random.Rng, shape: Shape) -> Node {
-  first = random_node(edit rng, shape, 0)
-  var records: List<Node> = [first]
-  while shape.has_records and (records.size == 1 or rng.below(3) == 0) {
-    view = random_view(edit rng, first, shape, 0)
-    record = if view.occurs == 1 { view } else { Node { kind: :group, members: [view] } }
-    records.push(Node { ..record, is_view: true })
-  }
-
-  layout = Node { kind: :group, members: records }
-  if cells_of(layout).size <= 150 { layout } else { random_layout(edit rng, shape) }
-}
-
-fn random_node(edit rng: random.Rng, shape: Shape, depth: Int) -> Node {
-  occurs = if shape.has_tables and depth > 0 and rng.below(5) == 0 { 2 + rng.below(2) } else { 1 }
-  if depth > 0 and (depth == 3 or rng.below(4) > 0) {
-    kind = [Kind.text, :text, :digits, :packed, :filler, :filler, :filler][rng.below(7)]
-    return Node { kind, positions: 1 + rng.below(if kind is :filler { 8 } else { 4 }), occurs }
-  }
-
-  var members = List<Node>()
-  for _ in 0..2 + rng.below(3) {
-    member = random_node(edit rng, shape, depth + 1)
-    members.push(member)
-    while shape.has_views and member.kind is not :filler and rng.below(3) == 0 {
-      members.push(Node { ..random_view(edit rng, member, shape, depth + 1), is_view: true })
-    }
-  }
-
-  Node { kind: :group, occurs, members: with_data(members) }
-}
-
-fn random_view(edit rng: random.Rng, base: Node, shape: Shape, depth: Int) -> Node {
-  match rng.below(4) {
-    0 => random_node(edit rng, shape, depth)
-    1 => slice(edit rng, base, shape)
-    else => blur(edit rng, base)
-  }
-}
-
-// The filler of a group that has nothing else isn't spare, and plain tests cover that.
-fn with_data(take members: List<Node>) -> List<Node> {
-  if members.all(member => member.kind is :filler) {
-    members.push(Node { kind: :text, positions: 1 })
-  }
-
-  members
-}
-
-// Makes another view of the same bytes, in which some items are merged into text or filler.
-fn blur(edit rng: random.Rng, node: Node) -> Node {
-  if rng.below(3) > 0 {
-    var members = List<Node>()
-    for member in node.members {
-      if not member.is_view { members.push(blur(edit rng, member)) }
-    }
-
-    return Node { ..node, members: if node.kind is :group { with_data(members) } else { members } }
-  }
-
-  occurs = if rng.below(2) == 0 { node.occurs } else { 1 }
-  bytes = cells_of(node).last()?.end else panic("it has one")
-  Node { kind: if rng.below(3) == 0 { :text } else { :filler }, positions: bytes / occurs, occurs }
-}
-
-// Makes a view that cuts the same bytes into pieces where fields end, with no regard for groups or
-// repetitions. It may stop short, or be a table of another shape.
-fn slice(edit rng: random.Rng, node: Node, shape: Shape) -> Node {
-  ends = Set.of(cells_of(node).map(cell => cell.end)).keys().sorted()
-  bytes = ends[if rng.below(3) == 0 { rng.below(ends.size) } else { ends.size - 1 }]
-  times = 2 + rng.below(3)
-  occurs = if shape.has_tables and bytes % times == 0 { times } else { 1 }
-  var members = List<Node>(), start = 0
-  for end in ends.filter(end => end < bytes / occurs) + [bytes / occurs] {
-    if end < bytes / occurs and rng.below(3) > 0 { continue }
-
-    kind: Kind = if rng.below(2) == 0 { :text } else { :filler }
-    members.push(Node { kind, positions: end - start })
-    start = end
-  }
-
-  if members.all(member => member.kind is :filler) { members[0].kind = :text }
-  Node { kind: :group, occurs, members }
-}
-
-fn number(edit node: Node, edit next: Int) {
-  node.id = next
-  next += 1
-  for edit member in node.members { number(edit member, edit next) }
-}
 
 fn choose_target(edit node: Node, id: Int) {
   if node.id == id { node.is_target = true }
@@ -359,9 +205,8 @@ fn expect_moves_are_told(before: [Cell], after: [Cell], file: Str, printed: Str)
 
 // Returns why the layout was refused, if it was.
 fn check_case(seed: u64, shape: Shape) -> Reason? {
-  var rng = random.new(seed), next = 0
+  var rng = random.new(seed)
   var layout = random_layout(edit rng, shape)
-  number(edit layout, edit next)
   fields = cells_of(layout).filter(cell => cell.is_data())
   target = first_cell(fields, fields[rng.below(fields.size)].id)
   choose_target(edit layout, target.id)

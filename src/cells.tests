@@ -1,0 +1,71 @@
+// A plain model of a layout for the other tests, which spells out every repetition. It uses none of
+// the program's code.
+
+pub type Kind = text | digits | packed | filler | group
+
+// `id` is written in the entry's tag, by which it's found again. Filler that's gone has 0
+// positions.
+pub data Node {
+  id: Int = 0,
+  kind: Kind,
+  is_target: Bool = false,
+  positions: Int = 0,
+  occurs: Int = 1,
+  is_view: Bool = false,
+  members: List<Node> = [],
+}
+
+// A table that's in another one is a different table in each of that one's repetitions.
+pub data Table { start: Int, stride: Int, count: Int }
+
+pub fn Table.repetition_at(self, offset: Int) -> Int { (offset - @start) / @stride }
+
+// One repetition of one item. Its tables are listed from the outermost.
+pub data Cell {
+  id: Int,
+  kind: Kind,
+  is_target: Bool,
+  start: Int,
+  end: Int,
+  tables: List<Table> = [],
+}
+
+pub fn Cell.is_data(self) -> Bool { @kind is :text | :digits | :packed }
+pub fn Cell.has(self, offset: Int) -> Bool { @start <= offset < @end }
+pub fn Cell.overlaps(self, other: Cell) -> Bool { @start < other.end and other.start < @end }
+pub fn Cell.holds(self, other: Cell) -> Bool { @start <= other.start and other.end <= @end }
+
+// Adds the cells of all of a node's repetitions, and returns where they end.
+fn spell_out(node: Node, from: Int, edit cells: List<Cell>) -> Int {
+  first = cells.size
+  var start = from
+  for _ in 0..node.occurs {
+    var end = start + if node.kind is :packed { node.positions / 2 + 1 } else { node.positions }
+    var shared_start = start
+    for member in node.members {
+      if not member.is_view { shared_start = end }
+      end = max(end, spell_out(member, shared_start, edit cells))
+    }
+
+    cells.push(Cell { id: node.id, kind: node.kind, is_target: node.is_target, start, end })
+    start = end
+  }
+
+  if node.occurs > 1 {
+    own = Table { start: from, stride: (start - from) / node.occurs, count: node.occurs }
+    for i in first..cells.size { cells[i].tables.insert(0, own) }
+  }
+
+  start
+}
+
+// The last cell is the node's own.
+pub fn cells_of(node: Node) -> List<Cell> {
+  var cells = List<Cell>()
+  _ = spell_out(node, 0, edit cells)
+  cells
+}
+
+pub fn first_cell(cells: [Cell], id: Int) -> Cell {
+  cells.first_where(cell => cell.id == id) else panic("it has one")
+}

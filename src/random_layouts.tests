@@ -1,0 +1,98 @@
+// Makes random layouts for the other tests.
+import random
+import ./cells { Kind, Node, cells_of }
+
+pub data Shape { has_views: Bool, has_tables: Bool, has_records: Bool }
+
+// A layout is a group that isn't written, whose members are its level-01 records.
+pub fn random_layout(edit rng: random.Rng, shape: Shape) -> Node {
+  first = random_node(edit rng, shape, 0)
+  var records: List<Node> = [first]
+  while shape.has_records and (records.size == 1 or rng.below(3) == 0) {
+    view = random_view(edit rng, first, shape, 0)
+    record = if view.occurs == 1 { view } else { Node { kind: :group, members: [view] } }
+    records.push(Node { ..record, is_view: true })
+  }
+
+  var layout = Node { kind: :group, members: records }, next = 0
+  number(edit layout, edit next)
+  if cells_of(layout).size <= 150 { layout } else { random_layout(edit rng, shape) }
+}
+
+fn random_node(edit rng: random.Rng, shape: Shape, depth: Int) -> Node {
+  occurs = if shape.has_tables and depth > 0 and rng.below(5) == 0 { 2 + rng.below(2) } else { 1 }
+  if depth > 0 and (depth == 3 or rng.below(4) > 0) {
+    kind = [Kind.text, :text, :digits, :packed, :filler, :filler, :filler][rng.below(7)]
+    return Node { kind, positions: 1 + rng.below(if kind is :filler { 8 } else { 4 }), occurs }
+  }
+
+  var members = List<Node>()
+  for _ in 0..2 + rng.below(3) {
+    member = random_node(edit rng, shape, depth + 1)
+    members.push(member)
+    while shape.has_views and member.kind is not :filler and rng.below(3) == 0 {
+      members.push(Node { ..random_view(edit rng, member, shape, depth + 1), is_view: true })
+    }
+  }
+
+  Node { kind: :group, occurs, members: with_data(members) }
+}
+
+fn random_view(edit rng: random.Rng, base: Node, shape: Shape, depth: Int) -> Node {
+  match rng.below(4) {
+    0 => random_node(edit rng, shape, depth)
+    1 => slice(edit rng, base, shape)
+    else => blur(edit rng, base)
+  }
+}
+
+// The filler of a group that has nothing else isn't spare, and plain tests cover that.
+fn with_data(take members: List<Node>) -> List<Node> {
+  if members.all(member => member.kind is :filler) {
+    members.push(Node { kind: :text, positions: 1 })
+  }
+
+  members
+}
+
+// Makes another view of the same bytes, in which some items are merged into text or filler.
+fn blur(edit rng: random.Rng, node: Node) -> Node {
+  if rng.below(3) > 0 {
+    var members = List<Node>()
+    for member in node.members {
+      if not member.is_view { members.push(blur(edit rng, member)) }
+    }
+
+    return Node { ..node, members: if node.kind is :group { with_data(members) } else { members } }
+  }
+
+  occurs = if rng.below(2) == 0 { node.occurs } else { 1 }
+  bytes = cells_of(node).last()?.end else panic("it has one")
+  Node { kind: if rng.below(3) == 0 { :text } else { :filler }, positions: bytes / occurs, occurs }
+}
+
+// Makes a view that cuts the same bytes into pieces where fields end, with no regard for groups or
+// repetitions. It may stop short, or be a table of another shape.
+fn slice(edit rng: random.Rng, node: Node, shape: Shape) -> Node {
+  ends = Set.of(cells_of(node).map(cell => cell.end)).keys().sorted()
+  bytes = ends[if rng.below(3) == 0 { rng.below(ends.size) } else { ends.size - 1 }]
+  times = 2 + rng.below(3)
+  occurs = if shape.has_tables and bytes % times == 0 { times } else { 1 }
+  var members = List<Node>(), start = 0
+  for end in ends.filter(end => end < bytes / occurs) + [bytes / occurs] {
+    if end < bytes / occurs and rng.below(3) > 0 { continue }
+
+    kind: Kind = if rng.below(2) == 0 { :text } else { :filler }
+    members.push(Node { kind, positions: end - start })
+    start = end
+  }
+
+  if members.all(member => member.kind is :filler) { members[0].kind = :text }
+  Node { kind: :group, occurs, members }
+}
+
+fn number(edit node: Node, edit next: Int) {
+  node.id = next
+  next += 1
+  for edit member in node.members { number(edit member, edit next) }
+}

@@ -19,6 +19,7 @@
 ## Other rules
 **The field**
 - Every field of the name is widened, in any letter case. If one in a layout can't be, none in that layout is.
+- They're widened in the order of the source, each from the filler that's left. Their needs aren't pooled, so repeated filler that only their sum would divide isn't used.
 - It has to be plain text or a displayed, packed or binary number. Groups, and edited, mixed, scaled, double-byte and floating-point fields are refused.
 - IBM's limits apply: 18 digits for binary, 31 for other numbers, 50 characters for a picture and 999,999,999 bytes for a record.
 - The field's own `VALUE` and conditions stay as they're written.

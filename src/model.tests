@@ -5,11 +5,11 @@ import ./cells { Cell, Node, cells_of, first_cell }
 import ./plan { Reason, Request }
 import ./random_layouts { Shape, random_layout }
 import ./report
-import ./widening
+import ./widening { Widening }
 
-fn choose_target(edit node: Node, id: Int) {
-  if node.id == id { node.is_target = true }
-  for edit member in node.members { choose_target(edit member, id) }
+fn choose_targets(edit node: Node, ids: [Int]) {
+  node.is_target = ids.has(node.id)
+  for edit member in node.members { choose_targets(edit member, ids) }
 }
 
 fn Node.name(self) -> Text {
@@ -32,6 +32,10 @@ fn write_layout(layout: Node, is_file: Bool) -> Text {
 
 // Some entries end at column 72, so that they have to be wrapped.
 fn write(node: Node, level: Int, base: Str, cells: [Cell], edit file: Text) {
+  if node.kind is :filler and node.positions == 0 {
+    return file.add("000000* GONE".pad_end(80) + "\n")
+  }
+
   var code = "{level.zero_pad(2)} {node.name()}"
   if node.is_view { code += " REDEFINES {base}" }
   if node.occurs > 1 { code += " OCCURS {node.occurs}" }
@@ -193,31 +197,49 @@ fn expect_data_is_kept(before: [Cell], after: [Cell], spare: [List<Int>], gain: 
   }
 }
 
+fn columns_of(cell: Cell) -> Text { "{cell.start + 1}-{cell.end}" }
+
 fn expect_moves_are_told(before: [Cell], after: [Cell], file: Str, printed: Str) {
   for id in 1..=(before.map(cell => cell.id).max() else 0) {
-    has_changed = any i in 0..before.size { before[i].id == id and before[i] != after[i] }
-    if has_changed { expect printed.contains("line {id + 1} ") }
-    if entry_text(file, id) is some(text) {
-      expect number_after(text, "*> POS ") == first_cell(after, id).start + 1
+    (was, now) = (first_cell(before, id), first_cell(after, id))
+    if was.start == was.end { continue }
+
+    if any i in 0..before.size { before[i].id == id and before[i] != after[i] } {
+      row = printed.lines().first_where(line => line.contains("line {id + 1} ")) else ""
+      words = "{row.words().list().join(" ")} "
+      expect words.contains(" line {id + 1} {columns_of(was)} ")
+      expect if now.start == now.end {
+        words.starts_with("removed ")
+      } else {
+        words.contains(" {columns_of(was)} -> {columns_of(now)} ")
+      }
     }
+
+    if entry_text(file, id) is some(text) { expect number_after(text, "*> POS ") == now.start + 1 }
   }
 }
 
-// Returns why the layout was refused, if it was.
-fn check_case(seed: u64, shape: Shape) -> Reason? {
-  var rng = random.new(seed)
-  var layout = random_layout(edit rng, shape)
-  fields = cells_of(layout).filter(cell => cell.is_data())
-  target = first_cell(fields, fields[rng.below(fields.size)].id)
-  choose_target(edit layout, target.id)
-
+// Reads the new pictures into the layout, and checks what holds however many fields were widened.
+fn expect_is_rewritten(edit layout: Node, done: Widening, request: Request) {
   before = cells_of(layout)
-  file = write_layout(layout, is_file: rng.below(2) == 0)
-  positions = positions_of(layout, target.id) + 1 + rng.below(8)
-  request = Request { names: ["NO"], positions, may_grow: rng.below(3) == 0 }
-  done = widening.widen(file, request)
   new_file = done.file.utf8_lossy()
+  expect new_file.lines().all(line => line.size == 80) and done.notes.is_empty()
 
+  read_back(edit layout, new_file)
+  printed = report.describe("a", done.layouts[0], done.outcomes[0], request)
+  expect_moves_are_told(before, cells_of(layout), new_file, printed)
+  expect widening.widen(done.file, request).file == done.file
+}
+
+// Widens the one field that has this id. Returns why the layout was refused, if it was.
+fn check_widening(edit layout: Node, id: Int, request: Request, is_file: Bool) -> Reason? {
+  choose_targets(edit layout, [id])
+  before = cells_of(layout)
+  target = first_cell(before, id)
+  file = write_layout(layout, is_file)
+  done = widening.widen(file, request)
+
+  positions = request.positions
   new_bytes = if target.kind is :packed { positions / 2 + 1 } else { positions }
   gain = new_bytes - (target.end - target.start)
   spare = spare_bytes(before)
@@ -225,7 +247,7 @@ fn check_case(seed: u64, shape: Shape) -> Reason? {
   growths = possible_growths(records, before.filter(cell => cell.is_target), spare, gain)
   least = growths.keys().min_by(growth => growth.sum()) else panic("taking nothing is a choice")
   if done.outcomes[0] is :refused(refusal) {
-    expect new_file == file
+    expect done.file == file.bytes
     match refusal.reason {
       :cuts_across => expect is_cut_across(before)
       :no_room(missing) => {
@@ -245,23 +267,60 @@ fn check_case(seed: u64, shape: Shape) -> Reason? {
   }
 
   expect not is_cut_across(before) and not is_uneven(before)
-  expect new_file.lines().all(line => line.size == 80) and done.notes.is_empty()
-
-  read_back(edit layout, new_file)
+  expect_is_rewritten(edit layout, done, request)
   after = cells_of(layout)
   expect positions_of(layout, target.id) == positions
   growth = records.map(record => first_cell(after, record.id).end - record.end)
   expect growths.has(growth) and (growth.sum() == 0 or request.may_grow)
   if records.size == 1 or least.sum() == 0 { expect growth == least }
   expect_data_is_kept(before, after, spare, gain)
-  expect_moves_are_told(
-    before,
-    after,
-    new_file,
-    report.describe("a", done.layouts[0], done.outcomes[0], request),
-  )
-  expect widening.widen(done.file, request).file == done.file
   none
+}
+
+fn random_field(edit rng: random.Rng, layout: Node) -> Int {
+  rng.choice(cells_of(layout).filter(cell => cell.is_data()))?.id else panic("it has data")
+}
+
+fn random_request(edit rng: random.Rng, layout: Node, id: Int) -> Request {
+  positions = positions_of(layout, id) + 1 + rng.below(8)
+  Request { names: ["NO"], positions, may_grow: rng.below(3) == 0 }
+}
+
+fn check_case(seed: u64, shape: Shape) -> Reason? {
+  var rng = random.new(seed)
+  var layout = random_layout(edit rng, shape)
+  id = random_field(edit rng, layout)
+  request = random_request(edit rng, layout, id)
+  check_widening(edit layout, id, request, is_file: rng.below(2) == 0)
+}
+
+// Widening several fields of one name has to give what the model accepts for each in turn, or else
+// change nothing. Returns how many it widened.
+fn check_namesakes(seed: u64, shape: Shape) -> Int {
+  var rng = random.new(seed)
+  var layout = random_layout(edit rng, shape)
+  ids = List.filled_by(2 + rng.below(2), _ => random_field(edit rng, layout)).sorted()
+  request = random_request(edit rng, layout, ids[ids.size - 1])
+  is_file = rng.below(2) == 0
+  choose_targets(edit layout, ids)
+  file = write_layout(layout, is_file)
+  done = widening.widen(file, request)
+
+  var in_turn = copy layout, widened = 0
+  for id in ids {
+    if positions_of(in_turn, id) >= request.positions { continue }
+    if check_widening(edit in_turn, id, request, is_file) is not none {
+      expect done.outcomes is [:refused(_)] and done.file == file.bytes
+      return 0
+    }
+
+    widened += 1
+  }
+
+  expect_is_rewritten(edit layout, done, request)
+  choose_targets(edit in_turn, ids)
+  expect layout == in_turn and ids.all(id => positions_of(layout, id) >= request.positions)
+  widened
 }
 
 test "any layout is widened by the rules, or refused for a true reason" (seed: u64, shape: Shape) {
@@ -292,4 +351,16 @@ test "layouts with both views and tables are refused for each reason" {
   expect reasons.count(reason => reason is some(:no_room(_))) >= 100
   expect reasons.count(reason => reason == :repeats_unevenly) >= 10
   expect reasons.count(reason => reason == :cuts_across) >= 10
+}
+
+test "any fields of one name are widened in turn, or none is" (seed: u64, shape: Shape) {
+  set_time_limit(120s)
+  _ = check_namesakes(seed, shape)
+}
+
+test "many layouts have several fields widened" {
+  set_time_limit(120s)
+  shape = Shape { has_views: true, has_tables: each(false, true), has_records: each(false, true) }
+  counts = List.filled_by(500, seed => check_namesakes(u64(seed), shape))
+  expect counts.count(widened => widened > 1) >= 25
 }

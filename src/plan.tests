@@ -43,6 +43,15 @@ test "every field of the name is widened, unless groups pick one" {
   expect pictures(code, 2, may_grow: true, names: ["NO", "R", "B"]) == "X X"
 }
 
+test "fields of the name take filler in turn, and don't pool their needs" {
+  repeated = "05 T OCCURS 2. 10 A PIC X. 10 PIC X."
+  expect pictures("05 NO PIC X. 05 NO PIC X.\n{repeated} 05 PIC XX.", 3) == "X(3) X(3) X X(0) X(0)"
+  expect pictures("05 NO PIC X. 05 NO PIC X.\n{repeated}", 2) fails Refusal {
+    reason: :no_room(2),
+    ..,
+  }
+}
+
 test "fields that can't be widened" {
   expect grown("05 NO. 10 A PIC X.", 6) fails Refusal { reason: :is_group, .. }
   expect grown("05 NO PIC ZZ9.", 6) fails Refusal { reason: :has_no_plain_picture, .. }

@@ -42,7 +42,8 @@
 - The forms are `POS 9-16`, `POS 9`, `OFFSET 8`, `LEN 8`, `RECORD LENGTH 80`, `8 BYTES`, `009-016`, a comment that's one number, and close variants. Leading zeros are kept.
 - `OFFSET` counts from 0 and the rest from 1, unless more of the file's comments fit the other way.
 - A number is changed only if it was right for the old layout. But in a widened layout, a wrong `POS` or `OFFSET` is corrected if it's beside its entry and the comment has no other words.
-- The report points out a comment that was corrected, doesn't match or has no room. That doesn't affect the exit code.
+- A comment that fits two entries equally, such as `LEN 8` between two fields of 8 bytes, is taken for the lower one's. If the choice matters, it's pointed out, and isn't deleted with filler.
+- The report also points out a comment that was corrected, doesn't match or has no room. That doesn't affect the exit code.
 
 **The source**
 - A column is one byte. Any encoding that extends ASCII will do, and line ends are kept. EBCDIC has to be converted first.

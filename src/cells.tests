@@ -15,6 +15,33 @@ pub data Node {
   members: List<Node> = [],
 }
 
+pub fn Node.choose_targets(edit self, ids: [Int]) {
+  @is_target = ids.has(@id)
+  for edit member in @members { member.choose_targets(ids) }
+}
+
+pub fn Node.name(self) -> Text {
+  if @kind is :filler { "FILLER" } else if @is_target { "NO" } else { "F{@id}" }
+}
+
+// The first half of its entry. `base` is the item that it redefines, if it's a view.
+pub fn Node.heading(self, level: Int, base: Str) -> Text {
+  var code = "{level.zero_pad(2)} {@name()}"
+  if @is_view { code += " REDEFINES {base}" }
+  if @occurs > 1 { code += " OCCURS {@occurs}" }
+  code
+}
+
+// The rest of its entry.
+pub fn Node.storage(self) -> Text {
+  match @kind {
+    :group => "DISPLAY."
+    :text | :filler => "PIC X({@positions})."
+    :digits => "PIC 9({@positions})."
+    :packed => "PIC 9({@positions}) COMP-3."
+  }
+}
+
 // A table that's in another one is a different table in each of that one's repetitions.
 pub data Table { start: Int, stride: Int, count: Int }
 

@@ -2,7 +2,8 @@
 //
 // A comment belongs to the entry on its line. One on a line of its own belongs to whichever it
 // describes best of the entries around it and their records. A number is only taken for an offset
-// if it was right before, or if the comment can't mean anything else.
+// if it was right before, or if the comment can't mean anything else. A guess between two entries
+// is pointed out.
 import ./layout { Item, Layout }
 import ./source { Line }
 import ./terms { Kind, Number, Term, Terms }
@@ -20,6 +21,7 @@ pub data Note { line: Int, remark: Remark }
 pub table Remark | message: Str {
   corrected      | "this offset comment was wrong before, and is right now"
   unmatched      | "this comment doesn't match the old layout, so check it by hand"
+  ambiguous      | "this comment fits more than one entry, so check it by hand"
   orphaned       | "this comment is about filler that's gone, so check it by hand"
   too_long       | "this comment has no room for its new offsets, so change it by hand"
 }
@@ -149,10 +151,12 @@ fn numbers(term: Term) -> List<Number> {
   if term.last is some(last) { [term.first, last] } else { [term.first] }
 }
 
+fn written_values(term: Term) -> List<Int> { numbers(term).map(number => number.value) }
+
 // Returns none if the term wasn't right. It may describe a table's first repetition or all of them.
 fn Counting.new_values(self, term: Term, owner: Owner) -> List<Int>? {
   Owner { was, now, .. } = owner
-  written = numbers(term).map(number => number.value)
+  written = written_values(term)
   if written == @values(term, was.start, was.whole) { return @values(term, now.start, now.whole) }
   if written == @values(term, was.start, was.size) { return @values(term, now.start, now.size) }
   none
@@ -160,14 +164,39 @@ fn Counting.new_values(self, term: Term, owner: Owner) -> List<Int>? {
 
 fn Counting.fits(self, term: Term, owner: Owner) -> Bool { @new_values(term, owner) is not none }
 
+fn Counting.score(self, comment: Comment, owner: Owner) -> Int {
+  comment.terms.all.count(term => @fits(term, owner))
+}
+
 // The first of the owners that most of the comment's terms fit.
 fn Counting.best_owner(self, comment: Comment) -> Owner {
-  comment.owners.min_by(owner => -comment.terms.all.count(term => @fits(term, owner)))
-    else panic("a comment has an owner")
+  comment.owners.min_by(owner => -@score(comment, owner)) else panic("a comment has an owner")
+}
+
+// The numbers that a comment should have if it's about this owner, or none if that's gone.
+fn Counting.reading(self, comment: Comment, owner: Owner) -> List<Int>? {
+  if owner.now.size == 0 { return none }
+  comment.terms.all.flat_map(term => @new_values(term, owner) else written_values(term))
+}
+
+// Whether another owner fits as well as the best, and would make something else of the comment.
+fn Counting.is_ambiguous(self, comment: Comment, best: Owner) -> Bool {
+  score = @score(comment, best)
+  score > 0
+    and comment.owners.any(
+      other => other != best
+        and @score(comment, other) == score
+        and @reading(comment, other) != @reading(comment, best)
+    )
 }
 
 fn Refresh.add(edit self, comment: Comment, counting: Counting) {
   owner = counting.best_owner(comment)
+  if counting.is_ambiguous(comment, owner) {
+    @notes.push(Note { line: comment.line, remark: :ambiguous })
+    if owner.now.size == 0 { return }
+  }
+
   if not owner.is_in_changed_layout { return }
   if owner.now.size == 0 { return @add_orphan(comment, owner, counting) }
 

@@ -43,6 +43,18 @@ test "a comment on its own line may be above or below its field, or about the re
   expect refreshed(copybook(before)) == copybook(after)
 }
 
+test "a comment that fits two entries is taken for the lower one's, and is pointed out" {
+  expect refreshed(copybook("05 NO PIC X(8).\n* LEN 8\n05 A PIC X(8)."))
+    == copybook("05 NO PIC X(12).\n* LEN 8\n05 A PIC X(8).") + "2 ambiguous\n"
+  expect refreshed(copybook("05 A PIC X(8).\n* LEN 8\n05 NO PIC X(8)."))
+    == copybook("05 A PIC X(8).\n* LEN 12\n05 NO PIC X(12).") + "2 ambiguous\n"
+}
+
+test "it doesn't go with filler that may not be its own" {
+  expect refreshed(copybook("05 NO PIC X(8).\n05 A PIC X(4).\n* LEN 4\n05 PIC X(4)."))
+    == copybook("05 NO PIC X(12).\n05 A PIC X(4).\n* LEN 4") + "3 ambiguous\n"
+}
+
 test "a table's comment may cover one repetition or all" {
   expect refreshed(
     copybook("05 T OCCURS 3. *> 1-24\n10 NO PIC X(8)\nOCCURS 1. *> 1-8\n88 A VALUE 1. *> 1-8")

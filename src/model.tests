@@ -3,18 +3,9 @@
 import random
 import ./cells { Cell, Node, cells_of, first_cell }
 import ./plan { Reason, Request }
-import ./random_layouts { Shape, random_layout }
+import ./random_layouts { Shape, random_field, random_layout }
 import ./report
 import ./widening { Widening }
-
-fn choose_targets(edit node: Node, ids: [Int]) {
-  node.is_target = ids.has(node.id)
-  for edit member in node.members { choose_targets(edit member, ids) }
-}
-
-fn Node.name(self) -> Text {
-  if @kind is :filler { "FILLER" } else if @is_target { "NO" } else { "F{@id}" }
-}
 
 fn tag_of(id: Int) -> Text { "ID{id.zero_pad(6)}" }
 
@@ -36,17 +27,8 @@ fn write(node: Node, level: Int, base: Str, cells: [Cell], edit file: Text) {
     return file.add("000000* GONE".pad_end(80) + "\n")
   }
 
-  var code = "{level.zero_pad(2)} {node.name()}"
-  if node.is_view { code += " REDEFINES {base}" }
-  if node.occurs > 1 { code += " OCCURS {node.occurs}" }
-  code += match node.kind {
-    :group => "."
-    :text | :filler => " PIC X({node.positions})."
-    :digits => " PIC 9({node.positions})."
-    :packed => " PIC 9({node.positions}) COMP-3."
-  }
-
-  code += " *> POS {first_cell(cells, node.id).start + 1}"
+  code =
+    "{node.heading(level, base)} {node.storage()} *> POS {first_cell(cells, node.id).start + 1}"
   file += "{node.id.zero_pad(6)} {if node.id % 2 == 0 { code.pad_end(65) } else { code.pad_start(65) }}{tag_of(node.id)}\n"
 
   var last_base = ""
@@ -233,7 +215,7 @@ fn expect_is_rewritten(edit layout: Node, done: Widening, request: Request) {
 
 // Widens the one field that has this id. Returns why the layout was refused, if it was.
 fn check_widening(edit layout: Node, id: Int, request: Request, is_file: Bool) -> Reason? {
-  choose_targets(edit layout, [id])
+  layout.choose_targets([id])
   before = cells_of(layout)
   target = first_cell(before, id)
   file = write_layout(layout, is_file)
@@ -277,10 +259,6 @@ fn check_widening(edit layout: Node, id: Int, request: Request, is_file: Bool) -
   none
 }
 
-fn random_field(edit rng: random.Rng, layout: Node) -> Int {
-  rng.choice(cells_of(layout).filter(cell => cell.is_data()))?.id else panic("it has data")
-}
-
 fn random_request(edit rng: random.Rng, layout: Node, id: Int) -> Request {
   positions = positions_of(layout, id) + 1 + rng.below(8)
   Request { names: ["NO"], positions, may_grow: rng.below(3) == 0 }
@@ -302,7 +280,7 @@ fn check_namesakes(seed: u64, shape: Shape) -> Int {
   ids = List.filled_by(2 + rng.below(2), _ => random_field(edit rng, layout)).sorted()
   request = random_request(edit rng, layout, ids[ids.size - 1])
   is_file = rng.below(2) == 0
-  choose_targets(edit layout, ids)
+  layout.choose_targets(ids)
   file = write_layout(layout, is_file)
   done = widening.widen(file, request)
 
@@ -318,7 +296,7 @@ fn check_namesakes(seed: u64, shape: Shape) -> Int {
   }
 
   expect_is_rewritten(edit layout, done, request)
-  choose_targets(edit in_turn, ids)
+  in_turn.choose_targets(ids)
   expect layout == in_turn and ids.all(id => positions_of(layout, id) >= request.positions)
   widened
 }

@@ -96,3 +96,8 @@ fn number(edit node: Node, edit next: Int) {
   next += 1
   for edit member in node.members { number(edit member, edit next) }
 }
+
+// Returns the id of a field that can be widened.
+pub fn random_field(edit rng: random.Rng, layout: Node) -> Int {
+  rng.choice(cells_of(layout).filter(cell => cell.is_data()))?.id else panic("it has data")
+}

@@ -1,0 +1,194 @@
+// Widens random copybooks that have offset comments in every form and spot, and several layouts.
+// Each comment is compared with the one that the model would write for the new layout.
+import random
+import ./cells { Cell, Node, cells_of, first_cell }
+import ./plan { Request }
+import ./random_layouts { Shape, random_field, random_layout }
+import ./widening
+
+type Spot = beside | above | below | tag
+
+// %a is the first position, %z the last and %n the length. A tag only has room for the short forms.
+table Form      | pattern: Str           | is_offset: Bool | fits_in_tag: Bool {
+  position      | "POS %a"               | false           | true
+  span          | "pos. %a - %z"         | false           | false
+  words         | "POSITIONS %a THRU %z" | false           | false
+  offset        | "OFFSET %a"            | true            | false
+  offset_length | "OFFSET=%a, LEN=%n"    | true            | false
+  length        | "LEN %n"               | false           | true
+  record_length | "RECORD LENGTH %n"     | false           | false
+  bytes         | "%n BYTES"             | false           | false
+  range         | "%a-%z"                | false           | true
+  prose         | "THE KEY, %a TO %z"    | false           | false
+  number        | "%a"                   | false           | false
+}
+
+// How a file writes all of its comments. It may count from 1 where 0 is usual, and the reverse.
+data Style { spot: Spot, has_zeros: Bool, counts_unusually: Bool }
+
+// A comment on the item that has this id. `times` is how many repetitions it describes.
+data Comment { id: Int, form: Form, times: Int }
+
+fn Style.write(self, form: Form, cell: Cell, times: Int) -> Text {
+  first = if form.is_offset == @counts_unusually { cell.start + 1 } else { cell.start }
+  size = (cell.end - cell.start) * times
+  width = if @has_zeros { 5 } else { 1 }
+  form.pattern
+    .replace("%a", first.zero_pad(width))
+    .replace("%z", (first + size - 1).zero_pad(width))
+    .replace("%n", size.zero_pad(width))
+}
+
+// A line of a copybook, which is found again by its sequence number.
+data Row { layout: Int, id: Int, code: Text = "", comment: Comment? = none }
+
+fn add_rows(
+  edit rng: random.Rng,
+  node: Node,
+  level: Int,
+  base: Str,
+  at: Int,
+  spot: Spot,
+  edit rows: List<Row>,
+) {
+  forms = Form.all.filter(form => form.fits_in_tag or spot is not :tag)
+  form = forms[rng.below(forms.size)]
+  times = if rng.below(2) == 0 { node.occurs } else { 1 }
+  comment: Comment? = if rng.below(4) > 0 { Comment { id: node.id, form, times } } else { none }
+
+  row = Row { layout: at, id: node.id }
+  if spot is :above and comment is not none { rows.push(Row { ..row, comment }) }
+  rows.push(Row { ..row, code: node.heading(level, base) })
+  rows.push(Row {
+    ..row,
+    code: node.storage(),
+    comment: if spot is :beside | :tag { comment } else { none },
+  })
+
+  if spot is :below and comment is not none { rows.push(Row { ..row, comment }) }
+
+  var last_base = ""
+  for member in node.members {
+    if not member.is_view { last_base = member.name() }
+    add_rows(edit rng, member, level + 5, last_base, at, spot, edit rows)
+  }
+}
+
+fn Style.line(self, number: Int, row: Row, cells: [Cell]) -> Text {
+  start = "{number.zero_pad(6)} {row.code}"
+  Comment { id, form, times } = row.comment else return start
+  text = @write(form, first_cell(cells, id), times)
+  match @spot {
+    :beside => "{start} *> {text}"
+    :above | :below => "{number.zero_pad(6)}* {text}"
+    :tag => start.pad_end(72) + text
+  }
+}
+
+fn line_numbered(lines: [Str], number: Int) -> Text? {
+  line = try lines.first_where(line => line.starts_with(number.zero_pad(6)))
+  "{line}"
+}
+
+fn read_back(edit node: Node, at: Int, rows: [Row], lines: [Str]) {
+  if node.kind is not :group {
+    number = rows.find_last_where(row => row.layout == at and row.id == node.id and row.code != "")
+      else panic("each item is written")
+    node.positions = line_numbered(lines, number)?.cut('(').1?.cut(')').0.to_int() else 0
+  }
+
+  for edit member in node.members { read_back(edit member, at, rows, lines) }
+}
+
+// Whether some other item could have been given the very same comment.
+fn Style.fits_another(self, row: Row, cells: [List<Cell>]) -> Bool {
+  Comment { id, form, times } = row.comment else return false
+  text = @write(form, first_cell(cells[row.layout], id), times)
+  any at in 0..cells.size {
+    cells[at].any(
+      other => (at, other.id) != (row.layout, id)
+        and [1, other.tables.last()?.count else 1].any(count => @write(form, other, count) == text)
+    )
+  }
+}
+
+// How many comments were changed, and how many were left for a person to check.
+data Counts { changed: Int = 0, noted: Int = 0 }
+
+fn check_case(seed: u64, shape: Shape, spot: Spot) -> Counts {
+  var rng = random.new(seed), layouts = List<Node>(), rows = List<Row>()
+
+  // On a line of its own, a number that's off by one may fit another entry. By NOTES.md, the usual
+  // way of counting then wins.
+  counts_unusually = spot is :beside | :tag and rng.below(2) == 0
+  style = Style { spot, has_zeros: spot is not :tag and rng.below(2) == 0, counts_unusually }
+  for at in 0..1 + rng.below(3) {
+    var layout = random_layout(edit rng, shape)
+    if rng.below(4) > 0 { layout.choose_targets([random_field(edit rng, layout)]) }
+    for record in layout.members {
+      add_rows(edit rng, record, 1, layout.members[0].name(), at, spot, edit rows)
+    }
+
+    layouts.push(layout)
+  }
+
+  before = layouts.map(layout => cells_of(layout))
+  old_lines = List.filled_by(rows.size, i => style.line(i, rows[i], before[rows[i].layout]))
+  request = Request { names: ["NO"], positions: 3 + rng.below(8), may_grow: rng.below(2) == 0 }
+  done = widening.widen(old_lines.join("\n"), request)
+  new_file = done.file.utf8_lossy()
+  lines = new_file.lines()
+  for at in 0..layouts.size { read_back(edit layouts[at], at, rows, lines) }
+  after = layouts.map(layout => cells_of(layout))
+
+  var counts = Counts {}
+  for number, row in rows {
+    line = line_numbered(lines, number)
+    (was, now) = (first_cell(before[row.layout], row.id), first_cell(after[row.layout], row.id))
+    if done.notes.first_where(note => note.line == number) is some(note) {
+      counts.noted += 1
+      expect row.comment is not none and match note.remark {
+        :too_long => spot is :tag and now.end >= 100
+        :orphaned => now.start == now.end
+        :ambiguous => spot is :above | :below and style.fits_another(row, before)
+        :corrected | :unmatched => false
+      }
+    } else if now.start == now.end {
+      expect line is none
+    } else if done.outcomes[row.layout] is not :widened(_)
+        or (row.comment is none and not row.code.contains("PIC")) {
+      expect line == old_lines[number]
+    } else if row.comment is not none {
+      expected = style.line(number, row, after[row.layout])
+      expect comment_in(line else "") == comment_in(expected)
+      if expected != old_lines[number] { counts.changed += 1 }
+    }
+  }
+
+  expect lines.all(line => any number in 0..rows.size { line.starts_with(number.zero_pad(6)) })
+  counts
+}
+
+// The words of a line's comment or tag, without the gaps between them.
+fn comment_in(line: Str) -> Text {
+  text = if line.size > 72 { line[72..] } else { line.cut('*').1 else "" }
+  text.words().list().join(" ")
+}
+
+test "any offset comment is right afterwards, or is pointed out" (
+  seed: u64,
+  shape: Shape,
+  spot: Spot,
+) {
+  set_time_limit(120s)
+  _ = check_case(seed, shape, spot)
+}
+
+test "many comments change in each spot, and few are left to a person" {
+  set_time_limit(120s)
+  spot = each(Spot.all)
+  shape = Shape { has_views: each(false, true), has_tables: true, has_records: each(false, true) }
+  counts = List.filled_by(100, seed => check_case(u64(seed), shape, spot))
+  changed = counts.sum(each => each.changed)
+  expect changed >= 100 and counts.sum(each => each.noted) * 5 <= changed
+}

@@ -1,7 +1,10 @@
 // A plain model of a layout for the other tests, which spells out every repetition. It uses none of
 // the program's code.
 
-pub type Kind = text | digits | packed | filler | group
+// A constant is a FILLER that has a value.
+pub type Kind = text | digits | packed | constant | filler | group
+
+pub fn Kind.has_name(self) -> Bool { self is not :constant | :filler }
 
 // `id` is written in the entry's tag, by which it's found again. Filler that's gone has 0
 // positions.
@@ -21,7 +24,7 @@ pub fn Node.choose_targets(edit self, ids: [Int]) {
 }
 
 pub fn Node.name(self) -> Text {
-  if @kind is :filler { "FILLER" } else if @is_target { "NO" } else { "F{@id}" }
+  if not @kind.has_name() { "FILLER" } else if @is_target { "NO" } else { "F{@id}" }
 }
 
 // The first half of its entry. `base` is the item that it redefines, if it's a view.
@@ -37,6 +40,7 @@ pub fn Node.storage(self) -> Text {
   match @kind {
     :group => "DISPLAY."
     :text | :filler => "PIC X({@positions})."
+    :constant => "PIC X({@positions}) VALUE 'A'."
     :digits => "PIC 9({@positions})."
     :packed => "PIC 9({@positions}) COMP-3."
   }
@@ -57,7 +61,7 @@ pub data Cell {
   tables: List<Table> = [],
 }
 
-pub fn Cell.is_data(self) -> Bool { @kind is :text | :digits | :packed }
+pub fn Cell.is_data(self) -> Bool { @kind is not :filler | :group }
 pub fn Cell.has(self, offset: Int) -> Bool { @start <= offset < @end }
 pub fn Cell.overlaps(self, other: Cell) -> Bool { @start < other.end and other.start < @end }
 pub fn Cell.holds(self, other: Cell) -> Bool { @start <= other.start and other.end <= @end }

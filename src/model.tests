@@ -73,6 +73,15 @@ fn is_cut_across(cells: [Cell]) -> Bool {
   )
 }
 
+// Whether a value spells out the field among other bytes.
+fn is_spelled_out(cells: [Cell]) -> Bool {
+  targets = cells.filter(cell => cell.is_target)
+  cells.any(
+    cell => cell.kind is :constant
+      and targets.any(target => cell.holds(target) and not target.holds(cell))
+  )
+}
+
 // Whether the repetitions of some field or filler would gain different numbers of bytes.
 fn is_uneven(cells: [Cell]) -> Bool {
   targets = cells.filter(cell => cell.is_target)
@@ -237,6 +246,7 @@ fn check_widening(edit layout: Node, id: Int, request: Request, is_file: Bool) -
         if records.size == 1 { expect missing == least[0] }
       }
       :repeats_unevenly => expect is_uneven(before)
+      :has_literal => expect is_spelled_out(before)
       :cannot_follow => expect before.any(
         cell => cell.kind is :digits | :packed
           and not cell.is_target
@@ -248,7 +258,7 @@ fn check_widening(edit layout: Node, id: Int, request: Request, is_file: Bool) -
     return refusal.reason
   }
 
-  expect not is_cut_across(before) and not is_uneven(before)
+  expect not is_cut_across(before) and not is_uneven(before) and not is_spelled_out(before)
   expect_is_rewritten(edit layout, done, request)
   after = cells_of(layout)
   expect positions_of(layout, target.id) == positions
@@ -329,6 +339,14 @@ test "layouts with both views and tables are refused for each reason" {
   expect reasons.count(reason => reason is some(:no_room(_))) >= 100
   expect reasons.count(reason => reason == :repeats_unevenly) >= 10
   expect reasons.count(reason => reason == :cuts_across) >= 10
+}
+
+test "layouts with constants are widened, and refused for their values" {
+  set_time_limit(120s)
+  shape = Shape { has_views: true, has_tables: true, has_records: false, has_constants: true }
+  reasons = List.filled_by(1000, seed => check_case(u64(seed), shape))
+  expect reasons.count(reason => reason is none) >= 250
+  expect reasons.count(reason => reason == :has_literal) >= 10
 }
 
 test "any fields of one name are widened in turn, or none is" (seed: u64, shape: Shape) {

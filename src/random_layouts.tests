@@ -2,7 +2,7 @@
 import random
 import ./cells { Kind, Node, cells_of }
 
-pub data Shape { has_views: Bool, has_tables: Bool, has_records: Bool }
+pub data Shape { has_views: Bool, has_tables: Bool, has_records: Bool, has_constants: Bool = false }
 
 // A layout is a group that isn't written, whose members are its level-01 records.
 pub fn random_layout(edit rng: random.Rng, shape: Shape) -> Node {
@@ -22,7 +22,8 @@ pub fn random_layout(edit rng: random.Rng, shape: Shape) -> Node {
 fn random_node(edit rng: random.Rng, shape: Shape, depth: Int) -> Node {
   occurs = if shape.has_tables and depth > 0 and rng.below(5) == 0 { 2 + rng.below(2) } else { 1 }
   if depth > 0 and (depth == 3 or rng.below(4) > 0) {
-    kind = [Kind.text, :text, :digits, :packed, :filler, :filler, :filler][rng.below(7)]
+    kind =
+      [text_kind(edit rng, shape), :text, :digits, :packed, :filler, :filler, :filler][rng.below(7)]
     return Node { kind, positions: 1 + rng.below(if kind is :filler { 8 } else { 4 }), occurs }
   }
 
@@ -30,7 +31,7 @@ fn random_node(edit rng: random.Rng, shape: Shape, depth: Int) -> Node {
   for _ in 0..2 + rng.below(3) {
     member = random_node(edit rng, shape, depth + 1)
     members.push(member)
-    while shape.has_views and member.kind is not :filler and rng.below(3) == 0 {
+    while shape.has_views and member.kind.has_name() and rng.below(3) == 0 {
       members.push(Node { ..random_view(edit rng, member, shape, depth + 1), is_view: true })
     }
   }
@@ -38,17 +39,21 @@ fn random_node(edit rng: random.Rng, shape: Shape, depth: Int) -> Node {
   Node { kind: :group, occurs, members: with_data(members) }
 }
 
+fn text_kind(edit rng: random.Rng, shape: Shape) -> Kind {
+  if shape.has_constants and rng.below(2) == 0 { :constant } else { :text }
+}
+
 fn random_view(edit rng: random.Rng, base: Node, shape: Shape, depth: Int) -> Node {
   match rng.below(4) {
     0 => random_node(edit rng, shape, depth)
     1 => slice(edit rng, base, shape)
-    else => blur(edit rng, base)
+    else => blur(edit rng, base, shape)
   }
 }
 
 // The filler of a group that has nothing else isn't spare, and plain tests cover that.
 fn with_data(take members: List<Node>) -> List<Node> {
-  if members.all(member => member.kind is :filler) {
+  if members.all(member => not member.kind.has_name()) {
     members.push(Node { kind: :text, positions: 1 })
   }
 
@@ -56,11 +61,11 @@ fn with_data(take members: List<Node>) -> List<Node> {
 }
 
 // Makes another view of the same bytes, in which some items are merged into text or filler.
-fn blur(edit rng: random.Rng, node: Node) -> Node {
+fn blur(edit rng: random.Rng, node: Node, shape: Shape) -> Node {
   if rng.below(3) > 0 {
     var members = List<Node>()
     for member in node.members {
-      if not member.is_view { members.push(blur(edit rng, member)) }
+      if not member.is_view { members.push(blur(edit rng, member, shape)) }
     }
 
     return Node { ..node, members: if node.kind is :group { with_data(members) } else { members } }
@@ -68,7 +73,8 @@ fn blur(edit rng: random.Rng, node: Node) -> Node {
 
   occurs = if rng.below(2) == 0 { node.occurs } else { 1 }
   bytes = cells_of(node).last()?.end else panic("it has one")
-  Node { kind: if rng.below(3) == 0 { :text } else { :filler }, positions: bytes / occurs, occurs }
+  kind: Kind = if rng.below(3) == 0 { text_kind(edit rng, shape) } else { :filler }
+  Node { kind, positions: bytes / occurs, occurs }
 }
 
 // Makes a view that cuts the same bytes into pieces where fields end, with no regard for groups or
@@ -99,5 +105,6 @@ fn number(edit node: Node, edit next: Int) {
 
 // Returns the id of a field that can be widened.
 pub fn random_field(edit rng: random.Rng, layout: Node) -> Int {
-  rng.choice(cells_of(layout).filter(cell => cell.is_data()))?.id else panic("it has data")
+  rng.choice(cells_of(layout).filter(cell => cell.is_data() and cell.kind.has_name()))?.id
+    else panic("it has data")
 }

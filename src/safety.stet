@@ -5,7 +5,7 @@ import ./layout { Item, Layout }
 pub fn is_safe(before: [Layout], after: [Layout], may_grow: Bool) -> Bool {
   before.size == after.size and every i in 0..before.size {
     keeps_lengths(before[i].lengths(), after[i].lengths(), may_grow)
-      and keeps_fields(named_fields(before[i]), named_fields(after[i]))
+      and keeps_fields(data_fields(before[i]), data_fields(after[i]))
   }
 }
 
@@ -14,8 +14,15 @@ fn keeps_lengths(before: [Int], after: [Int], may_grow: Bool) -> Bool {
     and every i in 0..before.size { after[i] == before[i] or (may_grow and after[i] > before[i]) }
 }
 
-fn named_fields(layout: Layout) -> List<Item> {
-  layout.items.filter(item => item.name is not none and item.field is not none)
+// Every field but true filler. That takes in unnamed ones, such as a FILLER that has a value.
+fn data_fields(layout: Layout) -> List<Item> {
+  var fields = List<Item>()
+  for index, is_filler in layout.find_filler() {
+    item = layout.items[index]
+    if item.field is not none and not is_filler { fields.push(item) }
+  }
+
+  fields
 }
 
 fn keeps_fields(before: [Item], after: [Item]) -> Bool {
@@ -28,6 +35,9 @@ fn loses_nothing(before: Item, after: Item) -> Bool {
   (some(was), some(now)) = (before.field, after.field) else return false
   after.name == before.name
     and after.occurs == before.occurs
+    and after.place.count() == before.place.count()
+    and after.has_literal == before.has_literal
+    and after.has_conditions == before.has_conditions
     and now.form == was.form
     and now.number == was.number
     and now.bytes >= was.bytes

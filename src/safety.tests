@@ -11,7 +11,13 @@ fn record(a: Int, b: Int, filler: Int, skipped: Int) -> List<Layout> {
     05 G. 10 A PIC X({a}). 10 B PIC X({b}). 10 PIC X({filler}).
     05 V REDEFINES G. 10 PIC X({skipped}). 10 B2 PIC XX.
     """
-  layout.read(source.split(copybook(code)))
+  layouts_of(code)
+}
+
+fn layouts_of(code: Str) -> List<Layout> { layout.read(source.split(copybook(code))) }
+
+fn allows_change(code: Str, from: Str, to: Str) -> Bool {
+  is_safe(layouts_of(code), layouts_of(code.replace(from, to)), may_grow: true)
 }
 
 test "a fair change passes" {
@@ -25,3 +31,40 @@ test "a record may not grow unless that's permitted, and may never get shorter" 
 test "a field may not shrink" { expect not allows(3, 2, 5, 3) }
 test "a view may not be left behind" { expect not allows(6, 2, 2, each(4, 5, 7)) }
 test "a record may not vanish" { expect not is_safe(record(4, 2, 4, 4), [], true) }
+
+test "an unnamed item that holds data may not shrink or go" {
+  item = each(
+    "05 PIC X(4) VALUE 'BANK'.",
+    "05 PIC X(4). 88 IS-BLANK VALUE SPACES.",
+    "05 PIC S9(4).",
+    "05 PIC 9(4) COMP-3.",
+    "05 NAME. 10 PIC X(4).",
+    "05 G VALUE 'ABCDE'. 10 B PIC X. 10 PIC X(4).",
+  )
+  before = layouts_of("05 A PIC X.\n{item}")
+  expect is_safe(before, layouts_of("05 A PIC X(9).\n{item}"), may_grow: true)
+  after = layouts_of("05 A PIC X(9).\n{each(item.replace("(4)", "(2)"), "")}")
+  expect not is_safe(before, after, may_grow: true)
+}
+
+test "true filler may do either" {
+  expect allows_change(
+    "05 A PIC X. 05 PIC X(4).",
+    "X. 05 PIC X(4).",
+    each("X(3). 05 PIC XX.", "X(5)."),
+  )
+}
+
+test "a field may not lose a digit, its sign, its value, its conditions or a repetition" {
+  code = "05 G OCCURS 2.\n10 A PIC S9(5) COMP-3 VALUE 7. 88 B VALUE ZERO.\n10 PIC X."
+  expect allows_change(code, "(5)", "(6)")
+  (from, to) = each(
+    ("(5)", "(4)"),
+    ("S9", "9"),
+    ("COMP-3", "COMP"),
+    ("VALUE 7", ""),
+    ("88 B VALUE ZERO.", ""),
+    ("OCCURS 2", "OCCURS 3"),
+  )
+  expect not allows_change(code, from, to)
+}

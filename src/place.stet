@@ -74,3 +74,9 @@ pub fn distance_of(repetition: Int, repeats: [Repeat]) -> Int {
 
   distance
 }
+
+// The bytes of one repetition, if they're numbered in order.
+pub fn Place.bytes_of(self, repetition: Int) -> Range {
+  from = @start + distance_of(repetition, @repeats)
+  Range { from, to: from + @size }
+}

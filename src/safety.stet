@@ -1,5 +1,6 @@
 // The last check on a rewritten copybook. It compares the layouts that are read from the old and
 // the new text, and knows nothing of how the change was planned.
+import ./alignment { Move }
 import ./layout { Item, Layout }
 
 pub fn is_safe(before: [Layout], after: [Layout], may_grow: Bool) -> Bool {
@@ -28,7 +29,10 @@ fn data_fields(layout: Layout) -> List<Item> {
 fn keeps_fields(before: [Item], after: [Item]) -> Bool {
   before.size == after.size
     and (every i in 0..before.size { loses_nothing(before[i], after[i]) })
-    and keeps_alignment(before, after)
+    and alignment.is_kept(List.filled_by(before.size, i => Move {
+      was: before[i].place,
+      now: after[i].place,
+    }))
 }
 
 fn loses_nothing(before: Item, after: Item) -> Bool {
@@ -42,23 +46,4 @@ fn loses_nothing(before: Item, after: Item) -> Bool {
     and now.number == was.number
     and now.bytes >= was.bytes
     and now.positions >= was.positions
-}
-
-// Edges of fields that met still meet, and none has passed another. Of a table, this only sees the
-// first repetition.
-fn keeps_alignment(before: [Item], after: [Item]) -> Bool {
-  var edges = List<(Int, Int)>()
-  for index, item in before {
-    edges.push((item.place.start, after[index].place.start))
-    edges.push((item.place.end(), after[index].place.end()))
-  }
-
-  edges.sort()
-  every i in 1..edges.size {
-    if edges[i - 1].0 == edges[i].0 {
-      edges[i - 1].1 == edges[i].1
-    } else {
-      edges[i - 1].1 <= edges[i].1
-    }
-  }
 }

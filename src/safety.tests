@@ -68,3 +68,11 @@ test "a field may not lose a digit, its sign, its value, its conditions or a rep
   )
   expect not allows_change(code, from, to)
 }
+
+test "a view may not be left behind in a later repetition" {
+  code = """
+    05 G. 10 T OCCURS 2. 15 A PIC X. 15 PIC X(3). 10 PIC X(9).
+    05 V REDEFINES G. 10 PIC X(4). 10 B PIC X. 10 PIC X(12).
+    """
+  expect not allows_change(code, "X(3). 10 PIC X(9)", "X(2). 10 PIC X(11)")
+}

@@ -27,3 +27,15 @@ END
 "$PROGRAM" CUST-NO 12 longest.cpy > out
 grep -q 'keeps its 999,999,999 bytes' out
 grep -q 'FILLER PIC X(399999999)' longest.cpy
+
+# The last check compares the views in every repetition, of tables that differ in shape.
+cat > views.cpy <<END
+       01 R.
+       05 T OCCURS 2000000.
+       10 CUST-NO PIC 9(8).
+       05 FILLER PIC X(9000000).
+       01 V REDEFINES R.
+       05 PAIR PIC X(16) OCCURS 1000000.
+END
+"$PROGRAM" CUST-NO 12 views.cpy --grow > out
+grep -q 'PAIR PIC X(24)' views.cpy

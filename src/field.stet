@@ -19,12 +19,21 @@ pub table Form | max_positions: Count {
 }
 
 // `positions` is what widening changes: the characters, or the digits before the decimal point.
-pub data Field {
-  form: Form,
-  picture: Text,
-  positions: Count,
-  bytes: Count,
-  number: Number = Number {},
+pub type Field {
+  pub readonly form: Form,
+  pub readonly picture: Text,
+  pub readonly positions: Count,
+  pub readonly bytes: Count,
+  pub readonly number: Number = Number {},
+}
+  // A field that can be resized has the fewest bytes that hold its positions and its sign.
+  claim @form is :other
+    or is_just_enough(@form, @bytes, @positions + @number.decimals, @number.has_sign_byte)
+
+spec fn is_just_enough(form: Form, bytes: Int, positions: Int, has_sign_byte: Bool) -> Bool {
+  room = if has_sign_byte and form is :text | :zoned { bytes - 1 } else { bytes }
+  can_hold(form, room, positions)
+    and every fewer in 0..room { not can_hold(form, fewer, positions) }
 }
 
 pub data Number { decimals: Count = 0, is_signed: Bool = false, has_sign_byte: Bool = false }
@@ -146,6 +155,9 @@ pub fn Field.resized(self, positions: Int) -> Field? {
       and new.number == @number
       and can_hold(new.form, new.bytes, positions + @number.decimals)
   }
+
+  // More positions never take fewer bytes.
+  claim if result is some(new) and positions >= @positions { new.bytes >= @bytes }
 
   if @form is :other or not (0 <= positions <= @form.max_positions - @number.decimals) {
     return none

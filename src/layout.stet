@@ -1,6 +1,9 @@
 // Arranges entries into record layouts, and works out where each item is.
+part proofs/layout
+
 import ./entries { Entry }
 import ./field { Count, Field, Usage }
+import ./geometry { declared, is_measured, is_placed, lay_out, start_of }
 import ./place { Place, Repeat }
 import ./source { Line, Unreadable }
 import ./tokens { Span }
@@ -43,6 +46,10 @@ type Builder {
 }
 
 pub fn read(lines: [Line]) -> List<Layout> {
+  claim if succeeds {
+    every layout in result { is_measured(layout.items) }
+  }
+
   var builder = Builder {}
   for entry in entries.read(tokens.read(lines)) { builder.add(entry) }
 
@@ -187,9 +194,18 @@ fn Layout.check_groups(self) {
 
 // Sets each item's place from the sizes of the fields.
 pub fn Layout.measure(edit self) {
+  // Each item gets its true size and offset, counting every repetition, and nothing else changes.
+  claim if succeeds {
+    is_measured(@items) and declared(@items) == declared(old @items)
+  }
+
   var next = 0
   _ = place_members(edit @items, none, 0, edit next)
+  if next != @items.size { panic("a group's members follow it") }
+
   for index in 0..@items.size {
+    invariant declared(@items) == declared(old @items) and is_measured(@items)
+
     Item { parent, occurs, place: Place { start, size, .. }, .. } = @items[index]
     var repeats: List<Repeat> = if parent is some(group) { @items[group].place.repeats } else { [] }
     if occurs > 1 and size > 0 { repeats.push(Repeat { start, stride: size, count: occurs }) }
@@ -199,8 +215,33 @@ pub fn Layout.measure(edit self) {
 
 // Places the members of a group, which begin at the index `next`, and returns where they end.
 fn place_members(edit items: List<Item>, parent: Int?, group_start: Int, edit next: Int) -> Int {
+  proved require 0 <= next <= items.size and next == (parent else -1) + 1
+  spec entries = declared(old items)
+  spec from = old next
+  spec starts_truly = group_start == start_of(entries, from - 1)
+  claim if succeeds {
+    from <= next <= items.size
+      and declared(items) == entries
+      and (every i in 0..from { items[i] == (old items)[i] })
+      and are_inside(entries, parent, from, next)
+  }
+
+  claim if succeeds and starts_truly and are_complete(entries, from, next) {
+    result == group_start + lay_out(entries, parent, next).1
+      and every i in from..next { is_placed(entries, i, items[i]) }
+  }
+
   var start = group_start, end = group_start
   while next < items.size and items[next].parent == parent {
+    invariant from <= next <= items.size and declared(items) == entries
+    invariant every i in 0..from { items[i] == (old items)[i] }
+    invariant are_inside(entries, parent, from, next)
+    invariant if starts_truly and are_complete(entries, from, next) {
+      start == group_start + lay_out(entries, parent, next).0
+        and end == group_start + lay_out(entries, parent, next).1
+        and every i in from..next { is_placed(entries, i, items[i]) }
+    }
+
     index = next
     next += 1
     if items[index].renames is some((first, last)) {
@@ -214,6 +255,20 @@ fn place_members(edit items: List<Item>, parent: Int?, group_start: Int, edit ne
       items[index].field?.bytes else (place_members(edit items, index, start, edit next) - start)
     items[index].place = Place { start, size }
     end = max(end, items[index].end())
+    prove if are_complete(entries, from, next) {
+      are_complete(entries, from, index) and are_complete(entries, index, next)
+    }
+
+    prove lay_out(entries, parent, next) == lay_out(entries, parent, index + 1) by {
+      others_add_nothing(entries, parent, index + 1, next)
+    }
+
+    prove if are_complete(entries, index, next) {
+      lay_out(entries, index, entries.size) == lay_out(entries, index, next)
+    } by {
+      others_add_nothing(entries, index, next, entries.size)
+    }
+
     if end > field.max_bytes { fail TooLong { index } }
   }
 

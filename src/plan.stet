@@ -4,6 +4,7 @@
 // spare bytes further on. Every item in every view changes by the bytes that were inserted in it
 // and removed from it, so the views can't drift apart.
 import ./field { Count, Field }
+import ./geometry { is_measured, length_of }
 import ./layout { Item, Layout }
 import ./place { Place }
 import ./share { Offer }
@@ -44,9 +45,23 @@ pub fn parse_names(text: Str) -> Names? {
   names
 }
 
+// Whether the items differ only in their pictures and places.
+spec fn has_same_entries(before: [Item], after: [Item]) -> Bool {
+  after.size == before.size and every i in 0..before.size {
+    after[i] == Item { ..before[i], field: after[i].field, place: after[i].place }
+  }
+}
+
 // Widens every field of that name that's narrower than was asked. The items keep their indexes,
 // so filler that's used up stays, with a size of 0.
 pub fn widen(before: Layout, request: Request) -> Layout {
+  proved require is_measured(before.items)
+
+  // The plan's sizes and offsets are the true ones for its pictures.
+  claim if succeeds {
+    is_measured(result.items) and has_same_entries(before.items, result.items)
+  }
+
   // Without permission to grow, every record keeps its exact length.
   claim if succeeds and not request.may_grow {
     every i in 0..before.items.size {
@@ -56,8 +71,19 @@ pub fn widen(before: Layout, request: Request) -> Layout {
     }
   }
 
+  // That goes for its true length too, which counts every repetition.
+  claim if succeeds and not request.may_grow {
+    every i, item in before.items {
+      if item.parent is none and item.renames is none {
+        length_of(result.items, i) == length_of(before.items, i)
+      }
+    }
+  }
+
   var layout = copy before
   for target in before.find_named(request.names) {
+    invariant is_measured(layout.items) and has_same_entries(before.items, layout.items)
+
     narrow = layout.items[target].field else fail Refusal { item: target, reason: :is_group }
     if narrow.form is :other { fail Refusal { item: target, reason: :has_no_plain_picture } }
     if narrow.positions >= request.positions { continue }
@@ -84,6 +110,10 @@ pub fn widen(before: Layout, request: Request) -> Layout {
 data Change { target: Place, wide: Field, removals: List<Place> }
 
 fn widen_one(before: Layout, target_index: Int, wide: Field) -> Layout {
+  claim if succeeds {
+    is_measured(result.items) and has_same_entries(before.items, result.items)
+  }
+
   is_filler = before.find_filler()
   target = before.items[target_index].place
   need = Count.of((wide.bytes - target.size) * target.count())
@@ -99,6 +129,8 @@ fn widen_one(before: Layout, target_index: Int, wide: Field) -> Layout {
   change = Change { target, wide, removals }
   var after = copy before
   for index, item in before.items {
+    invariant has_same_entries(before.items, after.items)
+
     if item.place.size == 0 { continue }
 
     after.items[index].field = new_field(item, is_filler[index], change) catch reason {

@@ -1,5 +1,6 @@
 // Widens a field throughout one copybook, from the old bytes to the new.
 import ./comments { Note }
+import ./geometry { is_measured }
 import ./layout { Layout }
 import ./plan { Refusal, Request }
 import ./rewrite
@@ -38,6 +39,8 @@ pub fn widen(file: [u8], request: Request) -> Widening {
 }
 
 fn outcome_of(before: Layout, request: Request) -> Outcome {
+  proved require is_measured(before.items)
+
   if before.find_named(request.names).is_empty() { return :absent }
 
   after = plan.widen(before, request) catch refusal { return :refused(refusal) }

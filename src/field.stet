@@ -135,6 +135,14 @@ fn size_of(form: Form, positions: Count, has_sign_byte: Bool) -> Int {
 // Whether each byte is one position, with no sign or decimal point to give some a special meaning.
 pub fn Field.is_plain(self) -> Bool { @form is :text | :zoned and @number == Number {} }
 
+// Whether it can hold all that the other field could, in at least as many bytes.
+pub spec fn Field.covers(self, other: Field) -> Bool {
+  @form == other.form
+    and @number == other.number
+    and @positions >= other.positions
+    and @bytes >= other.bytes
+}
+
 // A packed number has two digits in a byte, less one for its sign.
 spec fn can_hold(form: Form, bytes: Int, positions: Int) -> Bool {
   match form {

@@ -302,9 +302,36 @@ fn Layout.is_named(self, index: Int, names: [Text]) -> Bool {
   matched == names.size
 }
 
+// Whether a program could rely on an item's bytes: it has a name, a condition, a sign or some other
+// special form, or a value spells them out.
+pub spec fn has_a_use(items: [Item], index: Int) -> Bool {
+  item = items.get(index) else return false
+  stored = item.field else return true
+  item.name is not none
+    or item.has_conditions
+    or stored.form is :packed | :binary | :other
+    or stored.number.is_signed
+    or stored.number.decimals > 0
+    or is_spelled_out(items, index)
+}
+
+// Whether it or a group around it has a value that spells out its bytes.
+spec fn is_spelled_out(items: [Item], index: Int) -> Bool {
+  decreases index
+
+  item = items.get(index) else return false
+  item.has_literal
+    or (item.parent is some(group) and 0 <= group < index and is_spelled_out(items, group))
+}
+
 // Says of each item whether it's true filler: bytes that the program has no use for. That leaves
 // out a constant, bytes that a condition or a group's value describes, and all that a group has.
 pub fn Layout.find_filler(self) -> List<Bool> {
+  claim result.size == @items.size
+  claim every i in 0..@items.size {
+    if result[i] { not has_a_use(@items, i) }
+  }
+
   var is_filler = @items.map(
     item => item.name is none
       and not item.has_literal
@@ -318,8 +345,15 @@ pub fn Layout.find_filler(self) -> List<Bool> {
     if item.parent is some(group) and holds_data[index] { holds_data[group] = true }
   }
 
+  spec plain = is_filler
   var is_described = @items.map(item => item.has_literal)
   for index, item in @items {
+    invariant is_described.size == @items.size and is_filler.size == @items.size
+    invariant every i in 0..@items.size {
+      (if @items[i].has_literal or (i < index and is_spelled_out(@items, i)) { is_described[i] })
+        and if is_filler[i] { plain[i] and (i >= index or not is_spelled_out(@items, i)) }
+    }
+
     group = item.parent else continue
     if is_described[group] { is_described[index] = true }
     if is_described[index] or not holds_data[group] { is_filler[index] = false }

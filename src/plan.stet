@@ -5,7 +5,7 @@
 // and removed from it, so the views can't drift apart.
 import ./field { Count, Field }
 import ./geometry { is_measured, length_of }
-import ./layout { Item, Layout }
+import ./layout { Item, Layout, has_a_use }
 import ./place { Place }
 import ./share { Offer }
 import ./spare
@@ -52,6 +52,16 @@ spec fn has_same_entries(before: [Item], after: [Item]) -> Bool {
   }
 }
 
+spec fn loses_nothing(before: Field?, after: Field?) -> Bool {
+  if before is some(was) { after is some(now) and now.covers(was) } else { after is none }
+}
+
+spec fn only_filler_shrinks(before: [Item], after: [Item], is_filler: [Bool]) -> Bool {
+  after.size == before.size and is_filler.size == before.size and every i in 0..before.size {
+    is_filler[i] or loses_nothing(before[i].field, after[i].field)
+  }
+}
+
 // Widens every field of that name that's narrower than was asked. The items keep their indexes,
 // so filler that's used up stays, with a size of 0.
 pub fn widen(before: Layout, request: Request) -> Layout {
@@ -80,9 +90,18 @@ pub fn widen(before: Layout, request: Request) -> Layout {
     }
   }
 
+  // Only filler shrinks. No item that has a use loses a byte or a digit, even if it has no name.
+  claim if succeeds {
+    every i, item in before.items {
+      if has_a_use(before.items, i) { loses_nothing(item.field, result.items[i].field) }
+    }
+  }
+
+  is_filler = before.find_filler()
   var layout = copy before
   for target in before.find_named(request.names) {
     invariant is_measured(layout.items) and has_same_entries(before.items, layout.items)
+    invariant only_filler_shrinks(before.items, layout.items, is_filler)
 
     narrow = layout.items[target].field else fail Refusal { item: target, reason: :is_group }
     if narrow.form is :other { fail Refusal { item: target, reason: :has_no_plain_picture } }
@@ -90,7 +109,7 @@ pub fn widen(before: Layout, request: Request) -> Layout {
     if layout.obstacle is some(why) { fail Refusal { item: target, reason: :obstacle(why) } }
 
     wide = narrow.resized(request.positions) else fail Refusal { item: target, reason: :too_wide }
-    layout = widen_one(layout, target, wide)
+    layout = widen_one(layout, is_filler, target, wide)
   }
 
   for index, item in before.items {
@@ -109,12 +128,15 @@ pub fn widen(before: Layout, request: Request) -> Layout {
 // The field at `target` becomes `wide`, and the bytes at `removals` go.
 data Change { target: Place, wide: Field, removals: List<Place> }
 
-fn widen_one(before: Layout, target_index: Int, wide: Field) -> Layout {
+fn widen_one(before: Layout, is_filler: [Bool], target_index: Int, wide: Field) -> Layout {
   claim if succeeds {
     is_measured(result.items) and has_same_entries(before.items, result.items)
   }
 
-  is_filler = before.find_filler()
+  claim if succeeds and is_filler.size == before.items.size {
+    only_filler_shrinks(before.items, result.items, is_filler)
+  }
+
   target = before.items[target_index].place
   need = Count.of((wide.bytes - target.size) * target.count())
     else fail Refusal { item: target_index, reason: :too_wide }
@@ -156,6 +178,8 @@ fn borrow(stretches: [Place], need: Count) -> List<Place> {
 }
 
 fn new_field(item: Item, is_filler: Bool, change: Change) -> Field? {
+  claim if succeeds and not is_filler { loses_nothing(item.field, result) }
+
   Change { target, wide, removals } = change
   (start, end) = (item.place.start, item.place.end())
   held = target.ends_between(start, end)
@@ -167,14 +191,14 @@ fn new_field(item: Item, is_filler: Bool, change: Change) -> Field? {
 
   current = try item.field
   growth = held * (wide.bytes - target.size) - removed
+  if not is_filler and growth < 0 { panic("only spare bytes are removed") }
+
   positions = if is_filler {
     current.positions + growth
   } else if held > 0 {
     positions_to_follow(current, wide, is_alias, growth) else fail Reason.cannot_follow
-  } else if growth == 0 {
-    current.positions
   } else {
-    panic("only spare bytes are removed")
+    current.positions
   }
 
   if positions == current.positions { return current }

@@ -66,7 +66,7 @@ fn table_of_changes(before: Layout, after: Layout, request: Request) -> Text {
       }
 
       if strides(was.place) != strides(now.place) {
-        details.push("every {strides(was.place)} -> {strides(now.place)} bytes")
+        details.push("every {spacing(was.place)} -> {spacing(now.place)} bytes")
       }
     }
 
@@ -83,6 +83,15 @@ fn table_of_changes(before: Layout, after: Layout, request: Request) -> Text {
 
 // Returns none for an item that there's nothing to say of.
 fn verb(was: Item, now: Item, is_target: Bool, holds_target: Bool) -> Text? {
+  // An item is only left out if its picture is the same, and so are its bytes in every repetition.
+  claim if result is none {
+    now.field == was.field
+      and now.place.start == was.place.start
+      and now.place.size == was.place.size
+      and now.place.repeats.map(repeat => repeat.stride)
+        == was.place.repeats.map(repeat => repeat.stride)
+  }
+
   if now.place.size == 0 { return "removed" }
   if now.place.size < was.place.size { return "shrank" }
   if now.place.size > was.place.size or now.field != was.field {
@@ -98,4 +107,5 @@ fn verb(was: Item, now: Item, is_target: Bool, holds_target: Bool) -> Text? {
 }
 
 fn positions(place: Place) -> Text { "{place.start + 1}-{place.end()}" }
-fn strides(place: Place) -> Text { place.repeats.map(repeat => "{repeat.stride}").join("/") }
+fn strides(place: Place) -> List<Int> { place.repeats.map(repeat => repeat.stride) }
+fn spacing(place: Place) -> Text { strides(place).map(stride => "{stride}").join("/") }

@@ -18,6 +18,13 @@ pub data Widening {
 }
 
 pub fn widen(file: [u8], request: Request) -> Widening {
+  // No new text gets past the last check.
+  claim if succeeds and layout.read(source.split(file)) returns was {
+    if layout.read(source.split(result.file)) returns now {
+      safety.is_safe(was, now, request.may_grow)
+    }
+  }
+
   lines = source.split(file)
   before = layout.read(lines)
   outcomes = before.map(each => outcome_of(each, request))

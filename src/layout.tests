@@ -50,6 +50,16 @@ test "members inherit a group's usage and sign" {
   expect places("01 R SIGN LEADING SEPARATE. 05 A PIC S9.") == "R 0+2, A 0+2"
 }
 
+test "each spelling of a usage gives its size" {
+  expect places("01 A PIC 9(10) DISPLAY. 01 B PIC 9(10) NATIONAL.") == "A 0+10 | B 0+20"
+  expect places("01 A PIC 9(10) PACKED-DECIMAL. 01 B PIC 9(10) BINARY.") == "A 0+6 | B 0+8"
+  expect places("01 A POINTER. 01 B INDEX.") == "A 0+4 | B 0+4"
+  comp = each("COMP", "COMPUTATIONAL")
+  expect places("01 A {comp}-1. 01 B {comp}-2.") == "A 0+4 | B 0+8"
+  expect places("01 A PIC 9(10) {comp}-3.") == "A 0+6"
+  expect places("01 A PIC 9(10) {comp}{each("", "-4", "-5")}.") == "A 0+8"
+}
+
 test "entries that don't make a record are refused" {
   code = each(
     "01 R.",

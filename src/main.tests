@@ -1,6 +1,6 @@
 // These tests run the real main on a simulated machine.
 import server/scenarios {
-  CommandResult, check_all_or_nothing, check_concurrent, read_file, run_command,
+  CommandResult, check_all_or_nothing, check_concurrent, read_file, run_command, write_file,
 }
 
 const narrow = "       01 R.\n       05 NO PIC 9(4).\n       05 ID PIC X.\n       05 PIC X(5).\n"
@@ -60,6 +60,15 @@ test "a refused layout doesn't stop the others, and --grow lets it through" with
     expect read_file("full") == full and read_file("a") == wide
     expect run_command("NO 6 full --grow").exit_code == 0
     expect read_file("full") == full.replace("9(4)", "9(6)")
+  })
+}
+
+test "a comment that needs a person is named by its line, and isn't an error" with scenarios {
+  with_tool(() => {
+    write_file("a", narrow.replace("ID PIC X.", "ID PIC X. *> START 100"))
+    note = "a:3: this comment doesn't match the old layout, so check it by hand"
+    expect run_command("NO 6 a")
+      == CommandResult { stdout: "{changes}\n{note}\n1 layout widened\n" }
   })
 }
 

@@ -57,3 +57,33 @@ test "a level 66 follows the fields that it names" {
 
     """
 }
+
+test "each refusal says what's in the way, and why" {
+  (code, why) = each(
+    (
+      "05 NO PIC X.\n05 A PIC 9 COMP SYNC.",
+      "NO (line 2) has no certain place, since SYNCHRONIZED on line 3 adds bytes that depend on the compiler",
+    ),
+    ("05 NO. 10 A PIC X.", "NO (line 2) is a group, so name the field in it to widen"),
+    ("05 NO PIC ZZ9.", "NO (line 2) isn't plain text or a plain number"),
+    ("05 NO PIC X. 05 A PIC X(999999998).", "A (line 2) would be longer than COBOL allows"),
+    (
+      "05 NO PIC X.\n05 A REDEFINES NO PIC X OCCURS 2.",
+      "A (line 3) repeats in another view, and its repetitions don't hold NO alike",
+    ),
+    (
+      "05 NO PIC X.\n05 A REDEFINES NO PIC 9(31).",
+      "A (line 3) holds NO in another view, and its picture can't be widened to match",
+    ),
+    (
+      "05 NO PIC X.\n05 REDEFINES NO PIC XX VALUE 'AB'.",
+      "FILLER (line 3) has a value that would no longer line up with its fields",
+    ),
+  )
+  expect report_on("01 R.\n{code}", may_grow: true) == "a.cpy: R stays unchanged: {why}\n"
+}
+
+test "so does one for a file's stated length" {
+  expect report_on("FD F RECORD 1.\n01 R. 05 NO PIC X.", may_grow: true)
+    == "a.cpy: R stays unchanged: R (line 2) would grow, but its FD's RECORD clause fixes its length\n"
+}

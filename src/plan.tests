@@ -190,6 +190,15 @@ test "a record that ends within the field's table needs that table's own filler"
   expect pictures(code, 5) fails Refusal { item: 6, reason: :no_room(2) }
 }
 
+test "and if it ends within an inner table, the outer one's filler won't do" {
+  code = """
+    01 R. 05 T OCCURS 2. 10 U OCCURS 2. 15 NO PIC X.
+    15 PIC X OCCURS 2. 15 PIC X OCCURS 3. 10 PIC XX.
+    01 V REDEFINES R PIC X(20).
+    """
+  expect pictures(code, 4) == "X(4) X X(0) XX X(20)"
+}
+
 test "a record can't outgrow the length that its file states" {
   record = "01 A. 05 NO PIC 9(4). 05 PIC X."
   clause = each("RECORD CONTAINS 5 CHARACTERS", "RECORD 5", "RECORD IS VARYING")

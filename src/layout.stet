@@ -204,8 +204,6 @@ pub fn Layout.measure(edit self) {
   if next != @items.size { panic("a group's members follow it") }
 
   for index in 0..@items.size {
-    invariant declared(@items) == declared(old @items) and is_measured(@items)
-
     Item { parent, occurs, place: Place { start, size, .. }, .. } = @items[index]
     var repeats: List<Repeat> = if parent is some(group) { @items[group].place.repeats } else { [] }
     if occurs > 1 and size > 0 { repeats.push(Repeat { start, stride: size, count: occurs }) }
@@ -226,6 +224,7 @@ fn place_members(edit items: List<Item>, parent: Int?, group_start: Int, edit ne
       and are_inside(entries, parent, from, next)
   }
 
+  // That no group here has a member further on is only known once every item has been passed.
   claim if succeeds and starts_truly and are_complete(entries, from, next) {
     result == group_start + lay_out(entries, parent, next).1
       and every i in from..next { is_placed(entries, i, items[i]) }
@@ -234,8 +233,6 @@ fn place_members(edit items: List<Item>, parent: Int?, group_start: Int, edit ne
   var start = group_start, end = group_start
   while next < items.size and items[next].parent == parent {
     invariant from <= next <= items.size and declared(items) == entries
-    invariant every i in 0..from { items[i] == (old items)[i] }
-    invariant are_inside(entries, parent, from, next)
     invariant if starts_truly and are_complete(entries, from, next) {
       start == group_start + lay_out(entries, parent, next).0
         and end == group_start + lay_out(entries, parent, next).1
@@ -255,10 +252,8 @@ fn place_members(edit items: List<Item>, parent: Int?, group_start: Int, edit ne
       items[index].field?.bytes else (place_members(edit items, index, start, edit next) - start)
     items[index].place = Place { start, size }
     end = max(end, items[index].end())
-    prove if are_complete(entries, from, next) {
-      are_complete(entries, from, index) and are_complete(entries, index, next)
-    }
 
+    // The items inside this one add no more to the group, and those after it add nothing to it.
     prove lay_out(entries, parent, next) == lay_out(entries, parent, index + 1) by {
       others_add_nothing(entries, parent, index + 1, next)
     }
@@ -348,7 +343,6 @@ pub fn Layout.find_filler(self) -> List<Bool> {
   spec plain = is_filler
   var is_described = @items.map(item => item.has_literal)
   for index, item in @items {
-    invariant is_described.size == @items.size and is_filler.size == @items.size
     invariant every i in 0..@items.size {
       (if @items[i].has_literal or (i < index and is_spelled_out(@items, i)) { is_described[i] })
         and if is_filler[i] { plain[i] and (i >= index or not is_spelled_out(@items, i)) }

@@ -100,6 +100,7 @@ pub fn widen(before: Layout, request: Request) -> Layout {
   is_filler = before.find_filler()
   var layout = copy before
   for target in before.find_named(request.names) {
+    // Each field is widened from a layout that keeps the rules so far.
     invariant is_measured(layout.items) and has_same_entries(before.items, layout.items)
     invariant only_filler_shrinks(before.items, layout.items, is_filler)
 

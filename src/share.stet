@@ -90,33 +90,17 @@ fn fewest_offers(offers: [Offer], need: Count) -> List<u32?> {
   var fewest: List<u32?> = List.filled(need + 1, none)
   fewest[0] = 0
   for index, offer in offers {
+    // Every total that the earlier offers can make has been found.
     invariant fewest.size == need + 1 and has_all(fewest, offers, index)
-    invariant every total in 0..=need {
-      if fewest[total] is some(count) { count <= index and (count > 0 or total == 0) }
-    }
 
     if fewest[need] is not none { break }
 
     // Each pass visits the totals that are whole bytes of this offer apart.
     for first in 0..min(offer.times, need + 1) {
-      invariant fewest.size == need + 1 and has_all(fewest, offers, index)
-      invariant every t in 0..=need {
-        if fewest[t] is some(count) { count <= index + 1 and (count > 0 or t == 0) }
-      }
-
-      invariant every t in 0..=need {
-        if t % offer.times < first and can_make_with(offers, index, t, offer.size) {
-          fewest[t] is not none
-        }
-      }
-
       var bytes_left = 0, total = first
       while total <= need {
         invariant fewest.size == need + 1 and has_all(fewest, offers, index)
         invariant total >= 0 and total % offer.times == first and 0 <= bytes_left <= offer.size
-        invariant every t in 0..=need {
-          if fewest[t] is some(count) { count <= index + 1 and (count > 0 or t == 0) }
-        }
 
         invariant every t in 0..=need {
           if (t % offer.times < first or (t % offer.times == first and t < total))
@@ -125,6 +109,7 @@ fn fewest_offers(offers: [Offer], need: Count) -> List<u32?> {
           }
         }
 
+        // The previous total needs all of this offer but `bytes_left`, however it's made.
         invariant not can_make_with(offers, index, total - offer.times, offer.size - bytes_left - 1)
 
         proof smaller_part_is_allowed(offers, index, total - offer.times, offer.size - 1)

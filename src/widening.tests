@@ -55,3 +55,17 @@ test "the same goes for any one mark in any column" {
     }
   }
 }
+
+fn widen_no(file: Str) -> Widening { widen(file, Request { names: ["NO"], positions: 12 }) }
+
+test "a field whose name is a reserved word isn't deleted as filler" {
+  expect widen_no(
+    copybook("05 NO PIC 9(8).\n05 SIGN PIC X.\n05 PIC X(9).")
+  ) fails source.Unreadable { line: 1, .. }
+}
+
+test "an unknown usage isn't passed over after a value" {
+  expect widen_no(
+    copybook("05 NO PIC 9(8) VALUE 0 COMP-X.\n05 PIC X(9).")
+  ) fails source.Unreadable { line: 0, .. }
+}

@@ -1,3 +1,4 @@
+import ./layout
 import ./samples { copybook }
 import ./source
 import ./tokens
@@ -53,4 +54,70 @@ test "what isn't understood is refused" {
 test "a missing period doesn't swallow the next entry" {
   first = each("05 A PIC X", "05 A PIC X VALUE 'A'", "05 A OCCURS 2 INDEXED BY I", "88 A VALUE 1")
   expect entries_of("{first}\n10 B PIC X.") fails Unreadable { line: 1, .. }
+}
+
+// One whole clause of each form, apart from the picture.
+const clauses: List<Text> = [
+  "USAGE IS DISPLAY",
+  "COMP-3",
+  "REDEFINES B",
+  "OCCURS 3",
+  "OCCURS 3 TIMES",
+  "OCCURS 1 TO 3 DEPENDING ON N",
+  "OCCURS 3 ASCENDING KEY IS K L INDEXED BY I J",
+  "VALUE 0",
+  "VALUE IS SPACES",
+  "VALUE ALL '*'",
+  "VALUE 'A' & X'0D'",
+  "VALUE TAB-CHAR",
+  "VALUE 'A\n-'B'",
+  "SIGN IS LEADING",
+  "TRAILING SEPARATE CHARACTER",
+  "JUSTIFIED RIGHT",
+  "BLANK WHEN ZERO",
+  "SYNC LEFT",
+  "IS EXTERNAL",
+]
+
+test "any two clauses are read, wherever the lines break" {
+  (first, second) = (each(clauses), each(clauses))
+  if first.starts_with("VALUE") and second.starts_with("VALUE") { return }
+
+  code = "01 A\n{first}\nPIC 9 {second}.".replace(" ", each(" ", "\n"))
+  expect entry_of(code).picture?.text == "9"
+}
+
+test "a word that may change the size isn't passed over after any clause" {
+  word = each("COMP-X", "COMP-6", "COMPUTATIONAL-N", "DYNAMIC LENGTH")
+  expect entries_of("01 A PIC 9\n{each(clauses)}\n{word}.") fails Unreadable { .. }
+}
+
+test "nor is any other word, unless a name could stand there" {
+  clause = each(clauses.filter(text => not text.contains(" ON ") and not text.contains(" BY ")))
+  expect entries_of("01 A PIC 9\n{clause}\nUNHEARD-OF.") fails Unreadable { .. }
+}
+
+test "a missing period is noticed between any two entries" {
+  first = each(
+    clauses.map(clause => "05 A PIC 9\n{clause}")
+      + ["88 A VALUE 1", "88 A VALUE 'A' THRU 'C' ZERO", "66 A RENAMES B"]
+  )
+  second = each("05 B PIC X.", "05 PIC X.", "05 G.", "88 B VALUE 2.")
+  expect entries_of("{first}{each(" ", "\n")}{second}") fails Unreadable { .. }
+}
+
+test "and between a file's entry and a field" {
+  expect entries_of("FD F RECORD 80\n01 A PIC X(80).") fails Unreadable { .. }
+}
+
+test "any list of values is read" {
+  values = each("1 2 3", "1 THRU 5 7 THROUGH 9", "1 ZERO", "1 QUOTE", "1 ALL '9'", "'A' TAB-CHAR")
+  expect entry_of("88 A VALUES ARE {values} {each("", "WHEN SET TO FALSE IS 0")}.").has_literal
+}
+
+test "no word in the place of a name leaves a field free to be taken for filler" {
+  word = each(clause_words + ["DISPLAY", "DISPLAY-1", "NATIONAL", "BINARY", "INDEX", "IS"])
+  lines = source.split(copybook("05 A PIC X. 05 {word} PIC {each("X", "9")}."))
+  layouts = layout.read(lines) catch _ { return }  // It may be unreadable.
+  expect not layouts[0].find_filler()[2] or layouts[0].obstacle is not none
 }

@@ -50,4 +50,4 @@
 - Code or a `*>` comment that would pass column 72 goes on a new line, with no sequence number or tag.
 - A copybook without a level 01 is one record. Debugging lines count as comments.
 - A layout with `SYNCHRONIZED` or `OCCURS DEPENDING ON` is refused.
-- A file with tabs in its code, a continued word, `COPY` or anything else that isn't a data entry fails, whether or not it has the field.
+- A file with tabs in its code, a continued word, a reserved word for a name, a usage that isn't IBM's, `COPY` or anything else that isn't a data entry fails, whether or not it has the field.

@@ -56,7 +56,20 @@ const clause_words: List<Text> = [
   "TRAILING", "JUST", "JUSTIFIED", "BLANK", "SYNC", "SYNCHRONIZED", "GLOBAL", "EXTERNAL",
 ]
 
-fn starts_clause(word: Str) -> Bool { clause_words.has(word) or usage_named(word) is not none }
+// These change a field's size in ways that aren't supported, so they mustn't pass for names.
+const unsupported_words: List<Text> = [
+  "COMP-6", "COMP-N", "COMP-X", "COMPUTATIONAL-6", "COMPUTATIONAL-N", "COMPUTATIONAL-X", "DYNAMIC",
+]
+
+fn starts_clause(word: Str) -> Bool {
+  clause_words.has(word) or unsupported_words.has(word) or usage_named(word) is not none
+}
+
+// Whether the word is a whole clause that filler could have, and so may be meant for a name.
+fn may_be_a_name(word: Str) -> Bool {
+  word is "DISPLAY" | "DISPLAY-1" | "JUST" | "JUSTIFIED" | "LEADING" | "TRAILING"
+    or word is "GLOBAL" | "EXTERNAL"
+}
 
 // Whether a value means the same in a field of any size.
 fn is_fill(word: Str) -> Bool {
@@ -92,18 +105,34 @@ fn Cursor.next_word(edit self, what: Str) -> Text {
   word
 }
 
+// A value is one word or literal, or literals that are continued or joined by &.
+fn Cursor.next_value(edit self) -> Text {
+  if @is_done() or starts_clause(@word()) { fail @error("expected a value") }
+
+  var value = ""
+  while value.is_empty() or @tokens[@at].kind is :literal or @eat("&") {
+    if @is_done() { fail @error("expected a value") }
+    value.add(@word())
+    @at += 1
+  }
+
+  value
+}
+
 // After a missing period, the next entry would otherwise pass for more values or index names.
 fn Cursor.is_at_next_entry(self) -> Bool {
-  if @word().parse_digits(10) is none or @tokens[@at].span.line == @tokens[@at - 1].span.line {
-    return false
-  }
+  if @word().parse_digits(10) is none { return false }
 
   next = @tokens[@at + 1]
   word = next.text.upper_ascii()
-  next.kind is :word and word.to_float() is none and word is not "THRU" | "THROUGH" | "TIMES"
+  next.kind is :word
+    and word.bytes.any(c => c.is_letter())
+    and word.to_float() is none
+    and not is_fill(word)
+    and word is not "THRU" | "THROUGH" | "ALL" | "QUOTE" | "QUOTES" | "WHEN" | "FALSE"
 }
 
-// Returns the words up to the next clause.
+// Returns the words up to the next clause, where a list may have any number of them.
 fn Cursor.operands(edit self) -> List<Text> {
   var words = List<Text>()
   while not @is_done() and not starts_clause(@word()) {
@@ -119,6 +148,10 @@ fn read_entry(all: [Token]) -> Entry {
   var cursor = Cursor { tokens: all }
   spans = all.map(token => token.span)
   if cursor.word() is "FD" | "SD" {
+    if all.any(token => token.text.upper_ascii() is "PIC" | "PICTURE") {
+      fail cursor.error("this entry has no period")
+    }
+
     return Entry { level: file_level, spans, states_length: states_length(all) }
   }
 
@@ -127,6 +160,10 @@ fn read_entry(all: [Token]) -> Entry {
   if level is not 1..=49 | 66 | 77 | 88 { fail cursor.error("level {level} isn't supported") }
 
   cursor.at += 1
+  if may_be_a_name(cursor.word()) {
+    fail cursor.error("{cursor.word()} is a reserved word, so put a name or FILLER before it")
+  }
+
   var entry = Entry { level: Int(level), spans }
   if not cursor.is_done() and not starts_clause(cursor.word()) and not cursor.eat("FILLER") {
     entry.name = cursor.next_word("a name")
@@ -155,14 +192,28 @@ fn read_clause(edit cursor: Cursor, edit entry: Entry) {
       entry.picture = cursor.tokens[cursor.at]
       _ = cursor.next_word("a picture")
     }
-    "USAGE" => cursor.skip("IS")
+    "USAGE" => {
+      cursor.skip("IS")
+      if usage_named(cursor.word()) is none { fail cursor.error("expected a supported usage") }
+    }
     "REDEFINES" => entry.redefines = cursor.next_word("a name")
     "OCCURS" => read_occurs(edit cursor, edit entry)
     "VALUE" | "VALUES" => {
       cursor.skip("IS ARE ALL")
-      entry.has_literal = not cursor.operands().all(value => is_fill(value))
+      values: List<Text> = if entry.level == condition_level {
+        cursor.operands()
+      } else {
+        [cursor.next_value()]
+      }
+
+      entry.has_literal = not values.all(value => is_fill(value))
     }
-    "SIGN" => cursor.skip("IS")
+    "SIGN" => {
+      cursor.skip("IS")
+      if cursor.word() is not "LEADING" | "TRAILING" {
+        fail cursor.error("expected LEADING or TRAILING after SIGN")
+      }
+    }
     "LEADING" | "TRAILING" => {
       entry.separates_sign = cursor.eat("SEPARATE")
       cursor.skip("CHARACTER")
@@ -173,7 +224,12 @@ fn read_clause(edit cursor: Cursor, edit entry: Entry) {
         "SYNCHRONIZED on line {entry.line() + 1} adds bytes that depend on the compiler"
     }
     "JUST" | "JUSTIFIED" => cursor.skip("RIGHT")
-    "BLANK" => cursor.skip("WHEN ZERO ZEROS ZEROES")
+    "BLANK" => {
+      cursor.skip("WHEN")
+      if cursor.next_word("ZERO") is not "ZERO" | "ZEROS" | "ZEROES" {
+        fail cursor.error("expected ZERO after BLANK")
+      }
+    }
     "IS" | "GLOBAL" | "EXTERNAL" => {}
     else =>
       entry.usage = usage_named(word) else fail cursor.error("{word} isn't a supported clause")
@@ -196,7 +252,14 @@ fn read_renames(edit cursor: Cursor) -> List<List<Text>> {
 
 fn read_occurs(edit cursor: Cursor, edit entry: Entry) {
   count = cursor.next_word("a repeat count").parse_digits(10)
-  if cursor.operands().any(word => word is "TO" | "DEPENDING") {
+  var varies = cursor.eat("TO")
+  if varies { _ = cursor.next_word("a repeat count") }
+  cursor.skip("TIMES")
+  if cursor.word() is "DEPENDING" | "ASCENDING" | "DESCENDING" | "INDEXED" {
+    if cursor.operands().has("DEPENDING") { varies = true }
+  }
+
+  if varies {
     entry.obstacle = "OCCURS DEPENDING ON on line {entry.line() + 1} makes its length vary"
   } else if count is some(times) and 1 <= times <= field.max_bytes {
     entry.occurs = Count(times)

@@ -111,7 +111,16 @@ test "and between a file's entry and a field" {
 }
 
 test "any list of values is read" {
-  values = each("1 2 3", "1 THRU 5 7 THROUGH 9", "1 ZERO", "1 QUOTE", "1 ALL '9'", "'A' TAB-CHAR")
+  values = each(
+    "1 2 3",
+    "1, 2,3",
+    "1 2.5E1",
+    "1 THRU 5 7 THROUGH 9",
+    "1 ZERO",
+    "1 QUOTE",
+    "1 ALL '9'",
+    "'A' TAB-CHAR",
+  )
   expect entry_of("88 A VALUES ARE {values} {each("", "WHEN SET TO FALSE IS 0")}.").has_literal
 }
 

@@ -69,3 +69,8 @@ test "an unknown usage isn't passed over after a value" {
     copybook("05 NO PIC 9(8) VALUE 0 COMP-X.\n05 PIC X(9).")
   ) fails source.Unreadable { line: 0, .. }
 }
+
+test "a file of 80-column cards with no line ends isn't passed over" {
+  cards = ["      * CUSTOMER", "       01 NO PIC 9(8)."].map(line => line.pad_end(80)).join("")
+  expect widen_no(cards) fails source.Unreadable { line: 0, .. }
+}

@@ -74,3 +74,24 @@ test "a file of 80-column cards with no line ends isn't passed over" {
   cards = ["      * CUSTOMER", "       01 NO PIC 9(8)."].map(line => line.pad_end(80)).join("")
   expect widen_no(cards) fails source.Unreadable { line: 0, .. }
 }
+
+test "however its lines end, a copybook's entries are all read or the file fails" {
+  ending = each("\n", "\r\n", "\r", "\n\r", "\u{85}", "\u{2028}", "")
+  width = if ending.is_empty() { 80 } else { each(0, 72, 80) }
+  code = copybook("* CUSTOMER\n01 R.\n* KEY\n05 NO PIC 9(8).\n05 PIC X(9).")
+  lines = code.lines().map(line => line.pad_end(width))
+
+  // A stray CR may also be the only odd one.
+  file = if ending == "\r" and each(false, true) {
+    "{lines[..3].join("\n")}\r{lines[3..].join("\n")}"
+  } else {
+    lines.join(ending) + each("", "\n")
+  }
+
+  done = widen_no(file) catch _ {
+    expect ending is not "\n" | "\r\n"
+    return
+  }
+
+  expect done.outcomes is [:widened(_)]
+}

@@ -47,6 +47,7 @@
 
 **The source**
 - A column is one byte. Any encoding that extends ASCII will do, and line ends are kept. EBCDIC has to be converted first.
+- Lines end with LF or CR LF. A file fails if it has a CR within a line, or is one line of more than 80 columns.
 - Code or a `*>` comment that would pass column 72 goes on a new line, with no sequence number or tag.
 - A copybook without a level 01 is one record. Debugging lines count as comments.
 - A layout with `SYNCHRONIZED` or `OCCURS DEPENDING ON` is refused.

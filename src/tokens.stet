@@ -1,6 +1,8 @@
 // Cuts a copybook into words, literals and periods, and remembers where each one is written.
 import ./source { Line, Unreadable }
 
+const card_width = 80
+
 // Some columns of one line's body. They count from 0, which is column 8.
 pub data Span { line: Int, from: Int, to: Int }
 
@@ -29,6 +31,11 @@ pub fn comment(line: Line) -> [u8] { line.body()[code_size(line)..].trim_end() }
 pub fn read(lines: [Line]) -> List<Token> {
   var tokens = List<Token>()
   for number, line in lines {
+    // Whatever follows a line end that isn't LF would pass for a comment or a tag.
+    if line.text.trim_end().has('\r') or (lines.size == 1 and line.text.size > card_width) {
+      fail Unreadable { line: number, reason: "lines have to end with LF or CR LF" }
+    }
+
     code = line.body()[..code_size(line)]
     if line.text.first_items(source.body_start + code.size).has('\t') {
       fail Unreadable { line: number, reason: "a tab hides which columns the code is in" }

@@ -85,6 +85,15 @@ test "a view that cuts across the field is ambiguous" {
   expect with_view(members) fails Refusal { reason: :cuts_across, .. }
 }
 
+test "so is a named group that has a part of the field, even through filler" {
+  members = each(
+    "05 PREFIX. 10 C PIC XX. 10 PIC XX.\n05 PIC X(4).",
+    "05 PIC X(4).\n05 SUFFIX. 10 PIC XX. 10 C PIC XX.",
+  )
+  expect with_view(members) fails Refusal { reason: :cuts_across, .. }
+  expect with_view("05 FILLER. 10 C PIC XX. 10 PIC XX.\n05 PIC X(4).") == "XX XX X(6)"
+}
+
 test "so is a view whose bytes mean something else" {
   members = each("05 C PIC XX. 05 D PIC 9(7) COMP-3.", "05 C PIC 9(6)V99.", "05 C PIC Z(7)9.")
   expect with_view(members) fails Refusal { reason: :cannot_follow, .. }

@@ -65,10 +65,13 @@ fn positions_of(node: Node, id: Int) -> Int {
   if node.id == id { node.positions } else { node.members.sum(member => positions_of(member, id)) }
 }
 
-fn is_cut_across(cells: [Cell]) -> Bool {
+// Whether anything that a program can name has just a part of the field. A record may, since it has
+// to keep its length wherever that ends.
+fn is_cut_across(cells: [Cell], records: [Cell]) -> Bool {
   targets = cells.filter(cell => cell.is_target)
   cells.any(
-    cell => cell.is_data()
+    cell => cell.kind is not :filler
+      and not (cell.kind is :group and records.has(cell))
       and targets.any(target => cell.overlaps(target) and not cell.holds(target))
   )
 }
@@ -240,7 +243,7 @@ fn check_widening(edit layout: Node, id: Int, request: Request, is_file: Bool) -
   if done.outcomes[0] is :refused(refusal) {
     expect done.file == file.bytes
     match refusal.reason {
-      :cuts_across => expect is_cut_across(before)
+      :cuts_across => expect is_cut_across(before, records)
       :no_room(missing) => {
         expect least.sum() > 0 and not request.may_grow
         if records.size == 1 { expect missing == least[0] }
@@ -258,7 +261,7 @@ fn check_widening(edit layout: Node, id: Int, request: Request, is_file: Bool) -
     return refusal.reason
   }
 
-  expect not is_cut_across(before) and not is_uneven(before) and not is_spelled_out(before)
+  expect not is_cut_across(before, records) and not is_uneven(before) and not is_spelled_out(before)
   expect_is_rewritten(edit layout, done, request)
   after = cells_of(layout)
   expect positions_of(layout, target.id) == positions

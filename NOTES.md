@@ -35,7 +35,7 @@
 
 **Views**
 - In another view, filler or text that holds the field grows with it. So does a number of the same usage on exactly the same bytes, and an unsigned whole displayed number that holds a displayed field.
-- The layout is refused if any other field holds it, if a field has just a part of it, if a table's repetitions don't hold it alike, or if a value spells it out among other bytes.
+- The layout is refused if any other field holds it, if a field or a named group below level 01 has just a part of it, if a table's repetitions don't hold it alike, or if a value spells it out among other bytes.
 
 **Offset comments**
 - They may be after `*>`, on a comment line above or below the entry, or in columns 73 to 80.

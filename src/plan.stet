@@ -184,7 +184,7 @@ fn new_field(item: Item, is_filler: Bool, change: Change) -> Field? {
   Change { target, wide, removals } = change
   (start, end) = (item.place.start, item.place.end())
   held = target.ends_between(start, end)
-  if item.field is not none { check_repetitions(item.place, is_filler, target, held) }
+  check_repetitions(item, is_filler, target, held)
 
   is_alias = held == 1 and item.place.size == target.size
   removed = removals.sum(removal => removal.bytes_between(start, end))
@@ -208,20 +208,24 @@ fn new_field(item: Item, is_filler: Bool, change: Change) -> Field? {
 
 // Each repetition of a field has to hold the same number of the target's, as they share one
 // picture. Only filler may hold a part of one, since nothing says which part gets the new bytes.
-fn check_repetitions(own: Place, is_filler: Bool, target: Place, held: Int) {
+// That goes for a named group too, but not for a record, whose end is settled by its length.
+fn check_repetitions(item: Item, is_filler: Bool, target: Place, held: Int) {
+  own = item.place
   repeats = own.repeats_without(target)
   if repeats.first() is some(outer) and target.bytes_between(outer.start, outer.end()) == 0 {
     return
   }
 
+  is_group = item.field is none
+  may_split = if is_group { item.name is none or item.parent is none } else { is_filler }
   for repetition in 0..place.repetitions(repeats) {
     start = own.start + place.distance_of(repetition, repeats)
     end = start + own.size
-    if not is_filler and (target.is_split_at(start) or target.is_split_at(end)) {
+    if not may_split and (target.is_split_at(start) or target.is_split_at(end)) {
       fail Reason.cuts_across
     }
 
-    if target.ends_between(start, end) != held { fail Reason.repeats_unevenly }
+    if not is_group and target.ends_between(start, end) != held { fail Reason.repeats_unevenly }
   }
 }
 

@@ -95,3 +95,7 @@ test "however its lines end, a copybook's entries are all read or the file fails
 
   expect done.outcomes is [:widened(_)]
 }
+
+test "a picture with two signs fails its file, and doesn't stop the run" {
+  expect widen_no(copybook("05 NO PIC SS9(8).\n05 PIC X(9).")) fails source.Unreadable { .. }
+}

@@ -56,6 +56,16 @@ test "a resized picture reads back as the same field" {
   expect of(field.picture, usage, separates_sign) == field
 }
 
+test "so does any picture that's accepted, however it's mistyped" {
+  parts = ["", "S", "s(2)", "V", "v(1)", "P", "9", "9(02)", "X", "A"]
+  usage = each(Usage.display, Usage.packed)
+  for n in 0..10_000 {
+    picture = [1, 10, 100, 1000].map(unit => parts[n / unit % 10]).join("")
+    field = of(picture, usage, true)?.resized(7) else continue
+    expect of(field.picture, usage, true) == field
+  }
+}
+
 test "a picture has at most 50 characters" {
   expect bytes_of("X".repeat(50)) == 50 and bytes_of("X".repeat(51)) is none
   expect resize("9V9({1.zero_pad(45)})", 2) is none

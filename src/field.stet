@@ -80,7 +80,7 @@ pub fn of(picture: Str, usage: Usage, separates_sign: Bool) -> Field? {
 
   all = try runs(picture)
   stored = try Count.of(all.sum(run => run.count) - total(all, "SVP"))
-  if stored == 0 { return none }
+  if stored == 0 or total(all, "S") > 1 or total(all, "V") > 1 { return none }
 
   var symbols = all.map(run => run.symbol)
   symbols.dedup()

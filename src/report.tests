@@ -87,3 +87,8 @@ test "so does one for a file's stated length" {
   expect report_on("FD F RECORD 1.\n01 R. 05 NO PIC X.", may_grow: true)
     == "a.cpy: R stays unchanged: R (line 2) would grow, but its FD's RECORD clause fixes its length\n"
 }
+
+test "the heading tells of growth in a record that isn't the first" {
+  code = "FD F.\n01 HEAD PIC X.\n01 R. 05 A PIC X. 05 NO PIC X(4)."
+  expect report_on(code, may_grow: true).lines()[0] == "a.cpy: R grows from 5 to 7 bytes"
+}

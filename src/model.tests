@@ -213,6 +213,21 @@ fn expect_moves_are_told(before: [Cell], after: [Cell], file: Str, printed: Str)
   }
 }
 
+// The heading may only say that a length is kept if every record's is.
+fn expect_growth_is_told(layout: Node, before: [Cell], after: [Cell], printed: Str) {
+  heading = printed.lines()[0]
+  var kept = List<Text>(), grown = List<Text>()
+  for record in layout.members {
+    (was, now) = (first_cell(before, record.id).end, first_cell(after, record.id).end)
+    kept.push("a: {record.name()} keeps its {was.with_noun("byte", "bytes")}")
+    if now != was {
+      grown.push("a: {record.name()} grows from {was} to {now} bytes")
+    }
+  }
+
+  expect if grown.is_empty() { kept.has(heading) } else { grown.has(heading) }
+}
+
 // Reads the new pictures into the layout, and checks what holds however many fields were widened.
 fn expect_is_rewritten(edit layout: Node, done: Widening, request: Request) {
   before = cells_of(layout)
@@ -222,6 +237,10 @@ fn expect_is_rewritten(edit layout: Node, done: Widening, request: Request) {
   read_back(edit layout, new_file)
   printed = report.describe("a", done.layouts[0], done.outcomes[0], request)
   expect_moves_are_told(before, cells_of(layout), new_file, printed)
+  if done.outcomes[0] is :widened(_) {
+    expect_growth_is_told(layout, before, cells_of(layout), printed)
+  }
+
   expect widening.widen(done.file, request).file == done.file
 }
 

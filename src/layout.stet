@@ -28,7 +28,7 @@ pub fn Item.label(self) -> Text {
 }
 
 // Where the last of its own repetitions ends.
-fn Item.end(self) -> Int { @place.start + @place.size * @occurs }
+pub fn Item.end(self) -> Int { @place.start + @place.size * @occurs }
 
 // A record, and any others that are views of the same bytes. Items are in the order of the source.
 pub data Layout { items: List<Item> = [], obstacle: Text? = none, has_stated_length: Bool = false }

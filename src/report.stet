@@ -8,7 +8,7 @@ import ./widening { Outcome }
 
 // Returns whole lines, or nothing for a layout that doesn't have the field.
 pub fn describe(file_name: Str, before: Layout, outcome: Outcome, request: Request) -> Text {
-  var rows = ""
+  var rows = "", record = 0
   verdict = match outcome {
     :absent => return ""
     :wide_enough => "is wide enough already"
@@ -18,7 +18,8 @@ pub fn describe(file_name: Str, before: Layout, outcome: Outcome, request: Reque
     }
     :widened(after) => {
       rows = table_of_changes(before, after, request)
-      (was, now) = (before.lengths()[0], after.lengths()[0])
+      record = first_grown(before, after) else 0
+      (was, now) = (before.items[record].end(), after.items[record].end())
       if was == now {
         "keeps its {was.with_noun("byte", "bytes")}"
       } else {
@@ -27,7 +28,18 @@ pub fn describe(file_name: Str, before: Layout, outcome: Outcome, request: Reque
     }
   }
 
-  printf.replace_control_chars("{file_name}: {before.items[0].label()} {verdict}") + "\n" + rows
+  printf.replace_control_chars("{file_name}: {before.items[record].label()} {verdict}")
+    + "\n"
+    + rows
+}
+
+// Returns the index of the first record that got longer.
+fn first_grown(before: Layout, after: Layout) -> Int? {
+  for index, item in before.items {
+    if item.parent is none and after.items[index].end() != item.end() { return index }
+  }
+
+  none
 }
 
 fn explain(reason: Reason, request: Request) -> Text {

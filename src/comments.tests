@@ -94,3 +94,22 @@ test "comments in a layout that isn't widened stay, even if they're wrong" {
   other = "01 B.\n05 C PIC X. *> POS 7"
   expect refreshed(copybook("01 NO PIC X.\n{other}")) == copybook("01 NO PIC X(12).\n{other}")
 }
+
+test "a range isn't left half changed" {
+  expect beside("POS 9 THROUGH 12") == "POS 13 THROUGH 16"
+  expect beside("START 9 END 12") == "START 13 END 16"
+}
+
+test "an old position in a form that isn't known is pointed out" {
+  expect beside("POS 9,4").cut('\n') is ("POS 9,4", some(_))
+}
+
+test "so is one in a list at the top of the file" {
+  header = "* NO      POS 1-8\n* BRANCH  POS 9-12\n01 R.\n"
+  done = widening.widen(
+    copybook("{header}05 NO PIC X(8).\n05 BRANCH PIC X(4).\n05 PIC X(9)."),
+    Request { names: ["NO"], positions: 12 },
+  )
+
+  expect done.notes.map(note => note.line) == [0, 1]
+}

@@ -192,3 +192,69 @@ test "many comments change in each spot, and few are left to a person" {
   changed = counts.sum(each => each.changed)
   expect changed >= 100 and counts.sum(each => each.noted) * 5 <= changed
 }
+
+// A comment that runs on is cut in two by column 72. One at the top names its item.
+type Setting = beside | runs_on | above | below | at_top
+
+// Makes up a way to give an item's place, which the program may never have heard of.
+fn random_wording(edit rng: random.Rng) -> Text {
+  starts = ["POS ", "START ", "FROM ", "POS-", "POSITION IS ", "@", "(", ""]
+  ends = ["", ",%n", ":%n)", " %z %n", "/%z", "-%z", " THROUGH %z", ", END %z", " LENGTH IS %n"]
+  "{starts[rng.below(starts.size)]}%a{ends[rng.below(ends.size)]}"
+}
+
+fn in_words(wording: Str, cell: Cell) -> Text {
+  wording
+    .replace("%a", "{cell.start + 1}")
+    .replace("%z", "{cell.end}")
+    .replace("%n", "{cell.end - cell.start}")
+}
+
+// Widens a layout that has one comment. Returns whether that had numbers to change.
+fn check_wording(seed: u64, shape: Shape, setting: Setting) -> Bool {
+  var rng = random.new(seed), rows = List<Row>()
+  var layout = random_layout(edit rng, shape)
+  layout.choose_targets([random_field(edit rng, layout)])
+  for record in layout.members {
+    add_rows(edit rng, record, 1, layout.members[0].name(), 0, :beside, edit rows)
+  }
+
+  cell = first_cell(cells_of(layout), random_field(edit rng, layout))
+  wording = random_wording(edit rng)
+  text = in_words(wording, cell)
+  var lines = List.filled_by(rows.size, i => "{i.zero_pad(6)} {rows[i].code}")
+  first = rows.find_where(row => row.id == cell.id) else panic("each item is written")
+  at = match setting {
+    :at_top => 0
+    :above => first
+    :beside | :runs_on => first + 1
+    :below => first + 2
+  }
+
+  match setting {
+    :beside => lines[at] += " *> {text}"
+    :runs_on => lines[at] = lines[at].pad_end(69 - rng.below(text.size)) + "*> {text}"
+    :above | :below => lines.insert(at, "      * {text}")
+    :at_top => lines.insert(at, "      * {rows[first].code.split(' ').get(1) else ""} {text}")
+  }
+
+  request = Request { names: ["NO"], positions: 3 + rng.below(8), may_grow: true }
+  done = widening.widen(lines.join("\n") + "\n", request)
+  new_file = done.file.utf8_lossy()
+  read_back(edit layout, 0, rows, new_file.lines())
+  new_text = in_words(wording, first_cell(cells_of(layout), cell.id))
+
+  // What's past column 72 stays on its line, even if the rest of the comment is wrapped.
+  is_right = new_file.replace(" ", "").contains(new_text.replace(" ", "") + "\n")
+    or (setting is :runs_on and new_text == text)
+  expect is_right or done.notes.any(note => note.line == at)
+  new_text != text
+}
+
+test "a comment in any words has its new numbers afterwards, or is pointed out" {
+  set_time_limit(120s)
+  setting = each(Setting.all)
+  shape = Shape { has_views: each(false, true), has_tables: true, has_records: each(false, true) }
+  changes = List.filled_by(400, seed => check_wording(u64(seed), shape, setting))
+  expect changes.count(has_changed => has_changed) >= 50
+}

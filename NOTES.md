@@ -39,10 +39,11 @@
 
 **Offset comments**
 - They may be after `*>`, on a comment line above or below the entry, or in columns 73 to 80.
-- The forms are `POS 9-16`, `POS 9`, `OFFSET 8`, `LEN 8`, `RECORD LENGTH 80`, `8 BYTES`, `009-016`, a comment that's one number, and close variants. Leading zeros are kept.
+- The forms are `POS 9-16`, `POS 9`, `OFFSET 8`, `LEN 8`, `RECORD LENGTH 80`, `8 BYTES`, `009-016`, a comment that's one number, and close variants. Leading zeros are kept. A lone number in columns 73 to 80 is a sequence number.
 - `OFFSET` counts from 0 and the rest from 1, unless more of the file's comments fit the other way.
 - A number is changed only if it was right for the old layout. But in a widened layout, a wrong `POS` or `OFFSET` is corrected if it's beside its entry and the comment has no other words.
 - A comment that fits two entries equally, such as `LEN 8` between two fields of 8 bytes, is taken for the lower one's. If the choice matters, it's pointed out, and isn't deleted with filler.
+- Any other comment stays, but is pointed out if it has an old position or length of an entry that it's next to, or that it names on a line of its own. So is one in a known form that fits any entry that moved. That's a guess, and it leaves out tags.
 - The report also points out a comment that was corrected, doesn't match or has no room. That doesn't affect the exit code.
 
 **The source**

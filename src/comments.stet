@@ -4,6 +4,8 @@
 // describes best of the entries around it and their records. A number is only taken for an offset
 // if it was right before, or if the comment can't mean anything else. A guess between two entries
 // is pointed out.
+part stale
+
 import ./layout { Item, Layout }
 import ./source { Line }
 import ./terms { Kind, Number, Term, Terms }
@@ -22,6 +24,7 @@ pub table Remark | message: Str {
   corrected      | "this offset comment was wrong before, and is right now"
   unmatched      | "this comment doesn't match the old layout, so check it by hand"
   ambiguous      | "this comment fits more than one entry, so check it by hand"
+  stale          | "this comment's numbers may not fit the new layout, so check it by hand"
   orphaned       | "this comment is about filler that's gone, so check it by hand"
   too_long       | "this comment has no room for its new offsets, so change it by hand"
 }
@@ -33,16 +36,41 @@ data Extent { start: Int, size: Int, whole: Int }
 data Owner { was: Extent, now: Extent, is_in_changed_layout: Bool }
 
 type Spot = beside_code | own_line | tag
-data Comment { line: Int, spot: Spot, text: List<u8>, terms: Terms, owners: List<Owner> }
+
+data Comment {
+  line: Int,
+  spot: Spot,
+  text: List<u8>,
+  in_full: List<u8>,  // The text, and any of it that runs on past column 72.
+  terms: Terms,
+  owners: List<Owner>,  // This is empty beside an entry that has no place, such as an FD.
+  nearby: List<Owner>,  // The entries on its line or else around it, and their records.
+}
+
+// Whether all of the code that's beside it goes.
+fn Comment.is_deleted(self) -> Bool {
+  @spot is not :own_line and not @owners.is_empty() and @owners.all(each => each.now.size == 0)
+}
 
 // The kinds of term that a file counts from 0.
 data Counting { from_zero: List<Kind> }
 
 pub fn refresh(lines: [Line], before: [Layout], after: [Layout]) -> Refresh {
-  all = find_comments(lines, before, after)
+  entries = list_entries(before, after)
+  all = find_comments(lines, entries)
   counting = find_counting(all)
+  distant = find_distant(entries)
   var result = Refresh {}
-  for comment in all { result.add(comment, counting) }
+  for comment in all {
+    if not comment.terms.all.is_empty() and not comment.owners.is_empty() {
+      result.add(comment, counting)
+    }
+
+    if result.notes.last()?.line != comment.line and counting.may_be_stale(comment, distant) {
+      result.notes.push(Note { line: comment.line, remark: :stale })
+    }
+  }
+
   result
 }
 
@@ -51,7 +79,7 @@ fn extent_of(item: Item) -> Extent {
 }
 
 // An item's first and last lines, and the record that it's in.
-data Entry { first: Int, last: Int, owner: Owner, record: Owner }
+data Entry { name: Text?, first: Int, last: Int, owner: Owner, record: Owner }
 
 fn list_entries(before: [Layout], after: [Layout]) -> List<Entry> {
   var entries = List<Entry>()
@@ -67,15 +95,20 @@ fn list_entries(before: [Layout], after: [Layout]) -> List<Entry> {
     for index, item in layout.items {
       if item.parent is none { record = owners[index] }
       end = item.spans.last() else continue
-      entries.push(Entry { first: item.line, last: end.line, owner: owners[index], record })
+      entries.push(Entry {
+        name: item.name,
+        first: item.line,
+        last: end.line,
+        owner: owners[index],
+        record,
+      })
     }
   }
 
   entries
 }
 
-fn find_comments(lines: [Line], before: [Layout], after: [Layout]) -> List<Comment> {
-  entries = list_entries(before, after)
+fn find_comments(lines: [Line], entries: [Entry]) -> List<Comment> {
   var all = List<Comment>()
   for number, line in lines {
     if line.indicator() is 'D' | 'd' { continue }
@@ -83,14 +116,12 @@ fn find_comments(lines: [Line], before: [Layout], after: [Layout]) -> List<Comme
     passed = entries.partition_point(entry => entry.last < number)
     begun = entries.partition_point(entry => entry.first <= number)
     has_code = tokens.has_code(line)
-    var owners = entries[passed..begun].map(entry => entry.owner)
-    if owners.is_empty() and not has_code {
-      around = entries[passed..].first_items(1) + entries[..passed].last_items(1)
-      owners = around.map(entry => entry.owner) + around.reversed().map(entry => entry.record)
-    }
+    own = entries[passed..begun]
+    neighbors = entries[passed..].first_items(1) + entries[..passed].last_items(1)
+    around = if own.is_empty() { neighbors[..] } else { own }
 
-    if owners.is_empty() { continue }
-
+    nearby = around.map(entry => entry.owner) + around.reversed().map(entry => entry.record)
+    owners = if own.is_empty() and not has_code { nearby } else { own.map(entry => entry.owner) }
     text = tokens.comment(line)
     var found = terms.find(text)
 
@@ -103,20 +134,42 @@ fn find_comments(lines: [Line], before: [Layout], after: [Layout]) -> List<Comme
       line: number,
       spot: if has_code { :beside_code } else { :own_line },
       text,
+      in_full: with_overflow(line),
       terms: found,
       owners,
+      nearby,
     })
 
     // A lone number in the tag is a sequence number.
     var in_tag = terms.find(line.tag())
     in_tag.all.retain(term => term.kind is not :loose or term.last is not none)
     if has_code {
-      all.push(Comment { line: number, spot: :tag, text: line.tag(), terms: in_tag, owners })
+      tag = line.tag()
+      all.push(Comment {
+        line: number,
+        spot: :tag,
+        text: tag,
+        in_full: tag,
+        terms: in_tag,
+        owners,
+        nearby,
+      })
     }
   }
 
-  all.retain(comment => not comment.terms.all.is_empty())
+  all.retain(comment => comment.in_full.any(c => c.is_digit()))
   all
+}
+
+// A comment that reaches column 71 may go on past 72, unless what's there is a tag of the usual
+// kind.
+fn with_overflow(line: Line) -> List<u8> {
+  (text, tag) = (tokens.comment(line), line.tag().trim_end())
+  start = tokens.code_size(line)
+  is_usual_tag = tag.size == tag_width and tag.all(c => c.is_letter() or c.is_digit())
+  if text.is_empty() or start + text.size < source.body_width - 1 or is_usual_tag { return text }
+
+  concat([line.body()[start..], tag])
 }
 
 // Offsets count from 0 and positions from 1, unless more of the file's comments fit the other way.
@@ -231,7 +284,7 @@ fn Refresh.add(edit self, comment: Comment, counting: Counting) {
 
 // A comment that only gave the place of filler goes with it, as does all that's on its lines.
 fn Refresh.add_orphan(edit self, comment: Comment, owner: Owner, counting: Counting) {
-  if comment.spot is not :own_line and comment.owners.all(each => each.now.size == 0) { return }
+  if comment.is_deleted() { return }
 
   if not comment.terms.has_prose and comment.terms.all.all(term => counting.fits(term, owner)) {
     _ = @set_text(comment, [])

@@ -58,7 +58,9 @@ test "it doesn't go with filler that may not be its own" {
 test "a table's comment may cover one repetition or all" {
   expect refreshed(
     copybook("05 T OCCURS 3. *> 1-24\n10 NO PIC X(8)\nOCCURS 1. *> 1-8\n88 A VALUE 1. *> 1-8")
-  ) == copybook("05 T OCCURS 3. *> 1-36\n10 NO PIC X(12)\nOCCURS 1. *> 1-12\n88 A VALUE 1. *> 1-8")
+  )
+    == copybook("05 T OCCURS 3. *> 1-36\n10 NO PIC X(12)\nOCCURS 1. *> 1-12\n88 A VALUE 1. *> 1-8")
+      + "4 stale\n"
 }
 
 test "comments on filler that's gone" {
@@ -112,4 +114,19 @@ test "so is one in a list at the top of the file" {
   )
 
   expect done.notes.map(note => note.line) == [0, 1]
+}
+
+test "and a record's old length, beside its FD or with a comma" {
+  record = "01 R.\n05 NO PIC X(8).\n05 A PIC X(1200)."
+  header = each("FD F. *> RECORD LENGTH 1208", "* LENGTH IS 1,208")
+  expect refreshed(copybook("{header}\n{record}")).ends_with(".\n1 stale\n")
+}
+
+test "and one that fits its neighbor, but names another field that it fits too" {
+  expect refreshed(copybook("05 A PIC X(8).\n05 B PIC X.\n* A HAS LEN 8\n05 NO PIC X(8)."))
+    .ends_with(".\n3 stale\n")
+}
+
+test "numbers that weren't the place of anything that moved are left in peace" {
+  expect beside("SINCE 1998, 1 = YES, 4 LETTERS") == "SINCE 1998, 1 = YES, 4 LETTERS"
 }

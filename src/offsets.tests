@@ -151,7 +151,7 @@ fn check_case(seed: u64, shape: Shape, spot: Spot) -> Counts {
         :too_long => spot is :tag and now.end >= 100
         :orphaned => now.start == now.end
         :ambiguous => spot is :above | :below and style.fits_another(row, before)
-        :corrected | :unmatched => false
+        :corrected | :unmatched | :stale => false
       }
     } else if now.start == now.end {
       expect line is none

@@ -75,7 +75,9 @@ fn read_number(text: [u8], from: Int) -> Number? {
 
 fn read_range_end(text: [u8], first: Number) -> Number? {
   at = text.skip(first.to, " ")
-  link = try ["-", "..", "TO", "THRU"].first_where(word => text[at..].starts_with(word))
+  link = try ["-", "..", "TO", "THRU", "THROUGH", "END"].first_where(
+    word => text[at..].starts_with(word)
+  )
   read_number(text, text.skip(at + link.size, " "))
 }
 
@@ -83,6 +85,32 @@ fn read_range_end(text: [u8], first: Number) -> Number? {
 fn goes_on(rest: [u8]) -> Bool {
   next = rest.first() else return false
   name_bytes.has(next) or (next is '.' | ',' | '/' | ':' and rest.get(1)?.is_digit() == true)
+}
+
+// Every run of digits, whatever it means. Two such as 1,200 are also read as one number.
+pub fn numbers_in(comment: [u8]) -> List<Number> {
+  var found = List<Number>(), at = 0
+  while at < comment.size {
+    if read_number(comment, at) is some(number) {
+      if found.last() is some(head) and comment[head.to..at] == ",".bytes and number.to - at == 3 {
+        if comment[head.from..number.to].replace(",", "").to_int() is some(value) {
+          found.push(Number { value, from: head.from, to: number.to })
+        }
+      }
+
+      found.push(number)
+    }
+
+    at = max(comment.skip(at, digits), at + 1)
+  }
+
+  found
+}
+
+// The words that could be names, in capitals.
+pub fn words_in(comment: [u8]) -> List<Text> {
+  spaced = comment.upper_ascii().map(c => if name_bytes.has(c) or c == '_' { c } else { u8(' ') })
+  spaced.words().map(word => word.utf8_lossy())
 }
 
 // Gives numbers new values. They have to be in the order of the comment.

@@ -3,9 +3,12 @@
 ## Open questions
 - **What language are the layouts in?** SPEC.md doesn't name one. Nested fields, repeat counts, filler, alternate views and fixed columns describe COBOL copybooks, so that's what is read, with the field sizes of IBM's mainframe compiler.
 - **Is filler spare if a text field in another view covers it?** With `BODY PIC X(100)` redefined by some fields and filler it usually is, but a view may also use filler to skip the rest of a key, and the two look alike. It's taken only if that text field holds the widened field too, and the report then lists the text field.
-- **May a later named group get shorter by giving up its own filler?** It may, nearest first, and the report says that it shrank.
+- **May a later named group get shorter by giving up its own filler?** It may, nearest first, and the report says that it shrank. So a date of `YYYY`, `FILLER`, `MM`, `FILLER`, `DD` loses its separators if they have no `VALUE`, even with spare bytes at the record's end. The alternative is to take such filler last, or never.
+- **Should a value on just the field's bytes stop it from being widened?** It doesn't, and nothing is said. With `NO-X REDEFINES NO PIC X(8)`, the condition `88 NONE VALUE '00000000'` is never true of a 12-digit number. The alternative is to refuse the layout or point the value out.
+- **Should fields of one name pool their needs?** They don't. Two that need a byte each are refused, or grow the record under `--grow`, if the only filler is one byte in a table of 2. Pooling would fit them.
 - **Are a copybook's level-01 records views of one another?** Only if one redefines another, or they follow an FD or SD in the same copybook. Otherwise each is a layout of its own, which is widened or refused by itself. An FD in the program that copies them can't be seen.
 - **What does an offset comment look like?** SPEC.md gives no form, so the usual ones are recognized, as below.
+- **Should positions that don't count from the copybook's start be corrected?** They are, with a note. A fragment that's commented `POS 101-108` from the record that copies it becomes `POS 1-12`, and so do positions that count a 4-byte length prefix. The alternative is only to point them out.
 
 ## Rules that must always hold
 1. A record keeps its exact length unless I permit growth, counting every repetition of a repeated group.
@@ -19,7 +22,7 @@
 ## Other rules
 **The field**
 - Every field of the name is widened, in any letter case. If one in a layout can't be, none in that layout is.
-- They're widened in the order of the source, each from the filler that's left. Their needs aren't pooled, so repeated filler that only their sum would divide isn't used.
+- They're widened in the order of the source, each from the filler that's left.
 - It has to be plain text or a displayed, packed or binary number. Groups, and edited, mixed, scaled, double-byte and floating-point fields are refused.
 - IBM's limits apply: 18 digits for binary, 31 for other numbers, 50 characters for a picture and 999,999,999 bytes for a record.
 - The field's own `VALUE` and conditions stay as they're written.
@@ -49,7 +52,8 @@
 **The source**
 - A column is one byte. Any encoding that extends ASCII will do, and line ends are kept. EBCDIC has to be converted first.
 - Lines end with LF or CR LF. A file fails if it has a CR within a line, or is one line of more than 80 columns.
-- Code or a `*>` comment that would pass column 72 goes on a new line, with no sequence number or tag.
+- Code or a `*>` comment that would pass column 72 goes on a new line, with no sequence number or tag. What was past column 72 stays where it was, even the end of a comment.
+- A changed file is replaced, with the same permissions. A symbolic link is followed, but another hard link keeps the old text.
 - A copybook without a level 01 is one record. Debugging lines count as comments.
 - A layout with `SYNCHRONIZED` or `OCCURS DEPENDING ON` is refused.
 - A file with tabs in its code, a continued word, a reserved word for a name, a usage that isn't IBM's, `COPY` or anything else that isn't a data entry fails, whether or not it has the field.

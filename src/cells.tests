@@ -100,3 +100,16 @@ pub fn cells_of(node: Node) -> List<Cell> {
 pub fn first_cell(cells: [Cell], id: Int) -> Cell {
   cells.first_where(cell => cell.id == id) else panic("it has one")
 }
+
+// The node and all that's in it.
+pub fn Node.all(self) -> List<Node> { [self] + @members.flat_map(member => member.all()) }
+
+// How far each of its data fields is from its start, leaving out a table's later repetitions.
+pub fn Node.data_offsets(self) -> List<Int> {
+  var offsets = Map<Int, Int>()
+  for cell in cells_of(self) {
+    if cell.is_data() and not offsets.has(cell.id) { offsets[cell.id] = cell.start }
+  }
+
+  offsets.values()
+}

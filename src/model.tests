@@ -2,10 +2,12 @@
 // The model uses none of the program's code.
 import random
 import ./cells { Cell, Node, cells_of, first_cell }
+import ./layout as layouts
 import ./plan { Reason, Request }
 import ./random_layouts { Shape, random_field, random_layout }
 import ./report
-import ./widening { Widening }
+import ./source
+import ./widening
 
 fn tag_of(id: Int) -> Text { "ID{id.zero_pad(6)}" }
 
@@ -112,12 +114,33 @@ fn served_by(filler: Cell, targets: [Cell]) -> List<Cell> {
   served
 }
 
-fn is_spare(cells: [Cell], targets: [Cell], filler: Cell, offset: Int) -> Bool {
+// The ids of the groups that hold the bytes of one of these fields, in any view.
+fn groups_holding(cells: [Cell], ids: [Int]) -> Set<Int> {
+  fields = cells.filter(cell => ids.has(cell.id))
+  holders = cells.filter(cell => cell.kind is :group and fields.any(field => cell.holds(field)))
+  Set.of(holders.map(cell => cell.id))
+}
+
+// Where the data is in each group that holds none of these fields, by the group's id.
+fn shapes_without(layout: Node, ids: [Int]) -> Map<Int, List<Int>> {
+  holders = groups_holding(cells_of(layout), ids)
+  others = layout.all().filter(node => node.kind is :group and not holders.has(node.id))
+  Map.of(others, group => (group.id, group.data_offsets()))
+}
+
+fn is_spare(
+  cells: [Cell],
+  targets: [Cell],
+  shapes: Map<Int, List<Int>>,
+  filler: Cell,
+  offset: Int,
+) -> Bool {
   offset >= targets[0].end
     and cells
       .filter(cell => cell.has(offset))
       .all(
         cell => filler.tables.first_items(cell.tables.size) == cell.tables
+          and not (shapes.get(cell.id) is some(data) and data.any(at => cell.start + at > offset))
           and (not cell.is_data()
             or (cell.kind is :text
               and served_by(filler, targets).all(target => cell.holds(target))))
@@ -126,13 +149,13 @@ fn is_spare(cells: [Cell], targets: [Cell], filler: Cell, offset: Int) -> Bool {
 
 // Lists the spare bytes. Those in one list are the same byte of each repetition of some filler, and
 // can only be taken together.
-fn spare_bytes(cells: [Cell]) -> List<List<Int>> {
+fn spare_bytes(cells: [Cell], shapes: Map<Int, List<Int>>) -> List<List<Int>> {
   targets = cells.filter(cell => cell.is_target)
   var spare = Set<List<Int>>()
   for id in Set.of(cells.filter(cell => cell.kind is :filler).map(cell => cell.id)) {
     fillers = cells.filter(cell => cell.id == id)
     for at in 0..fillers[0].end - fillers[0].start {
-      if fillers.all(filler => is_spare(cells, targets, filler, filler.start + at)) {
+      if fillers.all(filler => is_spare(cells, targets, shapes, filler, filler.start + at)) {
         spare.add(fillers.map(filler => filler.start + at))
       }
     }
@@ -228,40 +251,95 @@ fn expect_growth_is_told(layout: Node, before: [Cell], after: [Cell], printed: S
   expect if grown.is_empty() { kept.has(heading) } else { grown.has(heading) }
 }
 
-// Reads the new pictures into the layout, and checks what holds however many fields were widened.
-fn expect_is_rewritten(edit layout: Node, done: Widening, request: Request) {
-  before = cells_of(layout)
+// The ids of the fields that have the name and are too narrow.
+fn narrow_ids(layout: Node, request: Request) -> List<Int> {
+  narrow = layout.all().filter(node => node.is_target and node.positions < request.positions)
+  narrow.map(node => node.id)
+}
+
+type Answer = rewritten(Node) | refused(Reason)
+
+// Widens the layout's text, and checks what holds however many fields were widened.
+fn widen_text(layout: Node, request: Request, is_file: Bool) -> Answer {
+  file = write_layout(layout, is_file)
+  done = widening.widen(file, request)
+  if done.outcomes[0] is :refused(refusal) {
+    expect done.file == file.bytes
+    return :refused(refusal.reason)
+  }
+
   new_file = done.file.utf8_lossy()
   expect new_file.lines().all(line => line.size == 80) and done.notes.is_empty()
 
-  read_back(edit layout, new_file)
+  var wide = copy layout
+  read_back(edit wide, new_file)
+  (before, after) = (cells_of(layout), cells_of(wide))
   printed = report.describe("a", done.layouts[0], done.outcomes[0], request)
-  expect_moves_are_told(before, cells_of(layout), new_file, printed)
-  if done.outcomes[0] is :widened(_) {
-    expect_growth_is_told(layout, before, cells_of(layout), printed)
+  expect_moves_are_told(before, after, new_file, printed)
+  if done.outcomes[0] is :widened(_) { expect_growth_is_told(layout, before, after, printed) }
+
+  // A program that moves bytes into any other group still finds each field where it was.
+  shapes = shapes_without(layout, narrow_ids(layout, request))
+  for node in wide.all() {
+    if shapes.get(node.id) is some(offsets) { expect node.data_offsets() == offsets }
   }
 
   expect widening.widen(done.file, request).file == done.file
+  :rewritten(wide)
 }
 
-// Widens the one field that has this id. Returns why the layout was refused, if it was.
-fn check_widening(edit layout: Node, id: Int, request: Request, is_file: Bool) -> Reason? {
+// Widens one field as if those with these ids were being widened too, which frees the filler in
+// their groups. Taking away a group's name does that, but only once it's read, as views need it.
+fn widen_among(layout: Node, ids: [Int], request: Request, is_file: Bool) -> Answer {
+  cells = cells_of(layout)
+  var freed = groups_holding(cells, ids)
+  targets = cells.filter(cell => cell.is_target)
+  for cell in cells {
+    if targets.any(target => cell.overlaps(target)) { _ = freed.swap_remove(cell.id) }
+  }
+
+  if freed.is_empty() { return widen_text(layout, request, is_file) }
+
+  var as_read = copy layouts.read(source.split(write_layout(layout, is_file)))[0]
+  for edit item in as_read.items {
+    if freed.has(item.line) { item.name = none }
+  }
+
+  planned = plan.widen(as_read, request) catch refusal { return :refused(refusal.reason) }
+  var wide = copy layout
+  read_plan(edit wide, planned)
+  :rewritten(wide)
+}
+
+// An item's id is also the index of its line.
+fn read_plan(edit node: Node, planned: layouts.Layout) {
+  node.positions = planned.items.first_where(item => item.line == node.id)?.field?.positions else 0
+  for edit member in node.members { read_plan(edit member, planned) }
+}
+
+// Widens the field that has this id, which is one of `ids`, the fields that are being widened.
+// Returns why the layout was refused, if it was.
+fn check_widening(
+  edit layout: Node,
+  id: Int,
+  ids: [Int],
+  request: Request,
+  is_file: Bool,
+) -> Reason? {
   layout.choose_targets([id])
   before = cells_of(layout)
   target = first_cell(before, id)
-  file = write_layout(layout, is_file)
-  done = widening.widen(file, request)
+  answer = widen_among(layout, ids, request, is_file)
 
   positions = request.positions
   new_bytes = if target.kind is :packed { positions / 2 + 1 } else { positions }
   gain = new_bytes - (target.end - target.start)
-  spare = spare_bytes(before)
+  spare = spare_bytes(before, shapes_without(layout, ids))
   records = layout.members.map(record => first_cell(before, record.id))
   growths = possible_growths(records, before.filter(cell => cell.is_target), spare, gain)
   least = growths.keys().min_by(growth => growth.sum()) else panic("taking nothing is a choice")
-  if done.outcomes[0] is :refused(refusal) {
-    expect done.file == file.bytes
-    match refusal.reason {
+  if answer is :refused(reason) {
+    match reason {
       :cuts_across => expect is_cut_across(before, records)
       :no_room(missing) => {
         expect least.sum() > 0 and not request.may_grow
@@ -277,11 +355,11 @@ fn check_widening(edit layout: Node, id: Int, request: Request, is_file: Bool) -
       else => expect target.kind is :digits | :packed and positions > 31
     }
 
-    return refusal.reason
+    return reason
   }
 
   expect not is_cut_across(before, records) and not is_uneven(before) and not is_spelled_out(before)
-  expect_is_rewritten(edit layout, done, request)
+  if answer is :rewritten(wide) { layout = wide }
   after = cells_of(layout)
   expect positions_of(layout, target.id) == positions
   growth = records.map(record => first_cell(after, record.id).end - record.end)
@@ -301,7 +379,7 @@ fn check_case(seed: u64, shape: Shape) -> Reason? {
   var layout = random_layout(edit rng, shape)
   id = random_field(edit rng, layout)
   request = random_request(edit rng, layout, id)
-  check_widening(edit layout, id, request, is_file: rng.below(2) == 0)
+  check_widening(edit layout, id, [id], request, is_file: rng.below(2) == 0)
 }
 
 // Widening several fields of one name has to give what the model accepts for each in turn, or else
@@ -313,23 +391,23 @@ fn check_namesakes(seed: u64, shape: Shape) -> Int {
   request = random_request(edit rng, layout, ids[ids.size - 1])
   is_file = rng.below(2) == 0
   layout.choose_targets(ids)
-  file = write_layout(layout, is_file)
-  done = widening.widen(file, request)
+  answer = widen_text(layout, request, is_file)
 
+  narrow = narrow_ids(layout, request)
   var in_turn = copy layout, widened = 0
   for id in ids {
     if positions_of(in_turn, id) >= request.positions { continue }
-    if check_widening(edit in_turn, id, request, is_file) is not none {
-      expect done.outcomes is [:refused(_)] and done.file == file.bytes
+    if check_widening(edit in_turn, id, narrow, request, is_file) is not none {
+      expect answer is :refused(_)
       return 0
     }
 
     widened += 1
   }
 
-  expect_is_rewritten(edit layout, done, request)
   in_turn.choose_targets(ids)
-  expect layout == in_turn and ids.all(id => positions_of(layout, id) >= request.positions)
+  expect answer == :rewritten(in_turn)
+    and ids.all(id => positions_of(in_turn, id) >= request.positions)
   widened
 }
 

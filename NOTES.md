@@ -3,7 +3,6 @@
 ## Open questions
 - **What language are the layouts in?** SPEC.md doesn't name one. Nested fields, repeat counts, filler, alternate views and fixed columns describe COBOL copybooks, so that's what is read, with the field sizes of IBM's mainframe compiler.
 - **Is filler spare if a text field in another view covers it?** With `BODY PIC X(100)` redefined by some fields and filler it usually is, but a view may also use filler to skip the rest of a key, and the two look alike. It's taken only if that text field holds the widened field too, and the report then lists the text field.
-- **May a later named group get shorter by giving up its own filler?** It may, nearest first, and the report says that it shrank. So a date of `YYYY`, `FILLER`, `MM`, `FILLER`, `DD` loses its separators if they have no `VALUE`, even with spare bytes at the record's end. The alternative is to take such filler last, or never.
 - **Should a value on just the field's bytes stop it from being widened?** It doesn't, and nothing is said. With `NO-X REDEFINES NO PIC X(8)`, the condition `88 NONE VALUE '00000000'` is never true of a 12-digit number. The alternative is to refuse the layout or point the value out.
 - **Should fields of one name pool their needs?** They don't. Two that need a byte each are refused, or grow the record under `--grow`, if the only filler is one byte in a table of 2. Pooling would fit them.
 - **Are a copybook's level-01 records views of one another?** Only if one redefines another, or they follow an FD or SD in the same copybook. Otherwise each is a layout of its own, which is widened or refused by itself. An FD in the program that copies them can't be seen.
@@ -18,6 +17,7 @@
 5. Code stays within columns 8 to 72, and sequence numbers, unrelated lines and tags that aren't offsets stay as they were.
 6. Every field that moved is reported, and its offset comments say where it is now, or I'm told to check them.
 7. A file is either its old self or wholly rewritten, and a dry run changes nothing.
+8. In a named group that holds no widened field's bytes, all data stays as far from the group's start as it was, apart from a table's later repetitions.
 
 ## Other rules
 **The field**
@@ -31,6 +31,7 @@
 - Only an unnamed item or `FILLER` with a plain text or unsigned whole-number picture is filler. A name such as `RESERVED` isn't, nor are the bytes past the end of a short view.
 - Filler isn't spare if it has a condition, if it or a group around it has a value other than spaces, zeros or the like, or if its group has nothing else.
 - A byte is spare only if it's after the field and no view has data there, apart from text that holds the field too. If the field repeats, that text has to hold each repetition that the byte would go to: those in its own repetition of any table that they share. Filler under a table of another shape isn't taken.
+- In the limit on named groups that README.md gives, data is any of the group's own fields but true filler, so it takes in an inner group that has only filler. A level 66 counts as a group. A field of the name that's wide enough already isn't being widened.
 - The nearest filler goes first, unless only another choice makes the sum come out. Repeated filler gives the same from every repetition, and repeat counts never change.
 - Filler that's used up is deleted, with its lines.
 - With `--grow`, filler is still used first. A record whose FD states a length never grows.

@@ -297,6 +297,25 @@ fn Layout.is_named(self, index: Int, names: [Text]) -> Bool {
   matched == names.size
 }
 
+// Finds the items in a group, at any depth. For a level 66, they're those of its record that begin
+// within its bytes.
+pub fn Layout.inside(self, index: Int) -> List<Int> {
+  group = @items[index]
+  var found = List<Int>()
+  if group.renames is not none and group.parent is some(record) {
+    for at in record + 1..index {
+      if group.place.start <= @items[at].place.start < group.end() { found.push(at) }
+    }
+  } else {
+    for at in index + 1..@items.size {
+      if not (@items[at].parent is some(outer) and outer >= index) { break }
+      found.push(at)
+    }
+  }
+
+  found
+}
+
 // Whether a program could rely on an item's bytes: it has a name, a condition, a sign or some other
 // special form, or a value spells them out.
 pub spec fn has_a_use(items: [Item], index: Int) -> Bool {

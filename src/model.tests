@@ -425,11 +425,11 @@ test "many of the model's layouts are widened, and some are refused" {
   }
 
   var widened = 0
-  for seed in 0..200 {
+  for seed in 0..220 {
     if check_case(u64(seed), shape) is none { widened += 1 }
   }
 
-  expect 60 <= widened < 200
+  expect 60 <= widened < 220
 }
 
 test "layouts with both views and tables are refused for each reason" {

@@ -43,6 +43,11 @@ pub fn Place.ends_between(self, from: Int, to: Int) -> Int {
   @bytes_before(to) / @size - @bytes_before(from) / @size
 }
 
+// Whether its first repetition has all the bytes of one of the other's.
+pub fn Place.holds(self, other: Place) -> Bool {
+  other.bytes_before(@start).ceil_div(other.size) < other.bytes_before(@end()) / other.size
+}
+
 // Whether the offset falls between two bytes of one repetition.
 pub fn Place.is_split_at(self, offset: Int) -> Bool { @bytes_before(offset) % @size != 0 }
 

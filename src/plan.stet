@@ -8,7 +8,7 @@ import ./geometry { is_measured, length_of }
 import ./layout { Item, Layout, has_a_use }
 import ./place { Place }
 import ./share { Offer }
-import ./spare
+import ./spare { Rigid }
 
 // The field's name, and then those of any groups that it has to be in.
 pub type Names = List<Text> where it.size > 0
@@ -62,6 +62,13 @@ spec fn only_filler_shrinks(before: [Item], after: [Item], is_filler: [Bool]) ->
   }
 }
 
+// Finds the fields that have the name, and are narrower than was asked.
+pub fn find_narrow(layout: Layout, request: Request) -> List<Int> {
+  layout.find_named(request.names).filter(
+    index => layout.items[index].field is some(stored) and stored.positions < request.positions
+  )
+}
+
 // Widens every field of that name that's narrower than was asked. The items keep their indexes,
 // so filler that's used up stays, with a size of 0.
 pub fn widen(before: Layout, request: Request) -> Layout {
@@ -98,6 +105,7 @@ pub fn widen(before: Layout, request: Request) -> Layout {
   }
 
   is_filler = before.find_filler()
+  rigid = spare.find_rigid(before, is_filler, find_narrow(before, request))
   var layout = copy before
   for target in before.find_named(request.names) {
     // Each field is widened from a layout that keeps the rules so far.
@@ -110,7 +118,7 @@ pub fn widen(before: Layout, request: Request) -> Layout {
     if layout.obstacle is some(why) { fail Refusal { item: target, reason: :obstacle(why) } }
 
     wide = narrow.resized(request.positions) else fail Refusal { item: target, reason: :too_wide }
-    layout = widen_one(layout, is_filler, target, wide)
+    layout = widen_one(layout, is_filler, rigid, target, wide)
   }
 
   for index, item in before.items {
@@ -129,7 +137,13 @@ pub fn widen(before: Layout, request: Request) -> Layout {
 // The field at `target` becomes `wide`, and the bytes at `removals` go.
 data Change { target: Place, wide: Field, removals: List<Place> }
 
-fn widen_one(before: Layout, is_filler: [Bool], target_index: Int, wide: Field) -> Layout {
+fn widen_one(
+  before: Layout,
+  is_filler: [Bool],
+  rigid: [Rigid],
+  target_index: Int,
+  wide: Field,
+) -> Layout {
   claim if succeeds {
     is_measured(result.items) and has_same_entries(before.items, result.items)
   }
@@ -144,9 +158,9 @@ fn widen_one(before: Layout, is_filler: [Bool], target_index: Int, wide: Field) 
 
   // Filler past the end of a record that holds the field can't keep that record's length, so it's
   // a last resort.
-  var removals = borrow(spare.find(before, is_filler, target, before.lengths()), need)
+  var removals = borrow(spare.find(before, is_filler, rigid, target, before.lengths()), need)
   if removals.sum(removal => removal.size * removal.count()) < need {
-    removals = borrow(spare.find(before, is_filler, target, []), need)
+    removals = borrow(spare.find(before, is_filler, rigid, target, []), need)
   }
 
   change = Change { target, wide, removals }

@@ -148,6 +148,39 @@ test "filler that has a use isn't spare" {
   expect pictures("05 NO PIC 9(4). 05 PIC X(4) VALUE SPACES.", 5) == "9(5) X(3)"
 }
 
+// Widens NO from 4 to 5, where these entries come between it and the last filler.
+fn past(entries: Str) -> Text { pictures("05 NO PIC 9(4).\n{entries}\n05 PIC X(9).", 5) }
+
+test "filler before a named group's data isn't spare" {
+  entries = each(
+    "05 G. 10 PIC XX. 10 A PIC X.",
+    "05 G. 10 A PIC X. 10 PIC XX. 10 PIC X VALUE '/'.",
+    "05 G. 10 FILLER. 15 A PIC X. 15 PIC XX. 10 B PIC X.",
+    "05 G. 10 T OCCURS 1. 15 A PIC X. 15 PIC XX. 10 B PIC X.",
+    "05 G. 10 A PIC X. 10 PIC XX. 10 RESERVED. 15 PIC X.",
+    "05 G. 10 A PIC X. 10 PIC XX.\n05 V REDEFINES G. 10 PIC X(3). 10 B PIC X.",
+  )
+  expect past(entries).ends_with(" X(8)")
+}
+
+test "but it is at the group's end, or in a group that has no name" {
+  expect past("05 G. 10 A PIC X. 10 PIC XX.") == "9(5) X X(1) X(9)"
+  expect past("05 FILLER. 10 PIC XX. 10 A PIC X.") == "9(5) X(1) X X(9)"
+}
+
+test "a level 66 that names a run of fields keeps its shape too" {
+  code = "05 NO PIC 9(4). 05 A PIC X. 05 PIC X. 05 B PIC X. 05 PIC XX."
+  expect pictures("{code}\n66 G RENAMES A THRU B.", 5) == "9(5) X X X X(1)"
+  expect pictures("{code}\n66 G RENAMES NO THRU B.", 5) == "9(5) X X(0) X XX"
+}
+
+test "a later field of the name frees its group's filler, but only if it's being widened" {
+  code = "05 A. 10 NO PIC X.\n05 B. 10 PIC X(4). 10 NO PIC X. 05 PIC X(9)."
+  expect pictures(code, 2) == "X(2) X(3) X(2) X(8)"
+  expect pictures(code, 2, names: ["NO", "A"]) == "X(2) X(4) X X(8)"
+  expect pictures(code.replace("X. 05", "XX. 05"), 2) == "X(2) X(4) XX X(8)"
+}
+
 test "only bytes that are filler in every view are spare, and they count once" {
   code = """
     01 R. 05 NO PIC 9(4). 05 PIC X(6).

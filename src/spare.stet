@@ -3,9 +3,35 @@ import ./field
 import ./layout { Layout }
 import ./place { Place, Range, Repeat }
 
+// A named group that has to keep its shape, since a program may move bytes into it as a whole. No
+// byte is spare from its start to that of its last data. Both are indexes of items.
+pub data Rigid { group: Int, last_data: Int }
+
+// Returns the named groups that hold none of these fields, which are being widened.
+pub fn find_rigid(layout: Layout, is_filler: [Bool], targets: [Int]) -> List<Rigid> {
+  items = layout.items
+  var found = List<Rigid>()
+  for index, group in items {
+    if group.name is none or group.field is not none { continue }
+    if targets.any(target => group.place.holds(items[target].place)) { continue }
+
+    fields = layout.inside(index).filter(at => items[at].field is not none and not is_filler[at])
+    last_data = fields.max_by(at => items[at].place.start) else continue
+    found.push(Rigid { group: index, last_data })
+  }
+
+  found
+}
+
 // Returns the stretches of filler after the target that can help records of these lengths to keep
 // them, nearest first. No two of them overlap, and each is spare in all of its repetitions.
-pub fn find(layout: Layout, is_filler: [Bool], target: Place, lengths: [Int]) -> List<Place> {
+pub fn find(
+  layout: Layout,
+  is_filler: [Bool],
+  rigid: [Rigid],
+  target: Place,
+  lengths: [Int],
+) -> List<Place> {
   var stretches = List<Place>()
   for index, filler in layout.items {
     if not is_filler[index] or filler.place.size == 0 { continue }
@@ -15,6 +41,14 @@ pub fn find(layout: Layout, is_filler: [Bool], target: Place, lengths: [Int]) ->
     mark(Range { from: 0, to: target.end() }, own.repeats, edit used)
     for length in lengths {
       used.push(Range { from: end_of_room(length, own, target), to: field.max_bytes })
+    }
+
+    for each in rigid {
+      group = layout.items[each.group].place
+      before_data = Range { from: group.start, to: layout.items[each.last_data].place.start }
+      if before_data.overlaps(own.reach_beside(group)) {
+        mark(before_data, own.repeats_without(group), edit used)
+      }
     }
 
     for other_index, other in layout.items {

@@ -223,3 +223,56 @@ test "filler is spare in the field's group or at a table's end, but not before a
     .replace("X(6)", "X(5)")
   expect_run(code, printed, new_code)
 }
+
+test "conditions on the field and on a view of it are pointed out, and stay as written"
+    with scenarios {
+  code = """
+    01 REC.
+       05 CUST-NO PIC 9(8) VALUE 0.
+          88 TRAILER VALUE 99999999.
+          88 UNSET VALUE ZERO.
+       05 NO-X REDEFINES CUST-NO PIC X(8).
+          88 AT-END VALUE HIGH-VALUES.
+          88 NO-NUMBER VALUE SPACES
+                             '00000000'.
+          88 NINES VALUE ALL '9'.
+       05 KIND PIC X.
+          88 SAVINGS VALUE 'S'.
+       05 FILLER PIC X(11).
+    """
+  printed = """
+    c.cpy: REC keeps its 20 bytes
+      widened  CUST-NO  line 2   1-8    -> 1-12   9(8) -> 9(12)
+      grew     NO-X     line 5   1-8    -> 1-12   X(8) -> X(12), CUST-NO is in it
+      moved    KIND     line 10  9-9    -> 13-13
+      shrank   FILLER   line 12  10-20  -> 14-20  X(11) -> X(7)
+    c.cpy:3: this value was written for the narrower field, so check it by hand
+    c.cpy:7: this value was written for the narrower field, so check it by hand
+    1 layout widened
+    """
+  expect_run(code, printed, code.replace("(8)", "(12)").replace("X(11)", "X(7)"))
+}
+
+test "so are the field's value, and a condition on a group with just its bytes" with scenarios {
+  code = """
+    01 REC.
+       05 CUST-KEY.
+          88 HOUSE VALUE '00000001'.
+          10 CUST-NO PIC X(8) VALUE '99999999'.
+       05 FILLER PIC X(12).
+    """
+  printed = """
+    c.cpy: REC keeps its 20 bytes
+      grew     CUST-KEY  line 2  1-8   -> 1-12
+      widened  CUST-NO   line 4  1-8   -> 1-12   X(8) -> X(12)
+      shrank   FILLER    line 5  9-20  -> 13-20  X(12) -> X(8)
+    c.cpy:3: this value was written for the narrower field, so check it by hand
+    c.cpy:4: this value was written for the narrower field, so check it by hand
+    1 layout widened
+    """
+  expect_run(
+    code,
+    printed,
+    code.replace("X(8)", "X(12)").replace("FILLER PIC X(12)", "FILLER PIC X(8)"),
+  )
+}

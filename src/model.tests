@@ -269,7 +269,7 @@ fn widen_text(layout: Node, request: Request, is_file: Bool) -> Answer {
   }
 
   new_file = done.file.utf8_lossy()
-  expect new_file.lines().all(line => line.size == 80) and done.notes.is_empty()
+  expect new_file.lines().all(line => line.size == 80)
 
   var wide = copy layout
   read_back(edit wide, new_file)
@@ -278,8 +278,16 @@ fn widen_text(layout: Node, request: Request, is_file: Bool) -> Answer {
   expect_moves_are_told(before, after, new_file, printed)
   if done.outcomes[0] is :widened(_) { expect_growth_is_told(layout, before, after, printed) }
 
+  // The only notes are on constants that have just a widened field's bytes.
+  narrow = narrow_ids(layout, request)
+  fields = before.filter(cell => narrow.has(cell.id))
+  constants = before.filter(
+    cell => cell.kind is :constant and fields.any(field => field.holds(cell) and cell.holds(field))
+  )
+  expect done.notes.map(note => note.line) == Set.of(constants.map(cell => cell.id)).keys().sorted()
+
   // A program that moves bytes into any other group still finds each field where it was.
-  shapes = shapes_without(layout, narrow_ids(layout, request))
+  shapes = shapes_without(layout, narrow)
   for node in wide.all() {
     if shapes.get(node.id) is some(offsets) { expect node.data_offsets() == offsets }
   }

@@ -3,7 +3,6 @@
 ## Open questions
 - **What language are the layouts in?** SPEC.md doesn't name one. Nested fields, repeat counts, filler, alternate views and fixed columns describe COBOL copybooks, so that's what is read, with the field sizes of IBM's mainframe compiler.
 - **Is filler spare if a text field in another view covers it?** With `BODY PIC X(100)` redefined by some fields and filler it usually is, but a view may also use filler to skip the rest of a key, and the two look alike. It's taken only if that text field holds the widened field too, and the report then lists the text field.
-- **Should a value on just the field's bytes stop it from being widened?** It doesn't, and nothing is said. With `NO-X REDEFINES NO PIC X(8)`, the condition `88 NONE VALUE '00000000'` is never true of a 12-digit number. The alternative is to refuse the layout or point the value out.
 - **Should fields of one name pool their needs?** They don't. Two that need a byte each are refused, or grow the record under `--grow`, if the only filler is one byte in a table of 2. Pooling would fit them.
 - **Are a copybook's level-01 records views of one another?** Only if one redefines another, or they follow an FD or SD in the same copybook. Otherwise each is a layout of its own, which is widened or refused by itself. An FD in the program that copies them can't be seen.
 - **What does an offset comment look like?** SPEC.md gives no form, so the usual ones are recognized, as below.
@@ -18,6 +17,7 @@
 6. Every field that moved is reported, and its offset comments say where it is now, or I'm told to check them.
 7. A file is either its old self or wholly rewritten, and a dry run changes nothing.
 8. In a named group that holds no widened field's bytes, all data stays as far from the group's start as it was, apart from a table's later repetitions.
+9. A value that was written for the narrower field is never left without a word in the report, apart from the harmless ones that README.md lists.
 
 ## Other rules
 **The field**
@@ -25,7 +25,8 @@
 - They're widened in the order of the source, each from the filler that's left.
 - It has to be plain text or a displayed, packed or binary number. Groups, and edited, mixed, scaled, double-byte and floating-point fields are refused.
 - IBM's limits apply: 18 digits for binary, 31 for other numbers, 50 characters for a picture and 999,999,999 bytes for a record.
-- The field's own `VALUE` and conditions stay as they're written.
+- Values are pointed out once for each entry, by the line where it begins, even if the field gains digits but no bytes. A quoted `' '` or `'0'` isn't among the harmless ones.
+- Notes on values and on comments come in order of line, with values first on a tie.
 
 **Filler**
 - Only an unnamed item or `FILLER` with a plain text or unsigned whole-number picture is filler. A name such as `RESERVED` isn't, nor are the bytes past the end of a short view.

@@ -7,6 +7,7 @@
 part stale
 
 import ./layout { Item, Layout }
+import ./notes { Note, Remark }
 import ./source { Line }
 import ./terms { Kind, Number, Term, Terms }
 import ./tokens
@@ -16,17 +17,6 @@ pub data Refresh {
   comments: Map<Int, List<u8>> = Map(),
   tags: Map<Int, List<u8>> = Map(),
   notes: List<Note> = [],
-}
-
-pub data Note { line: Int, remark: Remark }
-
-pub table Remark | message: Str {
-  corrected      | "this offset comment was wrong before, and is right now"
-  unmatched      | "this comment doesn't match the old layout, so check it by hand"
-  ambiguous      | "this comment fits more than one entry, so check it by hand"
-  stale          | "this comment's numbers may not fit the new layout, so check it by hand"
-  orphaned       | "this comment is about filler that's gone, so check it by hand"
-  too_long       | "this comment has no room for its new offsets, so change it by hand"
 }
 
 // Where an item is. `whole` counts all of its own repetitions.

@@ -60,7 +60,7 @@ test "a table's comment may cover one repetition or all" {
     copybook("05 T OCCURS 3. *> 1-24\n10 NO PIC X(8)\nOCCURS 1. *> 1-8\n88 A VALUE 1. *> 1-8")
   )
     == copybook("05 T OCCURS 3. *> 1-36\n10 NO PIC X(12)\nOCCURS 1. *> 1-12\n88 A VALUE 1. *> 1-8")
-      + "4 stale\n"
+      + "4 narrow_value\n4 stale\n"
 }
 
 test "comments on filler that's gone" {

@@ -19,9 +19,10 @@ pub data Entry {
   usage: Usage? = none,
   separates_sign: Bool? = none,
   occurs: Count = 1,
-  has_literal: Bool = false,    // It has a value other than one that fills a field of any size.
-  obstacle: Text? = none,       // Why the record that it's in can't be widened.
-  states_length: Bool = false,  // It's a file's entry, and says how long the records are.
+  has_literal: Bool = false,      // It has a value other than one that fills a field of any size.
+  has_sized_value: Bool = false,  // It has a value that may have been written for the field's size.
+  obstacle: Text? = none,         // Why the record that it's in can't be widened.
+  states_length: Bool = false,    // It's a file's entry, and says how long the records are.
 }
 
 pub fn Entry.line(self) -> Int { @spans[0].line }
@@ -71,10 +72,41 @@ fn may_be_a_name(word: Str) -> Bool {
     or word is "GLOBAL" | "EXTERNAL"
 }
 
-// Whether a value means the same in a field of any size.
-fn is_fill(word: Str) -> Bool {
+fn is_fill_word(word: Str) -> Bool {
   word is "SPACE" | "SPACES" | "ZERO" | "ZEROS" | "ZEROES" | "LOW-VALUE" | "LOW-VALUES"
-    or word is "HIGH-VALUE" | "HIGH-VALUES" | "NULL" | "NULLS" | "' '" | `" "` | "0" | "+0"
+    or word is "HIGH-VALUE" | "HIGH-VALUES" | "NULL" | "NULLS"
+}
+
+// Whether a value means the same in a field of any size.
+fn is_fill(word: Str) -> Bool { is_fill_word(word) or word is "' '" | `" "` | "0" | "+0" }
+
+// Whether any of a clause's values is more than a word like ZERO, an unquoted zero or ALL with one
+// character. That decides what's pointed out, where `is_fill` decides what's spare or refused.
+fn has_sized_value(words: [Text], starts_with_all: Bool) -> Bool {
+  var follows_all = starts_with_all
+  for word in words {
+    is_harmless = is_fill_word(word)
+      or word is "QUOTE" | "QUOTES"
+      or word is "ALL" | "THRU" | "THROUGH" | "WHEN" | "SET" | "TO" | "FALSE" | "IS"
+      or (word.has('0') and word.bytes.all(c => c is '0' | '+' | '-' | '.' | ','))
+      or (follows_all and is_one_character(word))
+    if not is_harmless { return true }
+    follows_all = word == "ALL"
+  }
+
+  false
+}
+
+fn is_one_character(literal: Str) -> Bool {
+  quote = if literal.ends_with("'") { "'" } else { `"` }
+  (prefix, rest) = literal.cut_text(quote)
+  text = rest?.strip_suffix(quote) else return false
+  match prefix {
+    "" | "N" => text.char_count() == 1 or text == quote.repeat(2)
+    "X" => text.size == 2
+    "NX" => text.size == 4
+    else => false
+  }
 }
 
 // The tokens of one entry. The last is its period, which is never passed.
@@ -199,7 +231,8 @@ fn read_clause(edit cursor: Cursor, edit entry: Entry) {
     "REDEFINES" => entry.redefines = cursor.next_word("a name")
     "OCCURS" => read_occurs(edit cursor, edit entry)
     "VALUE" | "VALUES" => {
-      cursor.skip("IS ARE ALL")
+      cursor.skip("IS ARE")
+      starts_with_all = cursor.eat("ALL")
       values: List<Text> = if entry.level == condition_level {
         cursor.operands()
       } else {
@@ -207,6 +240,7 @@ fn read_clause(edit cursor: Cursor, edit entry: Entry) {
       }
 
       entry.has_literal = not values.all(value => is_fill(value))
+      if has_sized_value(values, starts_with_all) { entry.has_sized_value = true }
     }
     "SIGN" => {
       cursor.skip("IS")

@@ -19,6 +19,7 @@ pub data Item {
   field: Field?,      // This is none for a group.
   has_literal: Bool,  // Its value, or that of one of its conditions, spells out its bytes.
   has_conditions: Bool = false,
+  sized_value_lines: List<Int> = [],  // Where each of its entries that has a sized value begins.
   renames: (Int, Int)? = none,  // A level 66 has no bytes of its own, but names a run of items.
   place: Place = Place {},
 }
@@ -104,6 +105,7 @@ fn Builder.add_condition(edit self, entry: Entry) {
   edit item = @layouts[@layouts.size - 1].items[owner.index]
   item.has_conditions = true
   if entry.has_literal { item.has_literal = true }
+  if entry.has_sized_value { item.sized_value_lines.push(entry.line()) }
 }
 
 fn Builder.add_renaming(edit self, entry: Entry) {
@@ -168,6 +170,7 @@ fn Builder.add_item(edit self, entry: Entry) {
     occurs: entry.occurs,
     field: stored,
     has_literal: entry.has_literal,
+    sized_value_lines: if entry.has_sized_value { [line] } else { [] },
   })
 }
 

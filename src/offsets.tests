@@ -145,13 +145,14 @@ fn check_case(seed: u64, shape: Shape, spot: Spot) -> Counts {
   for number, row in rows {
     line = line_numbered(lines, number)
     (was, now) = (first_cell(before[row.layout], row.id), first_cell(after[row.layout], row.id))
-    if done.notes.first_where(note => note.line == number) is some(note) {
+    if done.notes.first_where(note => note.line == number and note.remark != :narrow_value)
+        is some(note) {
       counts.noted += 1
       expect row.comment is not none and match note.remark {
         :too_long => spot is :tag and now.end >= 100
         :orphaned => now.start == now.end
         :ambiguous => spot is :above | :below and style.fits_another(row, before)
-        :corrected | :unmatched | :stale => false
+        :narrow_value | :corrected | :unmatched | :stale => false
       }
     } else if now.start == now.end {
       expect line is none

@@ -114,3 +114,25 @@ test "many of the random values are pointed out" {
   shape = Shape { has_views: true, has_tables: each(false, true), has_records: each(false, true) }
   expect List.filled_by(500, seed => check_case(u64(seed), shape)).sum() >= 25
 }
+
+test "each entry has its own note, even on one line or under a level 66" {
+  code = "01 R. 05 NO PIC X(8) VALUE 1. 88 A VALUE 2.\n66 N RENAMES NO.\n88 B VALUE 3."
+  expect lines_noted(code) == [1, 1, 3]
+}
+
+test "notes on values and on comments are in order of line, with values first" {
+  code = "01 A.\n05 NO PIC X VALUE 1.\n05 B PIC X. *> START 50\n01 NO PIC X VALUE 1. *> 7-9"
+  done = widening.widen(copybook(code), Request { names: ["NO"], positions: 9, may_grow: true })
+  expect done.notes.map(note => "{note.line + 1} {note.remark.name}").join(", ")
+    == "2 narrow_value, 3 unmatched, 4 narrow_value, 4 unmatched"
+}
+
+test "a field that gains digits but no bytes has its values pointed out too" {
+  expect lines_noted("01 NO PIC 9(8) COMP-3.\n88 TRAILER VALUE 99999999.") == [2]
+}
+
+test "a harmless value that spells out the field among other bytes still refuses the layout" {
+  code = "01 R VALUE {each("ALL '9'", "QUOTES", "00")}. 05 NO PIC X. 05 A PIC X."
+  done = widening.widen(copybook(code), Request { names: ["NO"], positions: 9, may_grow: true })
+  expect done.outcomes is [:refused(plan.Refusal { reason: :has_literal, .. })]
+}

@@ -1,7 +1,8 @@
 // Widens a field throughout one copybook, from the old bytes to the new.
-import ./comments { Note }
+import ./comments
 import ./geometry { is_measured }
 import ./layout { Layout }
+import ./notes { Note }
 import ./plan { Refusal, Request }
 import ./rewrite
 import ./safety
@@ -42,7 +43,14 @@ pub fn widen(file: [u8], request: Request) -> Widening {
 
   if not safety.is_safe(before, written, request.may_grow) { panic("a plan is safe") }
 
-  Widening { file: new_file, layouts: before, outcomes, notes: refresh.notes }
+  var on_values = List<Note>()
+  for index, outcome in outcomes {
+    if outcome is :widened(_) { on_values.append(notes.on_values(before[index], request)) }
+  }
+
+  // The sort is stable, so a value comes before a comment on the same line.
+  all_notes = (on_values + refresh.notes).sorted_by(note => note.line)
+  Widening { file: new_file, layouts: before, outcomes, notes: all_notes }
 }
 
 fn outcome_of(before: Layout, request: Request) -> Outcome {

@@ -1,0 +1,30 @@
+// What the report points out for a person to check.
+import ./layout { Layout }
+import ./plan { Request }
+
+pub data Note { line: Int, remark: Remark }
+
+pub table Remark | message: Str {
+  narrow_value   | "this value was written for the narrower field, so check it by hand"
+  corrected      | "this offset comment was wrong before, and is right now"
+  unmatched      | "this comment doesn't match the old layout, so check it by hand"
+  ambiguous      | "this comment fits more than one entry, so check it by hand"
+  stale          | "this comment's numbers may not fit the new layout, so check it by hand"
+  orphaned       | "this comment is about filler that's gone, so check it by hand"
+  too_long       | "this comment has no room for its new offsets, so change it by hand"
+}
+
+// Points out the values on each item that has exactly the bytes of a field that's being widened.
+pub fn on_values(before: Layout, request: Request) -> List<Note> {
+  targets = plan.find_narrow(before, request).map(index => before.items[index].place)
+  var found = List<Note>()
+  for item in before.items {
+    for line in item.sized_value_lines {
+      if targets.any(target => item.place.size == target.size and item.place.holds(target)) {
+        found.push(Note { line, remark: :narrow_value })
+      }
+    }
+  }
+
+  found
+}

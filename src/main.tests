@@ -276,3 +276,22 @@ test "so are the field's value, and a condition on a group with just its bytes" 
     code.replace("X(8)", "X(12)").replace("FILLER PIC X(12)", "FILLER PIC X(8)"),
   )
 }
+
+test "positions that count from another record stay, and are pointed out" with scenarios {
+  code = """
+    05 CUST-NO PIC 9(8).        *> POS 101-108
+    05 CUST-NAME PIC X(10).     *> POS 109-118
+    05 FILLER PIC X(20).        *> POS 119-138
+    """
+  printed = """
+    c.cpy: the record keeps its 38 bytes
+      widened  CUST-NO    line 1  1-8    -> 1-12   9(8) -> 9(12)
+      moved    CUST-NAME  line 2  9-18   -> 13-22
+      shrank   FILLER     line 3  19-38  -> 23-38  X(20) -> X(16)
+    c.cpy:1: this comment doesn't match the old layout, so check it by hand
+    c.cpy:2: this comment doesn't match the old layout, so check it by hand
+    c.cpy:3: this comment doesn't match the old layout, so check it by hand
+    1 layout widened
+    """
+  expect_run(code, printed, code.replace("9(8). ", "9(12).").replace("X(20)", "X(16)"))
+}

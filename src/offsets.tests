@@ -259,3 +259,58 @@ test "a comment in any words has its new numbers afterwards, or is pointed out" 
   changes = List.filled_by(400, seed => check_wording(u64(seed), shape, setting))
   expect changes.count(has_changed => has_changed) >= 50
 }
+
+// Widens a layout whose comments count from further back, as a fragment's or a prefixed record's
+// do. Returns how many were pointed out.
+fn check_shifted(seed: u64, shape: Shape, spot: Spot) -> Int {
+  var rng = random.new(seed), rows = List<Row>()
+  var layout = random_layout(edit rng, shape)
+  layout.choose_targets([random_field(edit rng, layout)])
+  for record in layout.members {
+    add_rows(edit rng, record, 1, layout.members[0].name(), 0, spot, edit rows)
+  }
+
+  // Lengths fit however positions are counted.
+  for edit row in rows {
+    if row.comment is some(comment) and comment.form.pattern.contains("%n") { row.comment = none }
+  }
+
+  // On a line of its own, a comment mustn't fit any other entry either.
+  before = cells_of(layout)
+  shift = 2 + rng.below(100) + if spot is :above | :below { before[before.size - 1].end } else { 0 }
+  shifted = before.map(cell => Cell { ..cell, start: cell.start + shift, end: cell.end + shift })
+  style = Style { spot, has_zeros: false, counts_unusually: false }
+  old_lines = List.filled_by(rows.size, i => style.line(i, rows[i], shifted))
+  request = Request { names: ["NO"], positions: 3 + rng.below(8), may_grow: true }
+  done = widening.widen(old_lines.join("\n"), request)
+  new_file = done.file.utf8_lossy()
+  lines = new_file.lines()
+  read_back(edit layout, 0, rows, lines)
+  after = cells_of(layout)
+
+  var noted = 0
+  for number, row in rows {
+    comment = row.comment else continue
+    (was, now) = (first_cell(before, row.id), first_cell(after, row.id))
+    if now.start == now.end and spot is :beside | :tag { continue }  // It went with its line.
+
+    expect comment_in(line_numbered(lines, number) else "") == comment_in(old_lines[number])
+    if spot is :beside | :tag and now.start != was.start and comment.form is not :prose {
+      expect done.notes.any(note => note.line == number and note.remark == :unmatched)
+      noted += 1
+    }
+  }
+
+  noted
+}
+
+test "no number that didn't fit the old layout is changed" (seed: u64, shape: Shape, spot: Spot) {
+  set_time_limit(120s)
+  _ = check_shifted(seed, shape, spot)
+}
+
+test "many such numbers are pointed out" {
+  set_time_limit(120s)
+  shape = Shape { has_views: each(false, true), has_tables: true, has_records: false }
+  expect List.filled_by(100, seed => check_shifted(u64(seed), shape, :beside)).sum() >= 25
+}

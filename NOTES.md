@@ -6,7 +6,6 @@
 - **Should fields of one name pool their needs?** They don't. Two that need a byte each are refused, or grow the record under `--grow`, if the only filler is one byte in a table of 2. Pooling would fit them.
 - **Are a copybook's level-01 records views of one another?** Only if one redefines another, or they follow an FD or SD in the same copybook. Otherwise each is a layout of its own, which is widened or refused by itself. An FD in the program that copies them can't be seen.
 - **What does an offset comment look like?** SPEC.md gives no form, so the usual ones are recognized, as below.
-- **Should positions that don't count from the copybook's start be corrected?** They are, with a note. A fragment that's commented `POS 101-108` from the record that copies it becomes `POS 1-12`, and so do positions that count a 4-byte length prefix. The alternative is only to point them out.
 
 ## Rules that must always hold
 1. A record keeps its exact length unless I permit growth, counting every repetition of a repeated group.
@@ -46,10 +45,10 @@
 - They may be after `*>`, on a comment line above or below the entry, or in columns 73 to 80.
 - The forms are `POS 9-16`, `POS 9`, `OFFSET 8`, `LEN 8`, `RECORD LENGTH 80`, `8 BYTES`, `009-016`, a comment that's one number, and close variants. Leading zeros are kept. A lone number in columns 73 to 80 is a sequence number.
 - `OFFSET` counts from 0 and the rest from 1, unless more of the file's comments fit the other way.
-- A number is changed only if it was right for the old layout. But in a widened layout, a wrong `POS` or `OFFSET` is corrected if it's beside its entry and the comment has no other words.
+- A number is changed only if it was right for the old layout. One that wasn't stays, and is pointed out as not matching if the position or length that it would give has changed. That leaves out a bare range or a word such as `START` or `COL` among other words.
 - A comment that fits two entries equally, such as `LEN 8` between two fields of 8 bytes, is taken for the lower one's. If the choice matters, it's pointed out, and isn't deleted with filler.
 - Any other comment stays, but is pointed out if it has an old position or length of an entry that it's next to, or that it names on a line of its own. So is one in a known form that fits any entry that moved. That's a guess, and it leaves out tags.
-- The report also points out a comment that was corrected, doesn't match or has no room. That doesn't affect the exit code.
+- The report also points out a comment that has no room for its new numbers. No note affects the exit code.
 
 **The source**
 - A column is one byte. Any encoding that extends ASCII will do, and line ends are kept. EBCDIC has to be converted first.

@@ -2,8 +2,7 @@
 //
 // A comment belongs to the entry on its line. One on a line of its own belongs to whichever it
 // describes best of the entries around it and their records. A number is only taken for an offset
-// if it was right before, or if the comment can't mean anything else. A guess between two entries
-// is pointed out.
+// if it was right before. A guess between two entries is pointed out.
 part stale
 
 import ./layout { Item, Layout }
@@ -244,32 +243,24 @@ fn Refresh.add(edit self, comment: Comment, counting: Counting) {
   if owner.now.size == 0 { return @add_orphan(comment, owner, counting) }
 
   Owner { was, now, .. } = owner
-  is_unmistakable =
-    comment.spot is :beside_code and comment.owners.size == 1 and not comment.terms.has_prose
-  var changes = List<(Number, Int)>(), remarks = List<Remark>()
+  var changes = List<(Number, Int)>(), remark: Remark? = none
   for term in comment.terms.all {
-    right = counting.values(term, now.start, now.whole)
-    var values = counting.new_values(term, owner)
-    if values is none and is_unmistakable and term.kind is :offset | :position {
-      values = right
-      remarks.push_unique(:corrected)
-    }
-
-    if values is some(new) {
+    has_changed =
+      counting.values(term, now.start, now.whole) != counting.values(term, was.start, was.whole)
+    if counting.new_values(term, owner) is some(new) {
       for index, number in numbers(term) {
         if number.value != new[index] { changes.push((number, new[index])) }
       }
-    } else if right != counting.values(term, was.start, was.whole)
-        and not (term.kind is :loose and comment.terms.has_prose) {
-      remarks.push_unique(:unmatched)
+    } else if has_changed and not (term.kind is :loose and comment.terms.has_prose) {
+      remark = :unmatched
     }
   }
 
   if not changes.is_empty() and not @set_text(comment, terms.replace(comment.text, changes)) {
-    remarks = [:too_long]
+    remark = :too_long
   }
 
-  for remark in remarks { @notes.push(Note { line: comment.line, remark }) }
+  if remark is some(due) { @notes.push(Note { line: comment.line, remark: due }) }
 }
 
 // A comment that only gave the place of filler goes with it, as does all that's on its lines.

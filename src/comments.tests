@@ -22,19 +22,26 @@ test "a comment keeps its own way of counting" {
     == "BRANCH, 13 TO 16, VALUES 1-5, 1998-01-05"
 }
 
-test "a wrong position is corrected only if it can't be anything else" {
-  expect beside("POS 30-33") == "POS 13-16\n2 corrected"
+test "a position that didn't fit stays, and is pointed out" {
+  expect beside("POS 30-33") == "POS 30-33\n2 unmatched"
   expect beside("POS 2 IS THE REGION") == "POS 2 IS THE REGION\n2 unmatched"
   expect beside("START 100") == "START 100\n2 unmatched"
   expect beside("1-12") == "1-12\n2 unmatched"
+}
+
+test "such a comment is treated alike with other words and without" {
+  words = each("", " IN THE MASTER")
+  code = "05 A PIC X(4).  *> POS 101{words}\n05 NO PIC X(8).  *> POS 105-112 LEN 8{words}"
+  expect refreshed(copybook(code))
+    == copybook(code.replace("(8). ", "(12).").replace("LEN 8", "LEN 12")) + "2 unmatched\n"
 }
 
 test "a comment that's off by one is told from another way of counting" {
   expect refreshed(
     copybook("05 NO PIC X(8).  *> POS 1\n05 A PIC X. *> POS 8\n05 B PIC X. *> POS 10")
   )
-    == copybook("05 NO PIC X(12). *> POS 1\n05 A PIC X. *> POS 13\n05 B PIC X. *> POS 14")
-      + "2 corrected\n"
+    == copybook("05 NO PIC X(12). *> POS 1\n05 A PIC X. *> POS 8\n05 B PIC X. *> POS 14")
+      + "2 unmatched\n"
 }
 
 test "a comment on its own line may be above or below its field, or about the record" {

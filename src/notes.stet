@@ -6,7 +6,6 @@ pub data Note { line: Int, remark: Remark }
 
 pub table Remark | message: Str {
   narrow_value   | "this value was written for the narrower field, so check it by hand"
-  corrected      | "this offset comment was wrong before, and is right now"
   unmatched      | "this comment doesn't match the old layout, so check it by hand"
   ambiguous      | "this comment fits more than one entry, so check it by hand"
   stale          | "this comment's numbers may not fit the new layout, so check it by hand"

@@ -152,7 +152,7 @@ fn check_case(seed: u64, shape: Shape, spot: Spot) -> Counts {
         :too_long => spot is :tag and now.end >= 100
         :orphaned => now.start == now.end
         :ambiguous => spot is :above | :below and style.fits_another(row, before)
-        :narrow_value | :corrected | :unmatched | :stale => false
+        :narrow_value | :unmatched | :stale => false
       }
     } else if now.start == now.end {
       expect line is none

@@ -295,3 +295,20 @@ test "positions that count from another record stay, and are pointed out" with s
     """
   expect_run(code, printed, code.replace("9(8). ", "9(12).").replace("X(20)", "X(16)"))
 }
+
+test "filler that defines an index stays" with scenarios {
+  code = """
+    01 REC.
+       05 CUST-NO PIC 9(8).
+       05 FILLER PIC X OCCURS 4 INDEXED BY IX.
+       05 FILLER PIC X(8).
+    """
+  printed = """
+    c.cpy: REC keeps its 20 bytes
+      widened  CUST-NO  line 2  1-8    -> 1-12   9(8) -> 9(12)
+      moved    FILLER   line 3  9-9    -> 13-13
+      shrank   FILLER   line 4  13-20  -> 17-20  X(8) -> X(4)
+    1 layout widened
+    """
+  expect_run(code, printed, code.replace("9(8)", "9(12)").replace("X(8)", "X(4)"))
+}

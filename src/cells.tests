@@ -15,6 +15,7 @@ pub data Node {
   positions: Int = 0,
   occurs: Int = 1,
   is_view: Bool = false,
+  is_indexed: Bool = false,
   members: List<Node> = [],
 }
 
@@ -29,9 +30,11 @@ pub fn Node.name(self) -> Text {
 
 // The first half of its entry. `base` is the item that it redefines, if it's a view.
 pub fn Node.heading(self, level: Int, base: Str) -> Text {
-  var code = "{level.zero_pad(2)} {@name()}"
+  var code = level.zero_pad(2)
+  if @kind.has_name() or not @is_indexed { code += " {@name()}" }  // This leaves room for an index.
   if @is_view { code += " REDEFINES {base}" }
   if @occurs > 1 { code += " OCCURS {@occurs}" }
+  if @is_indexed { code += " INDEXED I{@id}" }
   code
 }
 
@@ -56,6 +59,7 @@ pub data Cell {
   id: Int,
   kind: Kind,
   is_target: Bool,
+  is_indexed: Bool,
   start: Int,
   end: Int,
   tables: List<Table> = [],
@@ -78,7 +82,15 @@ fn spell_out(node: Node, from: Int, edit cells: List<Cell>) -> Int {
       end = max(end, spell_out(member, shared_start, edit cells))
     }
 
-    cells.push(Cell { id: node.id, kind: node.kind, is_target: node.is_target, start, end })
+    cells.push(Cell {
+      id: node.id,
+      kind: node.kind,
+      is_target: node.is_target,
+      is_indexed: node.is_indexed,
+      start,
+      end,
+    })
+
     start = end
   }
 

@@ -19,6 +19,7 @@ pub data Entry {
   usage: Usage? = none,
   separates_sign: Bool? = none,
   occurs: Count = 1,
+  index_names: List<Text> = [],
   has_literal: Bool = false,      // It has a value other than one that fills a field of any size.
   has_sized_value: Bool = false,  // It has a value that may have been written for the field's size.
   obstacle: Text? = none,         // Why the record that it's in can't be widened.
@@ -290,7 +291,9 @@ fn read_occurs(edit cursor: Cursor, edit entry: Entry) {
   if varies { _ = cursor.next_word("a repeat count") }
   cursor.skip("TIMES")
   if cursor.word() is "DEPENDING" | "ASCENDING" | "DESCENDING" | "INDEXED" {
-    if cursor.operands().has("DEPENDING") { varies = true }
+    words = cursor.operands()
+    if words.has("DEPENDING") { varies = true }
+    entry.index_names.append(index_names_in(words))
   }
 
   if varies {
@@ -300,4 +303,18 @@ fn read_occurs(edit cursor: Cursor, edit entry: Entry) {
   } else {
     fail cursor.error("a repeat count has to be from 1 to {field.max_bytes}")
   }
+}
+
+// Picks the names after INDEXED BY from the phrases of an OCCURS clause.
+fn index_names_in(words: [Text]) -> List<Text> {
+  var names = List<Text>(), is_indexing = false
+  for word in words {
+    if word is "DEPENDING" | "ASCENDING" | "DESCENDING" | "INDEXED" {
+      is_indexing = word == "INDEXED"
+    } else if is_indexing and word != "BY" {
+      names.push(word)
+    }
+  }
+
+  names
 }

@@ -15,6 +15,12 @@ test "clauses come in any order and case, over several lines" {
   expect not entry.has_literal and entry.obstacle is none
 }
 
+test "index names are told from the rest of an OCCURS clause" {
+  (before, after) = each(("", ""), ("ASCENDING KEY IS K ", ""), ("", " DESCENDING K"))
+  code = "05 OCCURS 2 TIMES {before}\n{each("INDEXED BY", "indexed")} i, j{after} PIC X."
+  expect entry_of(code).index_names == ["I", "J"]
+}
+
 test "filler needn't say so" {
   expect entry_of(each("05 FILLER PIC X.", "05 PIC X.", "05.", "05 REDEFINES A.")).name is none
 }

@@ -32,7 +32,12 @@ pub fn Item.label(self) -> Text {
 pub fn Item.end(self) -> Int { @place.start + @place.size * @occurs }
 
 // A record, and any others that are views of the same bytes. Items are in the order of the source.
-pub data Layout { items: List<Item> = [], obstacle: Text? = none, has_stated_length: Bool = false }
+pub data Layout {
+  items: List<Item> = [],
+  names: List<Text> = [],  // All that it defines, including conditions and indexes.
+  obstacle: Text? = none,
+  has_stated_length: Bool = false,
+}
 
 // The item at this index is longer than COBOL allows.
 pub data TooLong { index: Int }
@@ -85,6 +90,10 @@ fn Builder.add(edit self, entry: Entry) {
     @open.retain(group => group.level < entry.level)
     @add_item(entry)
   }
+
+  edit names = @layouts[@layouts.size - 1].names
+  if entry.name is some(name) { names.push(name) }
+  names.extend(entry.index_names)
 }
 
 fn Builder.start_layout(edit self) {

@@ -136,13 +136,14 @@ fn is_spare(
   offset: Int,
 ) -> Bool {
   offset >= targets[0].end
+    and not filler.is_indexed
     and cells
       .filter(cell => cell.has(offset))
       .all(
         cell => filler.tables.first_items(cell.tables.size) == cell.tables
           and not (shapes.get(cell.id) is some(data) and data.any(at => cell.start + at > offset))
-          and (not cell.is_data()
-            or (cell.kind is :text
+          and (not (cell.is_data() or (cell.kind is :filler and cell.is_indexed))
+            or (cell.kind is :text | :filler
               and served_by(filler, targets).all(target => cell.holds(target))))
       )
 }
@@ -277,6 +278,11 @@ fn widen_text(layout: Node, request: Request, is_file: Bool) -> Answer {
   printed = report.describe("a", done.layouts[0], done.outcomes[0], request)
   expect_moves_are_told(before, after, new_file, printed)
   if done.outcomes[0] is :widened(_) { expect_growth_is_told(layout, before, after, printed) }
+
+  for node in layout.all().filter(each => each.is_indexed) {
+    expect new_file.contains(" INDEXED I{node.id} ")
+      and positions_of(wide, node.id) >= node.positions
+  }
 
   // The only notes are on constants that have just a widened field's bytes.
   narrow = narrow_ids(layout, request)
@@ -455,6 +461,19 @@ test "layouts with constants are widened, and refused for their values" {
   reasons = List.filled_by(1000, seed => check_case(u64(seed), shape))
   expect reasons.count(reason => reason is none) >= 250
   expect reasons.count(reason => reason == :has_literal) >= 10
+}
+
+test "layouts with indexes are widened" {
+  set_time_limit(120s)
+  shape = Shape {
+    has_views: each(false, true),
+    has_tables: true,
+    has_records: false,
+    has_indexes: true,
+  }
+
+  reasons = List.filled_by(1000, seed => check_case(u64(seed), shape))
+  expect reasons.count(reason => reason is none) >= 250
 }
 
 test "any fields of one name are widened in turn, or none is" (seed: u64, shape: Shape) {

@@ -2,7 +2,13 @@
 import random
 import ./cells { Kind, Node, cells_of }
 
-pub data Shape { has_views: Bool, has_tables: Bool, has_records: Bool, has_constants: Bool = false }
+pub data Shape {
+  has_views: Bool,
+  has_tables: Bool,
+  has_records: Bool,
+  has_constants: Bool = false,
+  has_indexes: Bool = false,
+}
 
 // A layout is a group that isn't written, whose members are its level-01 records.
 pub fn random_layout(edit rng: random.Rng, shape: Shape) -> Node {
@@ -16,6 +22,7 @@ pub fn random_layout(edit rng: random.Rng, shape: Shape) -> Node {
 
   var layout = Node { kind: :group, members: records }, next = 0
   number(edit layout, edit next)
+  if shape.has_indexes { add_indexes(edit rng, edit layout) }
   if cells_of(layout).size <= 150 { layout } else { random_layout(edit rng, shape) }
 }
 
@@ -101,6 +108,11 @@ fn number(edit node: Node, edit next: Int) {
   node.id = next
   next += 1
   for edit member in node.members { number(edit member, edit next) }
+}
+
+fn add_indexes(edit rng: random.Rng, edit node: Node) {
+  node.is_indexed = node.occurs > 1 and node.kind is :filler | :group and rng.below(2) == 0
+  for edit member in node.members { add_indexes(edit rng, edit member) }
 }
 
 // Returns the id of a field that can be widened.

@@ -6,6 +6,7 @@ import ./layout { Item, Layout }
 pub fn is_safe(before: [Layout], after: [Layout], may_grow: Bool) -> Bool {
   before.size == after.size and every i in 0..before.size {
     keeps_lengths(before[i].lengths(), after[i].lengths(), may_grow)
+      and after[i].names == before[i].names
       and keeps_fields(data_fields(before[i]), data_fields(after[i]))
   }
 }

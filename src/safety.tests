@@ -55,6 +55,22 @@ test "true filler may do either" {
   )
 }
 
+test "no name may go, whatever it names" {
+  code = """
+    05 G. 10 A PIC X. 88 B VALUE 1. 88 C VALUE 2.
+    10 PIC X OCCURS 2 INDEXED BY I J.
+    66 D RENAMES A.
+    """
+  (from, to) = each(
+    ("05 G.", "05 FILLER."),
+    ("88 C VALUE 2.", ""),
+    (" J.", "."),
+    (" INDEXED BY I J", ""),
+    ("66 D RENAMES A.", ""),
+  )
+  expect not allows_change(code, from, to)
+}
+
 test "a field may not lose a digit, its sign, its value, its conditions or a repetition" {
   code = "05 G OCCURS 2.\n10 A PIC S9(5) COMP-3 VALUE 7. 88 B VALUE ZERO.\n10 PIC X."
   expect allows_change(code, "(5)", "(6)")

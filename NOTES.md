@@ -17,6 +17,7 @@
 7. A file is either its old self or wholly rewritten, and a dry run changes nothing.
 8. In a named group that holds no widened field's bytes, all data stays as far from the group's start as it was, apart from a table's later repetitions.
 9. A value that was written for the narrower field is never left without a word in the report, apart from the harmless ones that README.md lists.
+10. Every name that a copybook defined is still defined afterwards.
 
 ## Other rules
 **The field**
@@ -30,6 +31,7 @@
 **Filler**
 - Only an unnamed item or `FILLER` with a plain text or unsigned whole-number picture is filler. A name such as `RESERVED` isn't, nor are the bytes past the end of a short view.
 - Filler isn't spare if it has a condition, if it or a group around it has a value other than spaces, zeros or the like, or if its group has nothing else.
+- A filler entry that has `INDEXED BY` isn't spare either, in any view, though it isn't data. Other filler inside an indexed table may be.
 - A byte is spare only if it's after the field and no view has data there, apart from text that holds the field too. If the field repeats, that text has to hold each repetition that the byte would go to: those in its own repetition of any table that they share. Filler under a table of another shape isn't taken.
 - In the limit on named groups that README.md gives, data is any of the group's own fields but true filler, so it takes in an inner group that has only filler. A level 66 counts as a group. A field of the name that's wide enough already isn't being widened.
 - The nearest filler goes first, unless only another choice makes the sum come out. Repeated filler gives the same from every repetition, and repeat counts never change.

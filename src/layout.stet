@@ -19,6 +19,7 @@ pub data Item {
   field: Field?,      // This is none for a group.
   has_literal: Bool,  // Its value, or that of one of its conditions, spells out its bytes.
   has_conditions: Bool = false,
+  is_indexed: Bool = false,
   sized_value_lines: List<Int> = [],  // Where each of its entries that has a sized value begins.
   renames: (Int, Int)? = none,  // A level 66 has no bytes of its own, but names a run of items.
   place: Place = Place {},
@@ -179,6 +180,7 @@ fn Builder.add_item(edit self, entry: Entry) {
     occurs: entry.occurs,
     field: stored,
     has_literal: entry.has_literal,
+    is_indexed: not entry.index_names.is_empty(),
     sized_value_lines: if entry.has_sized_value { [line] } else { [] },
   })
 }

@@ -181,6 +181,13 @@ test "a later field of the name frees its group's filler, but only if it's being
   expect pictures(code.replace("X. 05", "XX. 05"), 2) == "X(2) X(4) XX X(8)"
 }
 
+test "filler with an index isn't spare in any view, but other filler in an indexed table is" {
+  expect past("05 PIC XX OCCURS 1 INDEXED BY I.") == "9(5) XX X(8)"
+  expect past("05 G. 10 A PIC X. 10 PIC X OCCURS 1.\n05 REDEFINES G PIC XX OCCURS 1 INDEXED BY I.")
+    == "9(5) X X XX X(8)"
+  expect past("05 OCCURS 1 INDEXED BY I. 10 A PIC X. 10 PIC XX.") == "9(5) X X(1) X(9)"
+}
+
 test "only bytes that are filler in every view are spare, and they count once" {
   code = """
     01 R. 05 NO PIC 9(4). 05 PIC X(6).

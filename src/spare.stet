@@ -34,7 +34,8 @@ pub fn find(
 ) -> List<Place> {
   var stretches = List<Place>()
   for index, filler in layout.items {
-    if not is_filler[index] or filler.place.size == 0 { continue }
+    // Filler that defines an index has to stay, so it's spared as a field would be.
+    if not is_filler[index] or filler.is_indexed or filler.place.size == 0 { continue }
 
     own = filler.place
     var used = List<Range>()
@@ -60,7 +61,7 @@ pub fn find(
       // Where two fillers repeat alike, the first one does.
       own_repeats = own.repeats_without(other.place)
       if other.place.repeats_without(own).is_empty() {
-        if is_filler[other_index] {
+        if is_filler[other_index] and not other.is_indexed {
           if other_index >= index or not own_repeats.is_empty() { continue }
         } else if stored.form is :text {
           reach.to = min(reach.to, start_of_room(other.place, own, target))

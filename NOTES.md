@@ -1,11 +1,8 @@
 # Notes
 
 ## Open questions
-- **What language are the layouts in?** SPEC.md doesn't name one. Nested fields, repeat counts, filler, alternate views and fixed columns describe COBOL copybooks, so that's what is read, with the field sizes of IBM's mainframe compiler.
-- **Is filler spare if a text field in another view covers it?** With `BODY PIC X(100)` redefined by some fields and filler it usually is, but a view may also use filler to skip the rest of a key, and the two look alike. It's taken only if that text field holds the widened field too, and the report then lists the text field.
-- **Should fields of one name pool their needs?** They don't. Two that need a byte each are refused, or grow the record under `--grow`, if the only filler is one byte in a table of 2. Pooling would fit them.
-- **Are a copybook's level-01 records views of one another?** Only if one redefines another, or they follow an FD or SD in the same copybook. Otherwise each is a layout of its own, which is widened or refused by itself. An FD in the program that copies them can't be seen.
-- **What does an offset comment look like?** SPEC.md gives no form, so the usual ones are recognized, as below.
+- **Is a level 66 a named group?** It's taken for one, so `66 OPENED RENAMES YYYY THRU DD` keeps its separators as a group would. That can refuse a layout whose only filler is within such a run.
+- **Should a position that never fitted be pointed out if its entry doesn't move?** It isn't, just as it isn't among other words, since the widening hasn't made it any less true.
 
 ## Rules that must always hold
 1. A record keeps its exact length unless I permit growth, counting every repetition of a repeated group.
@@ -32,14 +29,15 @@
 - Only an unnamed item or `FILLER` with a plain text or unsigned whole-number picture is filler. A name such as `RESERVED` isn't, nor are the bytes past the end of a short view.
 - Filler isn't spare if it has a condition, if it or a group around it has a value other than spaces, zeros or the like, or if its group has nothing else.
 - A filler entry that has `INDEXED BY` isn't spare either, in any view, though it isn't data. Other filler inside an indexed table may be.
-- A byte is spare only if it's after the field and no view has data there, apart from text that holds the field too. If the field repeats, that text has to hold each repetition that the byte would go to: those in its own repetition of any table that they share. Filler under a table of another shape isn't taken.
-- In the limit on named groups that README.md gives, data is any of the group's own fields but true filler, so it takes in an inner group that has only filler. A level 66 counts as a group. A field of the name that's wide enough already isn't being widened.
+- A byte is spare only if it's after the field and no view has data there, apart from text that holds the field too, which the report then lists. If the field repeats, that text has to hold each repetition that the byte would go to: those in its own repetition of any table that they share. Filler under a table of another shape isn't taken.
+- In the limit on named groups that README.md gives, data is any of the group's own fields but true filler, so it takes in an inner group that has only filler. A field of the name that's wide enough already isn't being widened.
 - The nearest filler goes first, unless only another choice makes the sum come out. Repeated filler gives the same from every repetition, and repeat counts never change.
 - Filler that's used up is deleted, with its lines.
 - With `--grow`, filler is still used first. A record whose FD states a length never grows.
 - Each level-01 view keeps its own length.
 
 **Views**
+- Level-01 records are views of one another only if one redefines another, or they follow an FD or SD in the same copybook. Otherwise each is a layout of its own, which is widened or refused by itself. An FD in the program that copies them can't be seen.
 - In another view, filler or text that holds the field grows with it. So does a number of the same usage on exactly the same bytes, and an unsigned whole displayed number that holds a displayed field.
 - The layout is refused if any other field holds it, if a field or a named group below level 01 has just a part of it, if a table's repetitions don't hold it alike, or if a value spells it out among other bytes.
 
@@ -53,6 +51,7 @@
 - The report also points out a comment that has no room for its new numbers. No note affects the exit code.
 
 **The source**
+- The layouts are COBOL copybooks, with the field sizes of IBM's mainframe compiler.
 - A column is one byte. Any encoding that extends ASCII will do, and line ends are kept. EBCDIC has to be converted first.
 - Lines end with LF or CR LF. A file fails if it has a CR within a line, or is one line of more than 80 columns.
 - Code or a `*>` comment that would pass column 72 goes on a new line, with no sequence number or tag. What was past column 72 stays where it was, even the end of a comment.

@@ -1,8 +1,8 @@
 # Notes
 
 ## Open questions
-- **Is a level 66 a named group?** It's taken for one, so `66 OPENED RENAMES YYYY THRU DD` keeps its separators as a group would. That can refuse a layout whose only filler is within such a run.
-- **Should a position that never fitted be pointed out if its entry doesn't move?** It isn't, just as it isn't among other words, since the widening hasn't made it any less true.
+- **Which signs make a packed or EBCDIC number valid?** C, D and F do, as in IBM's `NUMERIC` test, and the rare A, B and E don't. A field with no `S` has to have F, though a packed one may have C too. Any other sign makes the record bad.
+- **With `--lines`, can a record's last byte be a CR?** Not before an LF, where it's always taken for the line's end. So a record that ends in a packed number such as -10 counts as a byte short. The other reading would let a short line through.
 
 ## Rules that must always hold
 1. A record keeps its exact length unless I permit growth, counting every repetition of a repeated group.
@@ -15,6 +15,9 @@
 8. In a named group that holds no widened field's bytes, all data stays as far from the group's start as it was, apart from a table's later repetitions.
 9. A value that was written for the narrower field is never left without a word in the report, apart from the harmless ones that README.md lists.
 10. Every name that a copybook defined is still defined afterwards.
+11. In a converted file, each widened field has its old value, and every field but filler that shares no byte with one has its old bytes, at its new place, in every view and repetition.
+12. Without `--discard`, a conversion loses no byte that isn't blank.
+13. A converted file is whole or absent, even after a crash, and converting changes no existing file.
 
 ## Other rules
 **The field**
@@ -31,6 +34,7 @@
 - A filler entry that has `INDEXED BY` isn't spare either, in any view, though it isn't data. Other filler inside an indexed table may be.
 - A byte is spare only if it's after the field and no view has data there, apart from text that holds the field too, which the report then lists. If the field repeats, that text has to hold each repetition that the byte would go to: those in its own repetition of any table that they share. Filler under a table of another shape isn't taken.
 - In the limit on named groups that README.md gives, data is any of the group's own fields but true filler, so it takes in an inner group that has only filler. A field of the name that's wide enough already isn't being widened.
+- A level 66 counts as a named group, so `66 OPENED RENAMES YYYY THRU DD` keeps its separators.
 - The nearest filler goes first, unless only another choice makes the sum come out. Repeated filler gives the same from every repetition, and repeat counts never change.
 - Filler that's used up is deleted, with its lines.
 - With `--grow`, filler is still used first. A record whose FD states a length never grows.
@@ -45,7 +49,7 @@
 - They may be after `*>`, on a comment line above or below the entry, or in columns 73 to 80.
 - The forms are `POS 9-16`, `POS 9`, `OFFSET 8`, `LEN 8`, `RECORD LENGTH 80`, `8 BYTES`, `009-016`, a comment that's one number, and close variants. Leading zeros are kept. A lone number in columns 73 to 80 is a sequence number.
 - `OFFSET` counts from 0 and the rest from 1, unless more of the file's comments fit the other way.
-- A number is changed only if it was right for the old layout. One that wasn't stays, and is pointed out as not matching if the position or length that it would give has changed. That leaves out a bare range or a word such as `START` or `COL` among other words.
+- A number is changed only if it was right for the old layout. One that wasn't stays, and is pointed out as not matching if the position or length that it would give has changed. That leaves out a bare range or a word such as `START` or `COL` among other words. So a position that never fitted isn't pointed out if its entry doesn't move.
 - A comment that fits two entries equally, such as `LEN 8` between two fields of 8 bytes, is taken for the lower one's. If the choice matters, it's pointed out, and isn't deleted with filler.
 - Any other comment stays, but is pointed out if it has an old position or length of an entry that it's next to, or that it names on a line of its own. So is one in a known form that fits any entry that moved. That's a guess, and it leaves out tags.
 - The report also points out a comment that has no room for its new numbers. No note affects the exit code.
@@ -59,3 +63,17 @@
 - A copybook without a level 01 is one record. Debugging lines count as comments.
 - A layout with `SYNCHRONIZED` or `OCCURS DEPENDING ON` is refused.
 - A file with tabs in its code, a continued word, a reserved word for a name, a usage that isn't IBM's, `COPY` or anything else that isn't a data entry fails, whether or not it has the field.
+
+**Converting data**
+- A number has to be valid even if it gains digits but no bytes. A field of the name that's wide enough already isn't widened, so it isn't checked, and doesn't decide how shared bytes are padded.
+- A signed displayed number may have a plain digit where its sign goes, which stays plain. A separate sign has to be `+` or `-`. An unsigned one has only digits.
+- A packed number with an even count of digits has to have 0 in its unused first half-byte, which would otherwise become a digit.
+- A group's `SIGN` clause applies to each signed displayed number in it that has none of its own.
+- Spaces and the digit 0 are those of the file's encoding, in packed fields too.
+- The bytes that are taken are the first ones of each spare stretch, in every repetition.
+- An empty file has no records, and converts to an empty file. An empty line, or a part of a record at the end of the file, is a bad record.
+- Records and positions count from 1. A bad number is named by the positions of its own repetition.
+- A dry run fails as the real one would if NEW exists or its folder doesn't, and prints the same lines for bad records.
+- The copybook is judged before OLD and NEW. It has several layouts even if only one of them has the field, and a field that's absent or wide enough already is nothing to widen.
+- A symbolic link at NEW counts as a file, even if it leads nowhere. NEW gets the permissions of any new file, and not OLD's.
+- A run that's killed may leave a hidden, unfinished file beside NEW, which the next conversion to that name removes.

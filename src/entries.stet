@@ -8,6 +8,8 @@ pub const file_level = 0
 pub const renames_level = 66
 pub const condition_level = 88
 
+pub data SignClause { is_leading: Bool = false, is_separate: Bool = false }
+
 // Names are kept in capitals, since COBOL ignores their case.
 pub data Entry {
   level: Int,
@@ -17,7 +19,8 @@ pub data Entry {
   renames: List<List<Text>> = [],  // A level 66's first and last items, each with its groups.
   picture: Token? = none,
   usage: Usage? = none,
-  separates_sign: Bool? = none,
+  sign: SignClause? = none,
+  is_justified: Bool = false,
   occurs: Count = 1,
   index_names: List<Text> = [],
   has_literal: Bool = false,      // It has a value other than one that fills a field of any size.
@@ -250,7 +253,7 @@ fn read_clause(edit cursor: Cursor, edit entry: Entry) {
       }
     }
     "LEADING" | "TRAILING" => {
-      entry.separates_sign = cursor.eat("SEPARATE")
+      entry.sign = SignClause { is_leading: word == "LEADING", is_separate: cursor.eat("SEPARATE") }
       cursor.skip("CHARACTER")
     }
     "SYNC" | "SYNCHRONIZED" => {
@@ -258,7 +261,10 @@ fn read_clause(edit cursor: Cursor, edit entry: Entry) {
       entry.obstacle =
         "SYNCHRONIZED on line {entry.line() + 1} adds bytes that depend on the compiler"
     }
-    "JUST" | "JUSTIFIED" => cursor.skip("RIGHT")
+    "JUST" | "JUSTIFIED" => {
+      cursor.skip("RIGHT")
+      entry.is_justified = true
+    }
     "BLANK" => {
       cursor.skip("WHEN")
       if cursor.next_word("ZERO") is not "ZERO" | "ZEROS" | "ZEROES" {

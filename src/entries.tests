@@ -26,8 +26,9 @@ test "filler needn't say so" {
 }
 
 test "signs, and clauses that don't affect the size" {
-  expect entry_of("05 A PIC S9 SIGN IS LEADING SEPARATE CHARACTER.").separates_sign == true
-  expect entry_of("05 A PIC S9 TRAILING.").separates_sign == false
+  expect entry_of("05 A PIC S9 SIGN IS LEADING SEPARATE CHARACTER.").sign
+    == SignClause { is_leading: true, is_separate: true }
+  expect entry_of("05 A PIC S9 TRAILING.").sign == SignClause {}
   expect entry_of("01 A IS GLOBAL PIC 9 BLANK WHEN ZERO JUST RIGHT.").name == "A"
 }
 

@@ -1,7 +1,7 @@
 // Arranges entries into record layouts, and works out where each item is.
 part proofs/layout
 
-import ./entries { Entry }
+import ./entries { Entry, SignClause }
 import ./field { Count, Field, Usage }
 import ./geometry { declared, is_measured, is_placed, lay_out, start_of }
 import ./place { Place, Repeat }
@@ -20,6 +20,8 @@ pub data Item {
   has_literal: Bool,  // Its value, or that of one of its conditions, spells out its bytes.
   has_conditions: Bool = false,
   is_indexed: Bool = false,
+  is_justified: Bool = false,
+  has_leading_sign: Bool = false,  // This only matters to a signed displayed number.
   sized_value_lines: List<Int> = [],  // Where each of its entries that has a sized value begins.
   renames: (Int, Int)? = none,  // A level 66 has no bytes of its own, but names a run of items.
   place: Place = Place {},
@@ -44,7 +46,7 @@ pub data Layout {
 pub data TooLong { index: Int }
 
 // A group that later entries may belong to, and the clauses that they inherit from it.
-data OpenItem { index: Int, level: Int, usage: Usage, separates_sign: Bool }
+data OpenItem { index: Int, level: Int, usage: Usage, sign: SignClause }
 
 type Builder {
   layouts: List<Layout> = [],
@@ -151,8 +153,8 @@ fn Builder.add_item(edit self, entry: Entry) {
   }
 
   usage = entry.usage else group?.usage else Usage.display
-  separates_sign = entry.separates_sign else group?.separates_sign else false
-  stored = field.of(entry.picture?.text else "", usage, separates_sign)
+  sign = entry.sign else group?.sign else SignClause {}
+  stored = field.of(entry.picture?.text else "", usage, sign.is_separate)
   if entry.picture is some(picture) and stored is none {
     fail Unreadable { line, reason: "the picture {picture.text} isn't valid here" }
   }
@@ -166,7 +168,7 @@ fn Builder.add_item(edit self, entry: Entry) {
     index: layout.items.size,
     level: if parent is none { 1 } else { entry.level },
     usage,
-    separates_sign,
+    sign,
   })
 
   layout.obstacle = layout.obstacle else entry.obstacle
@@ -181,6 +183,8 @@ fn Builder.add_item(edit self, entry: Entry) {
     field: stored,
     has_literal: entry.has_literal,
     is_indexed: not entry.index_names.is_empty(),
+    is_justified: entry.is_justified,
+    has_leading_sign: sign.is_leading,
     sized_value_lines: if entry.has_sized_value { [line] } else { [] },
   })
 }

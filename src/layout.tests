@@ -81,3 +81,16 @@ test "a level 66 names a run of its record's items" {
   clause = each("RENAMES A", "RENAMES C", "RENAMES", "PIC X", "RENAMES B PIC X")
   expect layouts_of("{record}66 C {clause}.") fails Unreadable { line: 1, .. }
 }
+
+test "a field has its group's SIGN clause, unless it has its own" {
+  code =
+    "01 R SIGN LEADING SEPARATE. 05 G. 10 A PIC S9.\n10 B PIC S9 TRAILING. 05 C PIC S9 LEADING."
+  fields = layouts_of(code)[0].items[2..]
+  expect fields.map(item => (item.has_leading_sign, item.place.size))
+    == [(true, 2), (false, 1), (true, 1)]
+}
+
+test "JUSTIFIED is kept, however it's spelled" {
+  code = "05 A PIC X {each("JUST", "JUST RIGHT", "justified right")}. 05 B PIC X."
+  expect layouts_of(code)[0].items[1..].map(item => item.is_justified) == [true, false]
+}

@@ -321,7 +321,7 @@ fn widen_among(layout: Node, ids: [Int], request: Request, is_file: Bool) -> Ans
 
   planned = plan.widen(as_read, request) catch refusal { return :refused(refusal.reason) }
   var wide = copy layout
-  read_plan(edit wide, planned)
+  read_plan(edit wide, planned.layout)
   :rewritten(wide)
 }
 

@@ -31,6 +31,13 @@ pub type Reason =
 // `item` is the index of the item that's in the way.
 pub data Refusal { item: Int, reason: Reason }
 
+// One field's widening. The item at `index`, whose bytes are at `target`, becomes `wide`, and the
+// bytes at `removals` go. The places are those in the layout that the earlier changes left.
+pub data Change { index: Int, target: Place, wide: Field, removals: List<Place> }
+
+// The new layout, and the changes that lead to it, in order.
+pub data Plan { layout: Layout, changes: List<Change> }
+
 // Reads a name as COBOL writes one, such as CUST-NO or CUST-NO OF PAYER IN PAYMENT.
 pub fn parse_names(text: Str) -> Names? {
   var names = List<Text>()
@@ -71,19 +78,19 @@ pub fn find_narrow(layout: Layout, request: Request) -> List<Int> {
 
 // Widens every field of that name that's narrower than was asked. The items keep their indexes,
 // so filler that's used up stays, with a size of 0.
-pub fn widen(before: Layout, request: Request) -> Layout {
+pub fn widen(before: Layout, request: Request) -> Plan {
   proved require is_measured(before.items)
 
   // The plan's sizes and offsets are the true ones for its pictures.
   claim if succeeds {
-    is_measured(result.items) and has_same_entries(before.items, result.items)
+    is_measured(result.layout.items) and has_same_entries(before.items, result.layout.items)
   }
 
   // Without permission to grow, every record keeps its exact length.
   claim if succeeds and not request.may_grow {
     every i in 0..before.items.size {
       if before.items[i].parent is none {
-        result.items.get(i)?.place.size == before.items[i].place.size
+        result.layout.items.get(i)?.place.size == before.items[i].place.size
       }
     }
   }
@@ -92,7 +99,7 @@ pub fn widen(before: Layout, request: Request) -> Layout {
   claim if succeeds and not request.may_grow {
     every i, item in before.items {
       if item.parent is none and item.renames is none {
-        length_of(result.items, i) == length_of(before.items, i)
+        length_of(result.layout.items, i) == length_of(before.items, i)
       }
     }
   }
@@ -100,13 +107,13 @@ pub fn widen(before: Layout, request: Request) -> Layout {
   // Only filler shrinks. No item that has a use loses a byte or a digit, even if it has no name.
   claim if succeeds {
     every i, item in before.items {
-      if has_a_use(before.items, i) { loses_nothing(item.field, result.items[i].field) }
+      if has_a_use(before.items, i) { loses_nothing(item.field, result.layout.items[i].field) }
     }
   }
 
   is_filler = before.find_filler()
   rigid = spare.find_rigid(before, is_filler, find_narrow(before, request))
-  var layout = copy before
+  var layout = copy before, changes = List<Change>()
   for target in before.find_named(request.names) {
     // Each field is widened from a layout that keeps the rules so far.
     invariant is_measured(layout.items) and has_same_entries(before.items, layout.items)
@@ -118,7 +125,9 @@ pub fn widen(before: Layout, request: Request) -> Layout {
     if layout.obstacle is some(why) { fail Refusal { item: target, reason: :obstacle(why) } }
 
     wide = narrow.resized(request.positions) else fail Refusal { item: target, reason: :too_wide }
-    layout = widen_one(layout, is_filler, rigid, target, wide)
+    change = find_change(layout, is_filler, rigid, target, wide)
+    layout = apply(layout, is_filler, change)
+    changes.push(change)
   }
 
   for index, item in before.items {
@@ -131,30 +140,19 @@ pub fn widen(before: Layout, request: Request) -> Layout {
     if before.has_stated_length { fail Refusal { item: index, reason: :has_stated_length } }
   }
 
-  layout
+  Plan { layout, changes }
 }
 
-// The field at `target` becomes `wide`, and the bytes at `removals` go.
-data Change { target: Place, wide: Field, removals: List<Place> }
-
-fn widen_one(
+fn find_change(
   before: Layout,
   is_filler: [Bool],
   rigid: [Rigid],
-  target_index: Int,
+  index: Int,
   wide: Field,
-) -> Layout {
-  claim if succeeds {
-    is_measured(result.items) and has_same_entries(before.items, result.items)
-  }
-
-  claim if succeeds and is_filler.size == before.items.size {
-    only_filler_shrinks(before.items, result.items, is_filler)
-  }
-
-  target = before.items[target_index].place
+) -> Change {
+  target = before.items[index].place
   need = Count.of((wide.bytes - target.size) * target.count())
-    else fail Refusal { item: target_index, reason: :too_wide }
+    else fail Refusal { item: index, reason: :too_wide }
 
   // Filler past the end of a record that holds the field can't keep that record's length, so it's
   // a last resort.
@@ -163,7 +161,18 @@ fn widen_one(
     removals = borrow(spare.find(before, is_filler, rigid, target, []), need)
   }
 
-  change = Change { target, wide, removals }
+  Change { index, target, wide, removals }
+}
+
+fn apply(before: Layout, is_filler: [Bool], change: Change) -> Layout {
+  claim if succeeds {
+    is_measured(result.items) and has_same_entries(before.items, result.items)
+  }
+
+  claim if succeeds and is_filler.size == before.items.size {
+    only_filler_shrinks(before.items, result.items, is_filler)
+  }
+
   var after = copy before
   for index, item in before.items {
     invariant has_same_entries(before.items, after.items)
@@ -195,7 +204,7 @@ fn borrow(stretches: [Place], need: Count) -> List<Place> {
 fn new_field(item: Item, is_filler: Bool, change: Change) -> Field? {
   claim if succeeds and not is_filler { loses_nothing(item.field, result) }
 
-  Change { target, wide, removals } = change
+  Change { target, wide, removals, .. } = change
   (start, end) = (item.place.start, item.place.end())
   held = target.ends_between(start, end)
   check_repetitions(item, is_filler, target, held)

@@ -10,7 +10,7 @@ fn pictures(
   may_grow: Bool = false,
   names: Names = ["NO"],
 ) -> Text {
-  widen(layout_of(code), Request { names, positions, may_grow }).items
+  widen(layout_of(code), Request { names, positions, may_grow }).layout.items
     .filter_map(item => item.field?.picture)
     .join(" ")
 }
@@ -50,6 +50,14 @@ test "fields of the name take filler in turn, and don't pool their needs" {
     reason: :no_room(2),
     ..,
   }
+}
+
+test "the plan lists each change, in the places that the earlier ones left" {
+  code = "05 NO PIC X. 05 A PIC X. 05 NO PIC X. 05 PIC X(5)."
+  changes = widen(layout_of(code), Request { names: ["NO"], positions: 3 }).changes
+  expect changes.map(change => (change.index, change.target.start)) == [(1, 0), (3, 4)]
+  expect changes.flat_map(change => change.removals)
+    == [Place { start: 3, size: 2 }, Place { start: 5, size: 2 }]
 }
 
 test "fields that can't be widened" {

@@ -3,7 +3,7 @@ import printf
 import unicode
 import ./layout { Item, Layout }
 import ./place { Place }
-import ./plan { Reason, Request }
+import ./plan { Plan, Reason, Request }
 import ./widening { Outcome }
 
 // Returns whole lines, or nothing for a layout that doesn't have the field.
@@ -16,7 +16,7 @@ pub fn describe(file_name: Str, before: Layout, outcome: Outcome, request: Reque
       item = before.items[refusal.item]
       "stays unchanged: {item.label()} (line {item.line + 1}) {explain(refusal.reason, request)}"
     }
-    :widened(after) => {
+    :widened(Plan { layout: after, .. }) => {
       rows = table_of_changes(before, after, request)
       record = first_grown(before, after) else 0
       (was, now) = (before.items[record].end(), after.items[record].end())

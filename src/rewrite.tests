@@ -5,7 +5,7 @@ import ./samples { copybook }
 fn rewritten(file: Str) -> Text {
   lines = source.split(file)
   before = layout.read(lines)
-  after = [plan.widen(before[0], Request { names: ["NO"], positions: 12, may_grow: true })]
+  after = [plan.widen(before[0], Request { names: ["NO"], positions: 12, may_grow: true }).layout]
   source.join(apply(lines, before, after, Refresh {})).utf8_lossy()
 }
 

@@ -3,12 +3,12 @@ import ./comments
 import ./geometry { is_measured }
 import ./layout { Layout }
 import ./notes { Note }
-import ./plan { Refusal, Request }
+import ./plan { Plan, Refusal, Request }
 import ./rewrite
 import ./safety
 import ./source
 
-pub type Outcome = absent | wide_enough | widened(Layout) | refused(Refusal)
+pub type Outcome = absent | wide_enough | widened(Plan) | refused(Refusal)
 
 // There's an outcome for each of the layouts, which are as they were before.
 pub data Widening {
@@ -29,8 +29,12 @@ pub fn widen(file: [u8], request: Request) -> Widening {
   lines = source.split(file)
   before = layout.read(lines)
   outcomes = before.map(each => outcome_of(each, request))
-  planned =
-    List.filled_by(before.size, i => if outcomes[i] is :widened(after) { after } else { before[i] })
+  planned = List.filled_by(before.size, i => if outcomes[i] is :widened(done) {
+    done.layout
+  } else {
+    before[i]
+  })
+
   refresh = comments.refresh(lines, before, planned)
   new_file = source.join(rewrite.apply(lines, before, planned, refresh))
 
@@ -58,8 +62,8 @@ fn outcome_of(before: Layout, request: Request) -> Outcome {
 
   if before.find_named(request.names).is_empty() { return :absent }
 
-  after = plan.widen(before, request) catch refusal { return :refused(refusal) }
-  if after == before { :wide_enough } else { :widened(after) }
+  planned = plan.widen(before, request) catch refusal { return :refused(refusal) }
+  if planned.changes.is_empty() { :wide_enough } else { :widened(planned) }
 }
 
 fn matches(written: Layout, planned: Layout) -> Bool {

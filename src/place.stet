@@ -85,3 +85,9 @@ pub fn Place.bytes_of(self, repetition: Int) -> Range {
   from = @start + distance_of(repetition, @repeats)
   Range { from, to: from + @size }
 }
+
+// The first repetition that ends after this offset.
+pub fn Place.next_from(self, offset: Int) -> Range? {
+  passed = @bytes_before(offset) / @size
+  if passed < @count() { @bytes_of(passed) } else { none }
+}

@@ -27,6 +27,8 @@ test "counting agrees with a picture of the record" (
   expect place.count() * size == picture.count("#")
   for offset in 0..picture.size + 3 {
     expect place.bytes_before(offset) == picture.first_bytes(offset).count("#")
+    next = (picture + "...")[offset..].find('#')
+    expect place.next_from(offset).map(range => max(range.from - offset, 0)) == next
   }
 
   for repetition in 0..place.count() {

@@ -1,11 +1,7 @@
-import ./plan { Positions, Request }
-import ./samples { copybook }
-import ./source
+import ./plan { Positions }
+import ./samples { conversion_of }
 
-fn mapping_of(code: Str, positions: Positions) -> Mapping {
-  before = copy layout.read(source.split(copybook(code)))[0]
-  of(before, plan.widen(before, Request { names: ["NO"], positions, may_grow: true }))
-}
+fn mapping_of(code: Str, positions: Positions) -> Mapping { conversion_of(code, positions).mapping }
 
 // Shows a byte that's copied as a dot, one that's taken as a dash, and a widened one as the number
 // of its field, followed by a plus for each byte that it gains.

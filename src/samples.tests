@@ -1,4 +1,9 @@
 // Helpers for the other tests.
+import ./layout
+import ./mapping
+import ./plan { Positions, Request }
+import ./records { Conversion }
+import ./source
 
 // Moves each line of code to column 8. A line that starts with `*` or `-` goes in column 7.
 pub fn copybook(code: Str) -> Text {
@@ -9,4 +14,11 @@ pub fn copybook(code: Str) -> Text {
       "       {line}\n"
     })
     .join("")
+}
+
+// The conversion for widening NO in this code, where the record may grow.
+pub fn conversion_of(code: Str, positions: Positions) -> Conversion {
+  before = copy layout.read(source.split(copybook(code)))[0]
+  planned = plan.widen(before, Request { names: ["NO"], positions, may_grow: true })
+  Conversion { mapping: mapping.of(before, planned) }
 }

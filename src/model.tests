@@ -3,8 +3,10 @@
 import random
 import ./cells { Cell, Node, cells_of, first_cell }
 import ./layout as layouts
+import ./mapping
 import ./plan { Reason, Request }
 import ./random_layouts { Shape, random_field, random_layout }
+import ./records { Conversion, Fault }
 import ./report
 import ./source
 import ./widening
@@ -486,4 +488,138 @@ test "many layouts have several fields widened" {
   shape = Shape { has_views: true, has_tables: each(false, true), has_records: each(false, true) }
   counts = List.filled_by(500, seed => check_namesakes(u64(seed), shape))
   expect counts.count(widened => widened > 1) >= 25
+}
+
+// The indexes of the cells that decide how their bytes are padded, for widening these fields.
+fn deciding_cells(cells: [Cell], ids: [Int]) -> List<Int> {
+  var found = List<Int>()
+  for id in ids.sorted() {
+    for index, cell in cells {
+      if cell.id == id and not found.any(at => cells[at].overlaps(cell)) { found.push(index) }
+    }
+  }
+
+  found
+}
+
+// Every byte is a letter, and so isn't blank, apart from those of these fields that are numbers.
+fn random_record(edit rng: random.Rng, layout: Node, fields: [Cell], size: Int) -> List<u8> {
+  var record = List.filled_by(size, _ => u8(0x41 + rng.below(26)))
+  for cell in fields {
+    for at in cell.start..cell.end {
+      if cell.kind is :digits { record[at] = u8(0x30 + rng.below(10)) }
+      if cell.kind is :packed {
+        is_unused = at == cell.start and positions_of(layout, cell.id) % 2 == 0
+        high = if is_unused { 0 } else { rng.below(10) }
+        record[at] = u8(16 * high + if at == cell.end - 1 { 15 } else { rng.below(10) })
+      }
+    }
+  }
+
+  record
+}
+
+fn padded(value: [u8], cell: Cell) -> List<u8> {
+  gain = cell.end - cell.start - value.size
+  match cell.kind {
+    :digits => concat(["0".repeat(gain), value])
+    :packed => concat([List.filled(gain, u8(0)), value])
+    else => concat([value, " ".repeat(gain)])
+  }
+}
+
+// Blanks each byte that the conversion objects to, until it gives a record. Returns that record,
+// and the offsets of those bytes in the order that they were named.
+fn convert_by_blanking(conversion: Conversion, take record: List<u8>) -> (List<u8>, List<Int>) {
+  var lost = List<Int>()
+  loop {
+    var output = List<u8>()
+    has_discarded = conversion.convert(record, edit output) catch Fault.not_blank(offset) {
+      expect not lost.has(offset)
+      lost.push(offset)
+      record[offset] = ' '
+      continue
+    }
+
+    expect not has_discarded
+    return (output, lost)
+  }
+}
+
+// Converts a record for widening up to three fields, and judges it by the new text. Returns how
+// many fields had a say, or 0 if the layout was refused.
+fn check_conversion(seed: u64, shape: Shape) -> Int {
+  var rng = random.new(seed)
+  var layout = random_layout(edit rng, shape)
+  ids = List.filled_by(1 + rng.below(3), _ => random_field(edit rng, layout))
+  request = random_request(edit rng, layout, ids[0])
+  layout.choose_targets(ids)
+  done = widening.widen(write_layout(layout, is_file: rng.below(2) == 0), request)
+  :widened(planned) = done.outcomes[0] else return 0
+
+  var wide = copy layout
+  read_back(edit wide, done.file.utf8_lossy())
+  (before, after) = (cells_of(layout), cells_of(wide))
+  narrow = narrow_ids(layout, request)
+  deciding = deciding_cells(before, narrow)
+  fields = deciding.map(index => before[index])
+  record = random_record(edit rng, layout, fields, before[before.size - 1].end)
+  conversion = Conversion { mapping: mapping.of(done.layouts[0], planned) }
+  (output, lost) = convert_by_blanking(conversion, record)
+  expect output.size == after[after.size - 1].end and lost.is_sorted()
+
+  // Each field is at its new place, in every view and repetition.
+  for index, was in before {
+    (value, now) = (record[was.start..was.end], after[index])
+    if deciding.has(index) {
+      expect output[now.start..now.end] == padded(value, now)
+    } else if was.is_data() and not fields.any(field => field.overlaps(was)) {
+      expect output[now.start..now.end] == value
+    }
+  }
+
+  // All other bytes are there in order, apart from those that were objected to.
+  var expected = List<u8>()
+  for at, byte in record {
+    if deciding.first_where(index => before[index].has(at)) is some(index) {
+      was = before[index]
+      if at == was.start { expected.append(padded(record[at..was.end], after[index])) }
+    } else if not lost.has(at) {
+      expected.push(byte)
+    }
+  }
+
+  expect output == expected
+
+  // Discarding loses just those.
+  var discarded = List<u8>()
+  expect Conversion { ..conversion, may_discard: true }.convert(record, edit discarded)
+    == not lost.is_empty()
+  expect discarded == output
+
+  // They're spare, and none is taken in place of the one before it.
+  if ids.size == 1 {
+    spare = spare_bytes(before, shapes_without(layout, narrow))
+    expect lost.all(offset => spare.any(bytes => bytes.has(offset)))
+    for bytes in spare {
+      nearer = bytes.map(offset => offset - 1)
+      if bytes.all(offset => lost.has(offset)) and spare.has(nearer) {
+        expect nearer.all(offset => lost.has(offset))
+      }
+    }
+  }
+
+  Set.of(fields.map(cell => cell.id)).size
+}
+
+test "a converted record fits any layout's new text" (seed: u64, shape: Shape) {
+  set_time_limit(120s)
+  _ = check_conversion(seed, shape)
+}
+
+test "many records are converted, some for several fields" {
+  set_time_limit(120s)
+  shape = Shape { has_views: true, has_tables: each(false, true), has_records: each(false, true) }
+  counts = List.filled_by(1000, seed => check_conversion(u64(seed), shape))
+  expect counts.count(fields => fields > 0) >= 100 and counts.count(fields => fields > 1) >= 25
 }

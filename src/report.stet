@@ -1,6 +1,8 @@
-// Says in words what became of a layout. Positions count from 1, and lines are the old file's.
+// Says in words what became of a layout or a data file. Positions count from 1, and lines are the
+// old file's.
 import printf
 import unicode
+import ./converter { Converter }
 import ./layout { Item, Layout }
 import ./place { Place }
 import ./plan { Plan, Reason, Request }
@@ -121,3 +123,37 @@ fn verb(was: Item, now: Item, is_target: Bool, holds_target: Bool) -> Text? {
 fn positions(place: Place) -> Text { "{place.start + 1}-{place.end()}" }
 fn strides(place: Place) -> List<Int> { place.repeats.map(repeat => repeat.stride) }
 fn spacing(place: Place) -> Text { strides(place).map(stride => "{stride}").join("/") }
+
+// Returns the lines that tell of a data file that has been read to its end.
+pub fn describe_conversion(
+  file_name: Str,
+  done: Converter,
+  request: Request,
+  is_dry_run: Bool,
+) -> List<Text> {
+  totals = done.totals
+  (was, now) = (done.conversion.mapping.old_size, done.conversion.mapping.new_size)
+  var lines = totals.listed.map(
+    bad => "record {bad.record}: " + match bad.fault {
+      :wrong_length(length) => "has {length.with_noun("byte", "bytes")}, not {was.with_commas()}"
+      :invalid_number(bytes) =>
+        "{request.names[0]} at {bytes.from + 1}-{bytes.to} isn't a valid number"
+      :not_blank(offset) => "byte {offset + 1} isn't blank (--discard lets it go)"
+    }
+  )
+
+  if totals.bad > 0 {
+    lines.push("nothing converted, {totals.bad.with_noun("bad record", "bad records")}")
+  } else {
+    var line = totals.records.with_noun("record", "records")
+    line += if is_dry_run { " would be converted" } else { " converted" }
+    line += ", from {was.with_commas()} to {now.with_commas()} bytes"
+    if totals.discarded > 0 {
+      line += ", {totals.discarded.with_commas()} with data discarded"
+    }
+
+    lines.push(line)
+  }
+
+  lines.map(line => printf.replace_control_chars("{file_name}: {line}"))
+}

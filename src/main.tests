@@ -470,3 +470,36 @@ test "a wrong command line converts nothing, and widens nothing" with scenarios 
     expect read_file("a") == narrow and read_file("new") is none
   })
 }
+
+const to_new = "NO 6 a --convert old --to new"
+
+test "whatever fails, the converted file is whole or absent, and no other changes" with scenarios {
+  with_tool(() => {
+    // The larger file takes several writes.
+    write_file("old", "1234A     ".repeat(each(1, 30_000)))
+    check_all_or_nothing(to_new)
+  })
+}
+
+test "of two conversions to one name at once, just one makes the file" with scenarios {
+  with_tool(() => {
+    write_file("old", "1234A     ")
+    check_concurrent(to_new, "NO 7 a --convert old --to new", busy: ["busy"])
+  })
+}
+
+test "a conversion that fails leaves nothing behind, even after it has begun to write"
+    with scenarios {
+  with_tool(() => {
+    is_full = each(false, true)
+    write_file("old", "1234A     ".repeat(30_000) + if is_full { "" } else { "?" })
+    var names = List<Text>()
+    scenarios.main_host().edit_disk(disk => {
+      names = disk.files.keys()
+      if is_full { disk.free_bytes = 280_000 }
+    })
+
+    expect run_command(to_new).exit_code == if is_full { 2 } else { 1 }
+    scenarios.main_host().edit_disk(disk => { expect disk.files.keys() == names })
+  })
+}

@@ -1,5 +1,6 @@
 // Puts one field's value into more bytes.
 import ./layout { Item }
+import ./meaning { is_same_value }
 
 pub table Encoding | space: u8 | zero: u8 | plus: u8 | minus: u8 {
   ascii            | ' '       | '0'      | '+'      | '-'
@@ -40,6 +41,16 @@ pub fn pad(
   edit output: List<u8>,
 ) -> Bool {
   require value.size > 0
+  spec start = (old output).size
+  claim output.size == start + if result { value.size + gain } else { 0 }
+  claim output[..start] == old output
+  claim if result { is_same_value(style, encoding, value, output[start..]) }
+  claim if style is :text(_) | :binary(_) { result }
+
+  // A half-byte that a packed number didn't use never becomes a digit of its value.
+  claim if result and style is :packed(_, true) and not value.all(byte => byte == value[0]) {
+    value[0] < 0x10
+  }
 
   first = value[0]
   if style is not :binary(_) and encoding.is_fill(first) and value.all(byte => byte == first) {
@@ -61,12 +72,12 @@ pub fn pad(
     }
     :embedded(true) => {
       (signed_zero, digit) = encoding.split_sign(first) else panic("the number is valid")
-      start = output.size
+      at = output.size
       output.grow_by(gain, encoding.zero)
       output.extend(value)
       if gain > 0 {
-        output[start] = signed_zero
-        output[start + gain] = encoding.zero + digit
+        output[at] = signed_zero
+        output[at + gain] = encoding.zero + digit
       }
     }
     :text(true) => pad_left(encoding.space, value, gain, edit output)

@@ -150,6 +150,10 @@ fn find_room(file: cli.File) -> (io.Folder, Text) {
 
 // Unlike `io.save_with`, this can't replace a file that appears while a long conversion runs.
 fn save_converted(old_file: io.File, folder: io.Folder, name: Str, edit converter: Converter) {
+  // The new file only gets its name if no record was bad, and never in place of another file.
+  claim if converter.totals.bad != 0 { file_changes.PendingFile.commit never called }
+  claim before file_changes.with_uncommitted_file_in(_, _, given, _) { given.overwrite is :nothing }
+
   options = SaveOptions { mode: 0o666, overwrite: :nothing }
   file_changes.with_uncommitted_file_in(folder, name, options, draft => {
     var size = 0

@@ -117,6 +117,8 @@ pub fn widen(before: Layout, request: Request) -> Plan {
   for target in before.find_named(request.names) {
     // Each field is widened from a layout that keeps the rules so far.
     invariant is_measured(layout.items) and has_same_entries(before.items, layout.items)
+
+    // What no one change takes from a field, they don't take together.
     invariant only_filler_shrinks(before.items, layout.items, is_filler)
 
     narrow = layout.items[target].field else fail Refusal { item: target, reason: :is_group }
@@ -175,8 +177,6 @@ fn apply(before: Layout, is_filler: [Bool], change: Change) -> Layout {
 
   var after = copy before
   for index, item in before.items {
-    invariant has_same_entries(before.items, after.items)
-
     if item.place.size == 0 { continue }
 
     after.items[index].field = new_field(item, is_filler[index], change) catch reason {

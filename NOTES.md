@@ -1,12 +1,11 @@
 # Notes
 
 ## Open questions
-- **Which signs make a packed or EBCDIC number valid?** C, D and F do, as in IBM's `NUMERIC` test, and the rare A, B and E don't. A field with no `S` has to have F, though a packed one may have C too. Any other sign makes the record bad.
-- **With `--lines`, can a record's last byte be a CR?** Not before an LF, where it's always taken for the line's end. So a record that ends in a packed number such as -10 counts as a byte short. The other reading would let a short line through.
+- **May a `--spare` field be deleted when it's used up, as filler is?** Not today, since rule 10 keeps every name, and a program may still mention it. It keeps one byte, so `RESERVED PIC X(4)` gives only 3, and the rest comes from later filler, or else the layout is refused or grows.
 
 ## Rules that must always hold
 1. A record keeps its exact length unless I permit growth, counting every repetition of a repeated group.
-2. Only filler shrinks. No field that holds data loses a byte or a digit, in any view.
+2. No field shrinks but filler and the fields that I name as spare. No field that holds data loses a byte or a digit, in any view.
 3. Fields that shared bytes still share the same bytes, and fields that didn't still don't.
 4. A layout that can't be widened safely, as when another view cuts across the field, stays exactly as it was, and I'm told why.
 5. Code stays within columns 8 to 72, and sequence numbers, unrelated lines and tags that aren't offsets stay as they were.
@@ -15,7 +14,7 @@
 8. In a named group that holds no widened field's bytes, all data stays as far from the group's start as it was, apart from a table's later repetitions.
 9. A value that was written for the narrower field is never left without a word in the report, apart from the harmless ones that README.md lists.
 10. Every name that a copybook defined is still defined afterwards.
-11. In a converted file, each widened field has its old value, and every field but filler that shares no byte with one has its old bytes, at its new place, in every view and repetition.
+11. In a converted file, each widened field has its old value, and every other field that shares no byte with one, apart from filler and those that I name as spare, has its old bytes, at its new place, in every view and repetition.
 12. Without `--discard`, a conversion loses no byte that isn't blank.
 13. A converted file is whole or absent, even after a crash, and converting changes no existing file.
 
@@ -29,16 +28,24 @@
 - Notes on values and on comments come in order of line, with values first on a tie.
 
 **Filler**
-- Only an unnamed item or `FILLER` with a plain text or unsigned whole-number picture is filler. A name such as `RESERVED` isn't, nor are the bytes past the end of a short view.
+- Only an unnamed item or `FILLER` with a plain text or unsigned whole-number picture is filler. A name such as `RESERVED` isn't, unless `--spare` gives it, nor are the bytes past the end of a short view.
 - Filler isn't spare if it has a condition, if it or a group around it has a value other than spaces, zeros or the like, or if its group has nothing else.
 - A filler entry that has `INDEXED BY` isn't spare either, in any view, though it isn't data. Other filler inside an indexed table may be.
 - A byte is spare only if it's after the field and no view has data there, apart from text that holds the field too, which the report then lists. If the field repeats, that text has to hold each repetition that the byte would go to: those in its own repetition of any table that they share. Filler under a table of another shape isn't taken.
 - In the limit on named groups that README.md gives, data is any of the group's own fields but true filler, so it takes in an inner group that has only filler. A field of the name that's wide enough already isn't being widened.
 - A level 66 counts as a named group, so `66 OPENED RENAMES YYYY THRU DD` keeps its separators.
 - The nearest filler goes first, unless only another choice makes the sum come out. Repeated filler gives the same from every repetition, and repeat counts never change.
-- Filler that's used up is deleted, with its lines.
+- Unnamed filler that's used up is deleted, with its lines.
 - With `--grow`, filler is still used first. A record whose FD states a length never grows.
 - Each level-01 view keeps its own length.
+
+**Spare fields**
+- A field that `--spare` names counts as filler in all of these rules, if a `FILLER` written the same way would. Otherwise it's an ordinary field, and changes nothing.
+- So it frees nothing if its group has only filler and spare fields. A `FILLER` beside it there is still spare, as it is without `--spare`.
+- Likewise, it frees nothing if a level 66 renames just it, or a run of only filler and spare fields.
+- If the usual choice of bytes would use one up, the choice is made again, and each spare field that could lose all its bytes keeps its last, in every repetition and view. Where they overlap, the one that ends first goes first, and its byte may do for the others.
+- If it holds the widened field in another view, the report says so, as for any field with a name.
+- A single name is one word that doesn't begin with a hyphen, and has no comma, semicolon, period, quote, `*` or `?`. The widened field's own name is refused even if `OF` picks just one field of that name.
 
 **Views**
 - Level-01 records are views of one another only if one redefines another, or they follow an FD or SD in the same copybook. Otherwise each is a layout of its own, which is widened or refused by itself. An FD in the program that copies them can't be seen.
@@ -66,6 +73,8 @@
 
 **Converting data**
 - A number has to be valid even if it gains digits but no bytes. A field of the name that's wide enough already isn't widened, so it isn't checked, and doesn't decide how shared bytes are padded.
+- The valid signs of a packed or EBCDIC number are C, D and F, and not A, B or E. A field with no `S` has to have F, though a packed one may have C too.
+- With `--lines`, a CR before an LF is always the line's end, so a record whose last byte is X'0D' counts as a byte short.
 - A signed displayed number may have a plain digit where its sign goes, which stays plain. A separate sign has to be `+` or `-`. An unsigned one has only digits.
 - A packed number with an even count of digits has to have 0 in its unused first half-byte, which would otherwise become a digit.
 - A group's `SIGN` clause applies to each signed displayed number in it that has none of its own.

@@ -135,5 +135,5 @@ test "no word in the place of a name leaves a field free to be taken for filler"
   word = each(clause_words + ["DISPLAY", "DISPLAY-1", "NATIONAL", "BINARY", "INDEX", "IS"])
   lines = source.split(copybook("05 A PIC X. 05 {word} PIC {each("X", "9")}."))
   layouts = layout.read(lines) catch _ { return }  // It may be unreadable.
-  expect not layouts[0].find_filler()[2] or layouts[0].obstacle is not none
+  expect not layouts[0].find_filler([])[2] or layouts[0].obstacle is not none
 }

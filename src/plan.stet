@@ -14,7 +14,13 @@ import ./spare { Rigid }
 pub type Names = List<Text> where it.size > 0
 pub type Positions = Int where 1 <= it <= field.max_bytes
 
-pub data Request { names: Names, positions: Positions, may_grow: Bool = false }
+// `spares` are the names of fields that count as filler, in capitals.
+pub data Request {
+  names: Names,
+  positions: Positions,
+  may_grow: Bool = false,
+  spares: List<Text> = [],
+} where not spares.has(names[0])
 
 pub type Reason =
   | obstacle(Text)
@@ -104,14 +110,17 @@ pub fn widen(before: Layout, request: Request) -> Plan {
     }
   }
 
-  // Only filler shrinks. No item that has a use loses a byte or a digit, even if it has no name.
+  // Only filler and the spare fields shrink. No item that has a use loses a byte or a digit, even
+  // if it has no name or a spare one.
   claim if succeeds {
     every i, item in before.items {
-      if has_a_use(before.items, i) { loses_nothing(item.field, result.layout.items[i].field) }
+      if has_a_use(before.items, i, request.spares) {
+        loses_nothing(item.field, result.layout.items[i].field)
+      }
     }
   }
 
-  is_filler = before.find_filler()
+  is_filler = before.find_filler(request.spares)
   rigid = spare.find_rigid(before, is_filler, find_narrow(before, request))
   var layout = copy before, changes = List<Change>()
   for target in before.find_named(request.names) {

@@ -9,8 +9,9 @@ fn pictures(
   positions: Positions,
   may_grow: Bool = false,
   names: Names = ["NO"],
+  spares: List<Text> = [],
 ) -> Text {
-  widen(layout_of(code), Request { names, positions, may_grow }).layout.items
+  widen(layout_of(code), Request { names, positions, may_grow, spares }).layout.items
     .filter_map(item => item.field?.picture)
     .join(" ")
 }
@@ -262,4 +263,60 @@ test "a record can't outgrow the length that its file states" {
   expect grown("FD F {clause}.\n{record}", 6) fails Refusal { reason: :has_stated_length, .. }
   expect grown("FD F {clause}.\n{record}", 5) == "9(5) X(0)"
   expect grown("FD F LABEL RECORD IS STANDARD.\n{record}", 6) == "9(6) X(0)"
+}
+
+// Widens NO where the fields S and S2 are spare.
+fn with_spares(code: Str, positions: Positions, may_grow: Bool = false) -> Text {
+  pictures(code, positions, may_grow, spares: ["S", "S2"])
+}
+
+test "a spare field takes its turn with filler, and other named fields don't" {
+  code = "05 S PIC X(9). 05 NO PIC X. 05 PIC X. 05 A PIC X(9).\n05 s2 PIC 9(4). 05 PIC X(9)."
+  expect with_spares(code, 4) == "X(9) X(4) X(0) X(9) 9(2) X(9)"
+  expect pictures(code, 4) == "X(9) X(4) X(0) X(9) 9(4) X(7)"
+}
+
+test "a spare name frees nothing where a FILLER wouldn't" {
+  rest = each(
+    "05 S. 10 A PIC X(4).",
+    "05 S PIC S9(4).",
+    "05 S PIC 99V99.",
+    "05 S PIC 9(7) COMP-3.",
+    "05 S PIC ZZZ9.",
+    "05 S PIC X(4) VALUE 'V2'.",
+    "05 S PIC X(4). 88 IS-BLANK VALUE SPACES.",
+    "05 S PIC X(4) OCCURS 2 INDEXED BY I.",
+    "05 G VALUE 'ABCDE'. 10 A PIC X. 10 S PIC X(4).",
+    "05 G. 10 S PIC X(4).",
+    "05 G. 10 S PIC X(4). 10 S2 PIC X(4).",
+    "05 G. 10 S PIC X(4). 10 A PIC X.",
+    "05 S PIC X(4). 05 A REDEFINES S PIC X(4).",
+  )
+  expect with_spares("05 NO PIC X.\n{rest}", 3) fails Refusal { reason: :no_room(2), .. }
+}
+
+test "a spare field isn't data that keeps a group in shape" {
+  code = "05 NO PIC X. 05 G. 10 A PIC X. 10 PIC X. 10 S PIC X(4)."
+  expect with_spares(code, 3) == "X(3) X X(0) X(3)"
+}
+
+test "a spare name that frees nothing doesn't tie up the filler beside it" {
+  code = "05 NO PIC X. 05 G. 10 S PIC X(4). 10 PIC X(4)."
+  expect with_spares(code, 3) == "X(3) X(4) X(2)" and pictures(code, 3) == "X(3) X(4) X(2)"
+}
+
+test "a spare field may hold a part of the field, as filler may" {
+  code = "05 NO PIC X(4). 05 V REDEFINES NO. 10 S PIC XX. 10 S2 PIC XX."
+  expect with_spares(code, 6, may_grow: true) fails Refusal { reason: :cuts_across, .. }
+
+  wider =
+    "01 R. 05 NO PIC X(4). 05 A PIC X.\n01 V REDEFINES R. 05 S PIC XX. 05 S2 PIC XX. 05 B PIC X."
+  expect with_spares(wider, 6, may_grow: true) == "X(6) X XX X(4) X"
+}
+
+test "a level 66 keeps the bytes of spare fields that are all it has" {
+  code = "01 R. 05 NO PIC X. 05 A PIC X. 05 S PIC X(4). 05 S2 PIC X(4).\n66 B RENAMES"
+  expect with_spares("{code} S.", 3) == "X(3) X X(4) X(2)"
+  expect with_spares("{code} S THRU S2.", 3) fails Refusal { reason: :no_room(2), .. }
+  expect with_spares("{code} A THRU S.", 3) == "X(3) X X(2) X(4)"
 }

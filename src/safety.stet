@@ -3,11 +3,11 @@
 import ./alignment { Move }
 import ./layout { Item, Layout }
 
-pub fn is_safe(before: [Layout], after: [Layout], may_grow: Bool) -> Bool {
+pub fn is_safe(before: [Layout], after: [Layout], may_grow: Bool, spares: [Text]) -> Bool {
   before.size == after.size and every i in 0..before.size {
     keeps_lengths(before[i].lengths(), after[i].lengths(), may_grow)
       and after[i].names == before[i].names
-      and keeps_fields(data_fields(before[i]), data_fields(after[i]))
+      and keeps_fields(data_fields(before[i], spares), data_fields(after[i], spares))
   }
 }
 
@@ -17,9 +17,9 @@ fn keeps_lengths(before: [Int], after: [Int], may_grow: Bool) -> Bool {
 }
 
 // Every field but true filler. That takes in unnamed ones, such as a FILLER that has a value.
-fn data_fields(layout: Layout) -> List<Item> {
+fn data_fields(layout: Layout, spares: [Text]) -> List<Item> {
   var fields = List<Item>()
-  for index, is_filler in layout.find_filler() {
+  for index, is_filler in layout.find_filler(spares) {
     item = layout.items[index]
     if item.field is not none and not is_filler { fields.push(item) }
   }

@@ -3,7 +3,7 @@ import ./source
 
 // Whether it's safe to give these sizes to a record of 4, 2 and 4 bytes, and a view of its field B.
 fn allows(a: Int, b: Int, filler: Int, skipped: Int, may_grow: Bool = false) -> Bool {
-  is_safe(record(4, 2, 4, 4), record(a, b, filler, skipped), may_grow)
+  is_safe(record(4, 2, 4, 4), record(a, b, filler, skipped), may_grow, spares: [])
 }
 
 fn record(a: Int, b: Int, filler: Int, skipped: Int) -> List<Layout> {
@@ -16,8 +16,8 @@ fn record(a: Int, b: Int, filler: Int, skipped: Int) -> List<Layout> {
 
 fn layouts_of(code: Str) -> List<Layout> { layout.read(source.split(copybook(code))) }
 
-fn allows_change(code: Str, from: Str, to: Str) -> Bool {
-  is_safe(layouts_of(code), layouts_of(code.replace(from, to)), may_grow: true)
+fn allows_change(code: Str, from: Str, to: Str, spares: List<Text> = []) -> Bool {
+  is_safe(layouts_of(code), layouts_of(code.replace(from, to)), may_grow: true, spares)
 }
 
 test "a fair change passes" {
@@ -30,7 +30,7 @@ test "a record may not grow unless that's permitted, and may never get shorter" 
 
 test "a field may not shrink" { expect not allows(3, 2, 5, 3) }
 test "a view may not be left behind" { expect not allows(6, 2, 2, each(4, 5, 7)) }
-test "a record may not vanish" { expect not is_safe(record(4, 2, 4, 4), [], true) }
+test "a record may not vanish" { expect not is_safe(record(4, 2, 4, 4), [], true, []) }
 
 test "an unnamed item that holds data may not shrink or go" {
   item = each(
@@ -42,9 +42,9 @@ test "an unnamed item that holds data may not shrink or go" {
     "05 G VALUE 'ABCDE'. 10 B PIC X. 10 PIC X(4).",
   )
   before = layouts_of("05 A PIC X.\n{item}")
-  expect is_safe(before, layouts_of("05 A PIC X(9).\n{item}"), may_grow: true)
+  expect is_safe(before, layouts_of("05 A PIC X(9).\n{item}"), may_grow: true, spares: [])
   after = layouts_of("05 A PIC X(9).\n{each(item.replace("(4)", "(2)"), "")}")
-  expect not is_safe(before, after, may_grow: true)
+  expect not is_safe(before, after, may_grow: true, spares: [])
 }
 
 test "true filler may do either" {
@@ -53,6 +53,14 @@ test "true filler may do either" {
     "X. 05 PIC X(4).",
     each("X(3). 05 PIC XX.", "X(5)."),
   )
+}
+
+test "a named field may only shrink if it's a spare one, and may never go" {
+  code = "05 A PIC X. 05 B PIC X(4)."
+  (from, shorter) = ("X. 05 B PIC X(4).", "X(3). 05 B PIC XX.")
+  expect allows_change(code, from, shorter, spares: ["B"])
+  expect not allows_change(code, from, shorter, spares: ["C"])
+  expect not allows_change(code, from, "X(5).", spares: ["B"])
 }
 
 test "no name may go, whatever it names" {

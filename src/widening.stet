@@ -22,7 +22,7 @@ pub fn widen(file: [u8], request: Request) -> Widening {
   // No new text gets past the last check.
   claim if succeeds and layout.read(source.split(file)) returns was {
     if layout.read(source.split(result.file)) returns now {
-      safety.is_safe(was, now, request.may_grow)
+      safety.is_safe(was, now, request.may_grow, request.spares)
     }
   }
 
@@ -45,7 +45,9 @@ pub fn widen(file: [u8], request: Request) -> Widening {
     panic("the new text describes the planned layouts")
   }
 
-  if not safety.is_safe(before, written, request.may_grow) { panic("a plan is safe") }
+  if not safety.is_safe(before, written, request.may_grow, request.spares) {
+    panic("a plan is safe")
+  }
 
   var on_values = List<Note>()
   for index, outcome in outcomes {

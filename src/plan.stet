@@ -167,9 +167,10 @@ fn find_change(
 
   // Filler past the end of a record that holds the field can't keep that record's length, so it's
   // a last resort.
-  var removals = borrow(spare.find(before, is_filler, rigid, target, before.lengths()), need)
+  named = spare.find_named(before, is_filler)
+  var removals = borrow(spare.find(before, is_filler, rigid, target, before.lengths()), named, need)
   if removals.sum(removal => removal.size * removal.count()) < need {
-    removals = borrow(spare.find(before, is_filler, rigid, target, []), need)
+    removals = borrow(spare.find(before, is_filler, rigid, target, []), named, need)
   }
 
   Change { index, target, wide, removals }
@@ -197,8 +198,16 @@ fn apply(before: Layout, is_filler: [Bool], change: Change) -> Layout {
   after
 }
 
-// Returns the parts of these stretches to remove.
-fn borrow(stretches: [Place], need: Count) -> List<Place> {
+// Returns the parts of these stretches to remove. Filler that has a name isn't used up, since the
+// name has to stay defined.
+fn borrow(take stretches: List<Place>, named: [Place], need: Count) -> List<Place> {
+  removals = choose_parts(stretches, need)
+  if not named.any(own => spare.is_used_up(own, removals)) { return removals }
+
+  choose_parts(spare.keep_last_bytes(named, stretches), need)
+}
+
+fn choose_parts(stretches: [Place], need: Count) -> List<Place> {
   offers = stretches.map(stretch => Offer { size: stretch.size, times: stretch.count() })
   var removals = List<Place>()
   for index, taken in share.choose(offers, need) {

@@ -320,3 +320,48 @@ test "a level 66 keeps the bytes of spare fields that are all it has" {
   expect with_spares("{code} S THRU S2.", 3) fails Refusal { reason: :no_room(2), .. }
   expect with_spares("{code} A THRU S.", 3) == "X(3) X X(2) X(4)"
 }
+
+test "a spare field keeps a byte, and so its name" {
+  code = "05 NO PIC X. 05 S PIC X(4). 05 S2 PIC X."
+  expect with_spares(code, 4) == "X(4) X(1) X"
+  expect with_spares(code, 5) fails Refusal { reason: :no_room(1), .. }
+  expect with_spares(code, 5, may_grow: true) == "X(5) X(1) X"
+  expect with_spares("{code} 05 PIC X(4).", 6) == "X(6) X(1) X X(2)"
+}
+
+test "it keeps one in every repetition" {
+  table_of = each("05 S PIC X(3) OCCURS 2.", "05 T OCCURS 2. 10 A PIC X. 10 S PIC X(3).")
+  expect with_spares("05 NO PIC X.\n{table_of}", 5).ends_with(" X(1)")
+  expect with_spares("05 NO PIC X.\n{table_of}", 7) fails Refusal { reason: :no_room(2), .. }
+}
+
+test "it keeps no more where another view has a use for one of its bytes" {
+  code = "05 NO PIC X. 05 S PIC X(4).\n05 V REDEFINES S. 10 A PIC X. 10 PIC X(3)."
+  expect with_spares(code, 4) == "X(4) X(1) X X(0)"
+}
+
+test "filler in another view doesn't take its last byte" {
+  code = "01 R. 05 NO PIC X. 05 PIC X(6).\n01 V REDEFINES R. 05 A PIC X. 05 S PIC XX. 05 PIC X(4)."
+  expect with_spares(code, 4) == "X(4) X(3) X(4) X(1) X(2)"
+
+  repeated = "05 NO PIC X. 05 S PIC X(6).\n05 FILLER REDEFINES S PIC X(3) OCCURS 2."
+  expect with_spares(repeated, 7) fails Refusal { reason: :no_room(2), .. }
+}
+
+test "one byte does for spare fields that overlap" {
+  code = "05 NO PIC X. 05 S PIC X(6). 05 S2 REDEFINES S PIC XX."
+  expect with_spares(code, 6) == "X(6) X(1) X(1)"
+}
+
+test "its last byte may go if the choice leaves it another" {
+  code = """
+    01 R. 05 NO PIC X. 05 S PIC X(4).
+    01 V REDEFINES R. 05 A PIC X. 05 PIC X OCCURS 3. 05 PIC X.
+    """
+  expect with_spares(code, 2) == "X(2) X(3) X(2) X X(0)"
+}
+
+test "fields of one name don't use it up between them" {
+  code = "05 NO PIC X. 05 NO PIC X. 05 S PIC X(4). 05 PIC X(4)."
+  expect with_spares(code, 3) == "X(3) X(3) X(1) X(3)"
+}

@@ -78,6 +78,39 @@ pub fn find(
   stretches
 }
 
+// Returns the places of the filler that has a name, in the order that they end.
+pub fn find_named(layout: Layout, is_filler: [Bool]) -> List<Place> {
+  var named = List<Place>()
+  for index, item in layout.items {
+    if is_filler[index] and item.name is not none { named.push(item.place) }
+  }
+
+  named.sorted_by(own => own.end())
+}
+
+// Whether these stretches have all of a field's bytes.
+pub fn is_used_up(own: Place, stretches: [Place]) -> Bool {
+  stretches.sum(stretch => stretch.bytes_between(own.start, own.end())) == own.size
+}
+
+// Leaves out the last byte of each of these fields that the stretches could use up.
+pub fn keep_last_bytes(named: [Place], take stretches: List<Place>) -> List<Place> {
+  for own in named {
+    if not is_used_up(own, stretches) { continue }
+
+    last = Range { from: own.end() - 1, to: own.end() }
+    at = stretches.find_where(stretch => stretch.bytes_between(last.from, last.to) > 0)
+      else panic("the stretches have all of its bytes")
+    stretch = stretches.remove(at)
+    var used = List<Range>()
+    mark(last, stretch.repeats, edit used)
+    stretches.append(unused_parts(stretch, used))
+  }
+
+  stretches.sort_by_int(stretch => stretch.start)
+  stretches
+}
+
 // Returns the offset up to which this filler helps a record to keep its length. A record that ends
 // among the target's repetitions needs as large a share of the filler's as it has of those.
 fn end_of_room(length: Int, filler: Place, target: Place) -> Int {

@@ -1,4 +1,4 @@
-// widen FIELD SIZE FILE... [--grow] [--dry-run]
+// widen FIELD SIZE FILE... [--spare NAME]... [--grow] [--dry-run]
 // widen FIELD SIZE COPYBOOK --convert OLD --to NEW [--lines | --ebcdic] [--discard] ...
 //
 // The command line and the files. Nothing else in the program uses a port.
@@ -24,6 +24,7 @@ data Options {
   field: Text,           // the field's name, or "NAME OF GROUP" for just the one in that group
   size: plan.Positions,  // its new number of characters, or of digits before the decimal point
   files: Files,
+  spare: List<Text>,   // count the fields of this name as filler
   grow: Bool,          // let a record get longer if its filler isn't enough
   dry_run: Bool,       // print the report, but change no file
   convert: cli.File?,  // convert this data file to match, and leave the copybook alone
@@ -44,6 +45,7 @@ Options is cli.Cli {
   field as "FIELD",
   size as "SIZE",
   files as "FILE",
+  spare as "--spare NAME",
   dry_run as "-n --dry-run",
   convert as "--convert OLD",
   to as "--to NEW"
@@ -223,7 +225,16 @@ fn run(options: Options) -> u8 {
 
   names = plan.parse_names(options.field)
     else return cli.report(cli.invalid("widen", "FIELD has to be a name, or \"NAME OF GROUP\""))
-  request = Request { names, positions: options.size, may_grow: options.grow }
+  spares = options.spare.filter_map(text => plan.parse_name(text))
+  if spares.size < options.spare.size {
+    return cli.report(cli.invalid("widen", "each --spare takes a single name"))
+  }
+
+  if spares.has(names[0]) {
+    return cli.report(cli.invalid("widen", "--spare can't name the field that's being widened"))
+  }
+
+  request = Request { names, positions: options.size, may_grow: options.grow, spares }
   if (options.convert, options.to) is (some(from), some(to)) {
     return convert(from, to, options, request) catch e {
       match e {

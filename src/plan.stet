@@ -58,6 +58,14 @@ pub fn parse_names(text: Str) -> Names? {
   names
 }
 
+// Reads a single name. Any marks may be in it, as in :TAG:-FILLER, but those of a list, a literal
+// or a pattern. A leading hyphen is more likely an option's.
+pub fn parse_name(text: Str) -> Text? {
+  [name] = try parse_names(text) else return none
+  is_name = not name.starts_with("-") and not name.bytes.any(c => `,;.'"*?`.has(c))
+  if is_name { name } else { none }
+}
+
 // Whether the items differ only in their pictures and places.
 spec fn has_same_entries(before: [Item], after: [Item]) -> Bool {
   after.size == before.size and every i in 0..before.size {

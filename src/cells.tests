@@ -16,6 +16,7 @@ pub data Node {
   occurs: Int = 1,
   is_view: Bool = false,
   is_indexed: Bool = false,
+  is_spare: Bool = false,  // It's filler that has a name, which has to be given as a spare one.
   members: List<Node> = [],
 }
 
@@ -24,14 +25,16 @@ pub fn Node.choose_targets(edit self, ids: [Int]) {
   for edit member in @members { member.choose_targets(ids) }
 }
 
+fn Node.has_name(self) -> Bool { @kind.has_name() or @is_spare }
+
 pub fn Node.name(self) -> Text {
-  if not @kind.has_name() { "FILLER" } else if @is_target { "NO" } else { "F{@id}" }
+  if not @has_name() { "FILLER" } else if @is_target { "NO" } else { "F{@id}" }
 }
 
 // The first half of its entry. `base` is the item that it redefines, if it's a view.
 pub fn Node.heading(self, level: Int, base: Str) -> Text {
   var code = level.zero_pad(2)
-  if @kind.has_name() or not @is_indexed { code += " {@name()}" }  // This leaves room for an index.
+  if @has_name() or not @is_indexed { code += " {@name()}" }  // This leaves room for an index.
   if @is_view { code += " REDEFINES {base}" }
   if @occurs > 1 { code += " OCCURS {@occurs}" }
   if @is_indexed { code += " INDEXED I{@id}" }

@@ -5,7 +5,7 @@ import ./cells { Cell, Node, cells_of, first_cell }
 import ./layout as layouts
 import ./mapping
 import ./plan { Reason, Request }
-import ./random_layouts { Shape, random_field, random_layout }
+import ./random_layouts { Shape, add_spares, random_field, random_layout }
 import ./records { Conversion, Fault }
 import ./report
 import ./source
@@ -167,6 +167,18 @@ fn spare_bytes(cells: [Cell], shapes: Map<Int, List<Int>>) -> List<List<Int>> {
   spare.keys()
 }
 
+// Leaves out the last byte of each spare field that could otherwise lose them all.
+fn without_kept_bytes(layout: Node, cells: [Cell], take spare: List<List<Int>>) -> List<List<Int>> {
+  named = layout.all().filter(node => node.is_spare).map(node => first_cell(cells, node.id))
+  for cell in named.sorted_by(each => each.end) {
+    if every offset in cell.start..cell.end { spare.any(bytes => bytes.has(offset)) } {
+      spare.retain(bytes => not bytes.has(cell.end - 1))
+    }
+  }
+
+  spare
+}
+
 // Tries every choice of spare bytes that makes no record shorter. For each, lists how much the
 // records would grow.
 fn possible_growths(
@@ -247,7 +259,7 @@ fn expect_growth_is_told(layout: Node, before: [Cell], after: [Cell], printed: S
     (was, now) = (first_cell(before, record.id).end, first_cell(after, record.id).end)
     kept.push("a: {record.name()} keeps its {was.with_noun("byte", "bytes")}")
     if now != was {
-      grown.push("a: {record.name()} grows from {was} to {now} bytes")
+      grown.push("a: {record.name()} grows from {was.with_commas()} to {now.with_commas()} bytes")
     }
   }
 
@@ -286,6 +298,12 @@ fn widen_text(layout: Node, request: Request, is_file: Bool) -> Answer {
       and positions_of(wide, node.id) >= node.positions
   }
 
+  for node in wide.all() {
+    if node.is_spare {
+      expect node.positions > 0 and new_file.contains(" {node.name()} ")
+    }
+  }
+
   // The only notes are on constants that have just a widened field's bytes.
   narrow = narrow_ids(layout, request)
   fields = before.filter(cell => narrow.has(cell.id))
@@ -304,9 +322,8 @@ fn widen_text(layout: Node, request: Request, is_file: Bool) -> Answer {
   :rewritten(wide)
 }
 
-// Widens one field as if those with these ids were being widened too, which frees the filler in
-// their groups. Taking away a group's name does that, but only once it's read, as views need it.
-fn widen_among(layout: Node, ids: [Int], request: Request, is_file: Bool) -> Answer {
+// The groups whose filler is only free because the other fields with these ids are being widened.
+fn freed_groups(layout: Node, ids: [Int]) -> Set<Int> {
   cells = cells_of(layout)
   var freed = groups_holding(cells, ids)
   targets = cells.filter(cell => cell.is_target)
@@ -314,11 +331,35 @@ fn widen_among(layout: Node, ids: [Int], request: Request, is_file: Bool) -> Ans
     if targets.any(target => cell.overlaps(target)) { _ = freed.swap_remove(cell.id) }
   }
 
+  freed
+}
+
+// Widens one field as if those with these ids were being widened too, which frees the filler in
+// their groups. Taking away a group's name does that.
+fn widen_among(layout: Node, ids: [Int], request: Request, is_file: Bool) -> Answer {
+  freed = freed_groups(layout, ids)
   if freed.is_empty() { return widen_text(layout, request, is_file) }
 
+  widen_unnamed(layout, freed, request, is_file)
+}
+
+// The same, if each spare field were a FILLER and the record could grow. It's none if there are no
+// spare fields, or the layout is refused even so.
+fn widen_as_filler(layout: Node, ids: [Int], request: Request, is_file: Bool) -> Node? {
+  if request.spares.is_empty() { return none }
+
+  var unnamed = freed_groups(layout, ids)
+  unnamed.extend(layout.all().filter(node => node.is_spare).map(node => node.id))
+  plain = Request { ..request, may_grow: true, spares: [] }
+  :rewritten(wide) = widen_unnamed(layout, unnamed, plain, is_file) else return none
+  wide
+}
+
+// Takes away the names of the items with these ids, but only once they're read, as views need them.
+fn widen_unnamed(layout: Node, unnamed: Set<Int>, request: Request, is_file: Bool) -> Answer {
   var as_read = copy layouts.read(source.split(write_layout(layout, is_file)))[0]
   for edit item in as_read.items {
-    if freed.has(item.line) { item.name = none }
+    if unnamed.has(item.line) { item.name = none }
   }
 
   planned = plan.widen(as_read, request) catch refusal { return :refused(refusal.reason) }
@@ -352,7 +393,13 @@ fn check_widening(
   gain = new_bytes - (target.end - target.start)
   spare = spare_bytes(before, shapes_without(layout, ids))
   records = layout.members.map(record => first_cell(before, record.id))
-  growths = possible_growths(records, before.filter(cell => cell.is_target), spare, gain)
+  targets = before.filter(cell => cell.is_target)
+
+  // Spare fields only keep their last bytes if one would be used up.
+  as_filler = widen_as_filler(layout, ids, request, is_file)
+  is_keeping = as_filler?.all().any(node => node.is_spare and node.positions == 0) == true
+  offered = if is_keeping { without_kept_bytes(layout, before, spare) } else { spare }
+  growths = possible_growths(records, targets, offered, gain)
   least = growths.keys().min_by(growth => growth.sum()) else panic("taking nothing is a choice")
   if answer is :refused(reason) {
     match reason {
@@ -376,23 +423,36 @@ fn check_widening(
 
   expect not is_cut_across(before, records) and not is_uneven(before) and not is_spelled_out(before)
   if answer is :rewritten(wide) { layout = wide }
+  if not request.spares.is_empty() and not is_keeping { expect as_filler == layout }
+
   after = cells_of(layout)
   expect positions_of(layout, target.id) == positions
   growth = records.map(record => first_cell(after, record.id).end - record.end)
   expect growths.has(growth) and (growth.sum() == 0 or request.may_grow)
   if records.size == 1 or least.sum() == 0 { expect growth == least }
-  expect_data_is_kept(before, after, spare, gain)
+  expect_data_is_kept(before, after, offered, gain)
   none
 }
 
 fn random_request(edit rng: random.Rng, layout: Node, id: Int) -> Request {
   positions = positions_of(layout, id) + 1 + rng.below(8)
-  Request { names: ["NO"], positions, may_grow: rng.below(3) == 0 }
+
+  // Naming a group or a packed number frees nothing.
+  has_spares = layout.all().any(node => node.is_spare)
+  named =
+    layout.all().filter(node => node.is_spare or (has_spares and node.kind is :group | :packed))
+  Request {
+    names: ["NO"],
+    positions,
+    may_grow: rng.below(3) == 0,
+    spares: named.map(node => node.name()),
+  }
 }
 
-fn check_case(seed: u64, shape: Shape) -> Reason? {
+fn check_case(seed: u64, shape: Shape, has_spares: Bool = false) -> Reason? {
   var rng = random.new(seed)
   var layout = random_layout(edit rng, shape)
+  if has_spares { add_spares(edit rng, edit layout) }
   id = random_field(edit rng, layout)
   request = random_request(edit rng, layout, id)
   check_widening(edit layout, id, [id], request, is_file: rng.below(2) == 0)
@@ -400,9 +460,10 @@ fn check_case(seed: u64, shape: Shape) -> Reason? {
 
 // Widening several fields of one name has to give what the model accepts for each in turn, or else
 // change nothing. Returns how many it widened.
-fn check_namesakes(seed: u64, shape: Shape) -> Int {
+fn check_namesakes(seed: u64, shape: Shape, has_spares: Bool = false) -> Int {
   var rng = random.new(seed)
   var layout = random_layout(edit rng, shape)
+  if has_spares { add_spares(edit rng, edit layout) }
   ids = List.filled_by(2 + rng.below(2), _ => random_field(edit rng, layout)).sorted()
   request = random_request(edit rng, layout, ids[ids.size - 1])
   is_file = rng.below(2) == 0
@@ -548,9 +609,10 @@ fn convert_by_blanking(conversion: Conversion, take record: List<u8>) -> (List<u
 
 // Converts a record for widening up to three fields, and judges it by the new text. Returns how
 // many fields had a say, or 0 if the layout was refused.
-fn check_conversion(seed: u64, shape: Shape) -> Int {
+fn check_conversion(seed: u64, shape: Shape, has_spares: Bool = false) -> Int {
   var rng = random.new(seed)
   var layout = random_layout(edit rng, shape)
+  if has_spares { add_spares(edit rng, edit layout) }
   ids = List.filled_by(1 + rng.below(3), _ => random_field(edit rng, layout))
   request = random_request(edit rng, layout, ids[0])
   layout.choose_targets(ids)
@@ -597,13 +659,15 @@ fn check_conversion(seed: u64, shape: Shape) -> Int {
     == not lost.is_empty()
   expect discarded == output
 
-  // They're spare, and none is taken in place of the one before it.
+  // They're spare, and none is taken in place of the one before it, unless a spare field keeps
+  // that.
   if ids.size == 1 {
     spare = spare_bytes(before, shapes_without(layout, narrow))
     expect lost.all(offset => spare.any(bytes => bytes.has(offset)))
+    free = without_kept_bytes(layout, before, spare)
     for bytes in spare {
       nearer = bytes.map(offset => offset - 1)
-      if bytes.all(offset => lost.has(offset)) and spare.has(nearer) {
+      if bytes.all(offset => lost.has(offset)) and free.has(nearer) {
         expect nearer.all(offset => lost.has(offset))
       }
     }
@@ -622,4 +686,20 @@ test "many records are converted, some for several fields" {
   shape = Shape { has_views: true, has_tables: each(false, true), has_records: each(false, true) }
   counts = List.filled_by(1000, seed => check_conversion(u64(seed), shape))
   expect counts.count(fields => fields > 0) >= 100 and counts.count(fields => fields > 1) >= 25
+}
+
+test "spare fields count as filler in any layout, and keep their names" (seed: u64, shape: Shape) {
+  set_time_limit(120s)
+  _ = check_case(seed, shape, has_spares: true)
+  _ = check_namesakes(seed, shape, has_spares: true)
+  _ = check_conversion(seed, shape, has_spares: true)
+}
+
+test "many layouts with spare fields are widened and converted" {
+  set_time_limit(120s)
+  shape = Shape { has_views: true, has_tables: each(false, true), has_records: each(false, true) }
+  seeds = List.filled_by(600, seed => u64(seed))
+  expect seeds.count(seed => check_case(seed, shape, has_spares: true) is none) >= 150
+  expect seeds.count(seed => check_namesakes(seed, shape, has_spares: true) > 1) >= 25
+  expect seeds.count(seed => check_conversion(seed, shape, has_spares: true) > 0) >= 60
 }

@@ -115,6 +115,20 @@ fn add_indexes(edit rng: random.Rng, edit node: Node) {
   for edit member in node.members { add_indexes(edit rng, edit member) }
 }
 
+// Gives some filler a name, and turns some text into such filler, which other views may redefine.
+pub fn add_spares(edit rng: random.Rng, edit node: Node) {
+  for at in 0..node.members.size {
+    has_other_data = node.members.count(member => member.kind.has_name()) > 1
+    edit member = node.members[at]
+    if (member.kind is :filler or (member.kind is :text and has_other_data)) and rng.below(2) == 0 {
+      member.kind = :filler
+      member.is_spare = true
+    }
+
+    add_spares(edit rng, edit member)
+  }
+}
+
 // Returns the id of a field that can be widened.
 pub fn random_field(edit rng: random.Rng, layout: Node) -> Int {
   rng.choice(cells_of(layout).filter(cell => cell.is_data() and cell.kind.has_name()))?.id

@@ -374,7 +374,6 @@ pub fn Layout.find_filler(self, spares: [Text]) -> List<Bool> {
 
   holds_data = @find_holders(index => not is_filler[index])
   holds_name = @find_holders(index => @items[index].name is not none)
-  for index in @find_renamed_alone(holds_data) { is_filler[index] = false }
 
   spec plain = is_filler
   var is_described = @items.map(item => item.has_literal)
@@ -392,6 +391,7 @@ pub fn Layout.find_filler(self, spares: [Text]) -> List<Bool> {
     if is_described[index] or not has_more { is_filler[index] = false }
   }
 
+  for index in @find_renamed_alone(holds_data) { is_filler[index] = false }
   is_filler
 }
 

@@ -39,3 +39,24 @@ cat > views.cpy <<END
 END
 "$PROGRAM" CUST-NO 12 views.cpy --grow > out
 grep -q 'PAIR PIC X(24)' views.cpy
+
+# Thousands of spare fields, each of which has to keep a byte.
+awk 'BEGIN {
+  print "       01 R."
+  print "       05 CUST-NO PIC X(8)."
+  for (i = 0; i < 3000; i++) print "       05 RESERVED PIC X(2)."
+}' > spares.cpy
+"$PROGRAM" CUST-NO 3008 spares.cpy --spare RESERVED > out
+test "$(grep -c 'RESERVED PIC X(1)' spares.cpy)" = 3000
+
+cat > longest.cpy <<END
+       01 R.
+       05 CUST-NO PIC X(8).
+       05 T OCCURS 50000000.
+       10 KIND PIC X.
+       10 RESERVED PIC X(2).
+       05 RESERVED PIC X(849999991).
+END
+"$PROGRAM" CUST-NO 899999998 longest.cpy --spare RESERVED > out
+grep -q 'keeps its 999,999,999 bytes' out
+test "$(grep -c 'RESERVED PIC X(1)' longest.cpy)" = 2

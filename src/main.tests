@@ -662,8 +662,19 @@ test "a spare name has to be a single name, and not the field's own" with scenar
     write_file("old", "")
     field = each("CM-CUST-NO", "'CM-CUST-NO OF CUSTOMER'")
     mode = each("", "--convert old --to new")
-    spare = each("cm-cust-no", "''", "'A B'", "'A OF B'", "A,B", "A.", "'CM-*'", "--dry-run", "")
-    done = run_command("{field} 12 c.cpy {mode} --spare CM-FILLER --spare {spare}")
+    spare = each(
+      " cm-cust-no",
+      " ''",
+      " 'A B'",
+      " 'A OF B'",
+      " A,B",
+      " A.",
+      " 'CM-*'",
+      "=-A",
+      " --dry-run",
+      "",
+    )
+    done = run_command("{field} 12 c.cpy {mode} --spare CM-FILLER --spare{spare}")
     expect done.exit_code == 2 and done.stdout == "" and done.stderr.contains("--spare")
     expect read_file("c.cpy") == copybook(named_filler) and read_file("new") is none
   })

@@ -59,7 +59,7 @@ pub fn parse_names(text: Str) -> Names? {
 }
 
 // Reads a single name. Any marks may be in it, as in :TAG:-FILLER, but those of a list, a literal
-// or a pattern. A leading hyphen is more likely an option's.
+// or a pattern. No name begins with a hyphen.
 pub fn parse_name(text: Str) -> Text? {
   [name] = try parse_names(text) else return none
   is_name = not name.starts_with("-") and not name.bytes.any(c => `,;.'"*?`.has(c))

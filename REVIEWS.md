@@ -77,3 +77,104 @@ Each was tried, and follows from README.md or NOTES.md. The first six exit with 
    - Fields of one name don't pool their needs.
    - The open question in NOTES.md, which this shows with `widen NO 2`: `01 R. 05 T OCCURS 2. 10 A PIC X. 10 NO PIC X. 05 FILLER PIC X(4). 01 V REDEFINES R. 05 B PIC X. 05 REST PIC X(7).`
 8. **Does any record have over 1,000 fields of the name?** With a filler after each, 500 took 2 s, 1,000 took 12 s and 2,000 took 89 s. An FD with 300 records of 200 fields took 8 s.
+
+## 2027-01-07, a second review, at b20fa14
+The program is as it was for the first review, so those bugs stand, and the numbers here go on from them. Copybooks and the command are as above.
+
+### What was tried
+- 200,000 random copybooks with level 66, conditions, indexes, group signs, spare fields, continued literals and several entries on a line, of which 56,000 were widened. None panicked. Only pictures and filler changed, a dry run gave the same report, and a second run changed nothing.
+- 3,000 conversions of displayed, packed and binary numbers, with decimals and every place for a sign, in ASCII and EBCDIC, against an encoder written for this review. All were right.
+- 10,000 offset comments, 3,000 level-66 entries, 200 views, 500 layouts and 3,000 files. The slowest took 2 s.
+- By hand: names that look like keywords, comments on tables and groups or from column 73 on, writes that fail, NEW in a linked folder, and converting twice.
+
+### Bugs, worst first
+Each exits with 0 and gives no note. The first two need a rare name, which IBM's compiler reserves today.
+
+**6. A field named `SKIP1` or `EJECT` is taken for filler, and is cut or deleted.**
+
+     01 R.
+        05 CUST-NO PIC 9(8).
+        05 SKIP1 PIC 9(6).
+        05 FILLER PIC X(4).
+
+- Right: the file fails, as NOTES.md says of a reserved word for a name, and as it does for `DISPLAY`. Or else the FILLER gives the bytes (rules 2 and 10).
+- Seen: `05 SKIP1 PIC 9(2).`, which the report calls FILLER. The real FILLER is untouched. `05 SKIP1 PIC X.` is deleted, apart from the bare word.
+
+**7. A field named `NATIONAL` counts double, so the wrong field grows in another view.**
+
+     01 A.
+        05 NATIONAL PIC X(8).
+        05 CUST-NO PIC 9(8).
+        05 FILLER PIC X(12).
+     01 B REDEFINES A.
+        05 FILLER PIC X(8).
+        05 NO-X PIC X(8).
+        05 NM PIC X(8).
+        05 FILLER PIC X(4).
+
+- Right: the file fails, as in bug 6. Or else A keeps its 28 bytes and NO-X grows, as they do if the name is `NAT` (rule 3).
+- Seen: `A keeps its 36 bytes`, with CUST-NO at 17-24 and not 9-16. NM becomes X(12) and NO-X stays X(8), so NM now overlaps CUST-NO.
+
+**8. A right length is overwritten with a wrong one, if it or its last three digits fit the filler next to it.**
+
+     01 R.
+        05 CUST-NO PIC 9(8).
+        05 NM PIC X(992).
+        05 FILLER PIC X(200).
+    * RECORD LENGTH 1,200 BYTES
+
+- Right: the comment stays, since the report itself says `R keeps its 1,200 bytes`.
+- Seen: `RECORD LENGTH 1,196 BYTES`. Likewise, `*> TOTAL 1,024 BYTES` beside a last `FILLER PIC X(24)` becomes `1,020`.
+
+It also happens below a group:
+
+     01 R.
+        05 CUST-KEY.
+           10 BRANCH PIC X(4).
+           10 CUST-NO PIC 9(8).
+    * KEY LENGTH 12
+        05 FILLER PIC X(12).
+
+- Right: `KEY LENGTH 16`, or the note that it fits more than one entry (rule 6).
+- Seen: `KEY LENGTH 8`.
+
+**9. A comment that lists a table's repetitions is only refreshed for the first.**
+
+     01 R.
+        05 ACCT OCCURS 3.
+           10 KIND PIC XX. *> POS 1-2, 15-16, 29-30
+           10 CUST-NO PIC 9(8).
+           10 CCY PIC X(4). *> POS 11, 25, 39
+        05 FILLER PIC X(12).
+
+- Right: `POS 1-2, 19-20, 37-38` and `POS 15, 33, 51`, or a note on each (rule 6). The report says that both fields moved.
+- Seen: the first stays as it was, and the second becomes `POS 15, 25, 39`, which fits neither layout.
+
+**10. Offsets in a known form go stale if they begin in column 73.** Here `|` stands for spaces through column 72.
+
+     01 R.
+        05 CUST-NO PIC 9(8).
+    * THE KIND OF ACCOUNT|POS 9-12
+        05 KIND PIC X(4).
+        05 NM PIC X(10).|COL 13
+        05 CITY PIC X(10).|*> START 23, LEN 10
+        05 FILLER PIC X(4).
+
+- Right: `POS 13-16`, `COL 17` and `START 27`, as the program writes when they're comments within column 72, or a note on each (rule 6). README.md only excuses a tag in an unknown form.
+- Seen: all three stay. So does a tag `009-012` on a condition's line, while the same tag on its field's line is refreshed.
+
+### For the owner to decide
+Each was tried, and none breaks a rule in README.md or NOTES.md. All but the last exit with 0 and give no warning.
+
+9. **Should a conversion change an amount in another view?** This is question 2, but here the result still looks valid.
+   - With CUST-NO `9(8)` at 6-13 and a trailer's `TOTAL PIC 9(15)` at 2-16, the total 123456789012345 becomes 1234000056789012345.
+   - Zeros count as blank even where another view has text. With `MEMO PIC X(20)` over a CUST-NO `X(8)` and its filler, `LIMIT 250000 EUR` becomes `LIMIT 25_____EUR`, without `--discard`.
+10. **Is filler with `VALUE ZERO`, `HIGH-VALUES` or `SPACES` always spare?** Each of these is deleted, though plain filler further on had room:
+    - the `FILLER PIC 999 VALUE ZERO` that ends a group AMOUNT, after its thousands
+    - the `FILLER PIC X(4) VALUE HIGH-VALUES` that marks a table's end
+    - the gaps between a print line's columns, whose numbers then run together
+11. **Should a conversion notice these two slips?** Both need a text CUST-NO.
+    - If NEW is converted again with the narrow copybook, `12345678____ANNA____` becomes `12345678________ANNA`.
+    - If `--lines` is forgotten under `--grow`, 9 lines of 9 bytes pass for 10 records, and get spaces in the wrong places.
+12. **Should a number in another view grow past 18 digits?** A key's `9(16)` becomes `9(20)`, which IBM's compiler only takes with `ARITH(EXTEND)`.
+13. **Should a run stop if its report can't be written?** With standard output on a full device, both of two copybooks were changed before it said so and exited with 101. Their report can't be made again.

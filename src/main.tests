@@ -679,3 +679,31 @@ test "a spare name has to be a single name, and not the field's own" with scenar
     expect read_file("c.cpy") == copybook(named_filler) and read_file("new") is none
   })
 }
+
+const clash = "c.cpy: CUST-NO can't keep its value in every view, so nothing is converted\n"
+
+const two_sizes = """
+    FD F.
+    01 A.
+       05 CUST-NO PIC X(8).
+       05 CHECK-NO PIC 99.
+       05 FILLER PIC X(4).
+    01 B.
+       05 CUST-NO PIC X(10).
+       05 FILLER PIC X(4).
+    """
+
+test "nothing is converted if one widened field has just a part of another" with scenarios {
+  arguments = "12 --lines {each("", "--discard", "--dry-run")}"
+  refusal = CommandResult { exit_code: 1, stdout: clash }
+  expect_conversion(two_sizes, arguments, "1234567890    \n", refusal)
+}
+
+test "such a copybook is still widened" with scenarios {
+  with_tool(() => {
+    write_file("c.cpy", copybook(two_sizes))
+    expect run_command("CUST-NO 12 c.cpy").exit_code == 0
+    new_code = two_sizes.replace("X(8)", "X(12)").replace("X(10)", "X(14)")
+    expect read_file("c.cpy") == copybook(new_code.replace("\n   05 FILLER PIC X(4).", ""))
+  })
+}

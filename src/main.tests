@@ -707,3 +707,36 @@ test "such a copybook is still widened" with scenarios {
     expect read_file("c.cpy") == copybook(new_code.replace("\n   05 FILLER PIC X(4).", ""))
   })
 }
+
+// A value of four bytes in each form. In more bytes, it has as many of `pad` as it needs at the
+// `|`.
+table Stored     | clauses: Str              | value: Str | pad: Str {
+  text           | "X(4)"                    | "1234|"    | " "
+  justified      | "X(4) JUST"               | "|1234"    | " "
+  unsigned       | "9(4)"                    | "|1234"    | "0"
+  decimals       | "99V99"                   | "|1234"    | "0"
+  trailing       | "S9(4)"                   | "|123M"    | "0"
+  leading        | "S9(4) LEADING"           | "}|234"    | "0"
+  trailing_apart | "S9(3) TRAILING SEPARATE" | "|123-"    | "0"
+  leading_apart  | "S9(3) LEADING SEPARATE"  | "-|123"    | "0"
+  packed         | "9(7) COMP-3"             | "|123?"    | "\0"
+  signed_packed  | "S9(7) COMP-3"            | "|123="    | "\0"
+  binary         | "9(9) COMP-5"             | "|é34"     | "\0"
+  signed_binary  | "S9(9) COMP-5"            | "|1234"    | "\0"
+}
+
+test "whichever of two views a record uses, its value is kept or no file is made" with scenarios {
+  views = [each(Stored.all), each(Stored.all)]
+  used = views[each(0, 1)]
+  code = "FD F.\n" + views.map(view => "01 CUST-NO PIC {view.clauses}.").join("\n")
+  with_tool(() => {
+    write_file("c.cpy", copybook(code))
+    write_file("old", used.value.replace("|", ""))
+    done = run_command("CUST-NO 12 c.cpy --convert old --to new --grow --discard")
+    if read_file("new") is some(new) {
+      expect new == used.value.replace("|", used.pad.repeat(new.size - 4))
+    } else {
+      expect done.exit_code == 1 and views[0] != views[1]
+    }
+  })
+}

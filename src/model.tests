@@ -633,7 +633,7 @@ fn check_conversion(seed: u64, shape: Shape, has_spares: Bool = false) -> Int {
   // Each field is at its new place, in every view and repetition.
   for index, was in before {
     (value, now) = (record[was.start..was.end], after[index])
-    if deciding.has(index) {
+    if narrow.has(was.id) {
       expect output[now.start..now.end] == padded(value, now)
     } else if was.is_data() and not fields.any(field => field.overlaps(was)) {
       expect output[now.start..now.end] == value

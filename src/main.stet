@@ -186,11 +186,17 @@ fn plan_conversion(copybook: cli.File, request: Request) -> (Layout, Plan)? {
 
 // Returns the exit code.
 fn convert(from: cli.File, to: cli.File, options: Options, request: Request) -> u8 {
-  (before, planned) = plan_conversion(options.files[0], request) else return 1
+  copybook = options.files[0]
+  (before, planned) = plan_conversion(copybook, request) else return 1
+  map = mapping.of(before, planned, request) else {
+    Console.print(report.describe_clash(copybook.text(), request))
+    return 1
+  }
+
   old_file = io.open(from.path())
   (folder, name) = find_room(to)
   conversion = Conversion {
-    mapping: mapping.of(before, planned),
+    mapping: map,
     encoding: if options.ebcdic { :ebcdic } else { :ascii },
     may_discard: options.discard,
   }

@@ -1,7 +1,7 @@
 // Works out what a plan does to each byte of a record.
 import ./layout { Layout }
 import ./padding { Style }
-import ./plan { Change, Plan }
+import ./plan { Change, Plan, Request }
 
 // `field` is an index into the mapping's fields.
 pub type Fate = copied | taken | widened(field: u32)
@@ -15,7 +15,11 @@ pub data Growth { style: Style, gain: Size }
 // The pieces are in order, and make up the old record. The sizes are those of the longest view.
 pub data Mapping { pieces: List<Piece>, fields: List<Growth>, old_size: Size, new_size: Size }
 
-pub fn of(before: Layout, planned: Plan) -> Mapping {
+// Returns none if no record could give each widened field its old value.
+pub fn of(before: Layout, planned: Plan, request: Request) -> Mapping? {
+  narrow = plan.find_narrow(before, request)
+  if narrow.any(one => narrow.any(other => clash(before, planned, one, other))) { return none }
+
   old_size = longest(before)
   var pieces: List<Piece> = [Piece { size: u32(old_size), fate: :copied }], fields = List<Growth>()
   for change in planned.changes {
@@ -28,6 +32,18 @@ pub fn of(before: Layout, planned: Plan) -> Mapping {
   }
 
   Mapping { pieces, fields, old_size, new_size }
+}
+
+// Whether two widened fields share bytes, and yet differ in their bytes or their padding. A plan
+// has a field hold the widened ones alike in each repetition, so its first stands for all.
+fn clash(before: Layout, planned: Plan, index: Int, other_index: Int) -> Bool {
+  one = before.items[index]
+  other = before.items[other_index]
+  if not one.place.meets(other.place) { return false }
+  if not one.place.lies_on(other.place) { return true }
+
+  is_padded = planned.layout.items[index].place.size > one.place.size
+  is_padded and not padding.style_of(one).is_padded_like(padding.style_of(other))
 }
 
 fn longest(layout: Layout) -> Size { layout.lengths().max() else panic("a layout has a record") }

@@ -1,5 +1,5 @@
 import ./plan { Positions }
-import ./samples { conversion_of }
+import ./samples { conversion_of, find_mapping }
 
 fn mapping_of(code: Str, positions: Positions) -> Mapping { conversion_of(code, positions).mapping }
 
@@ -47,12 +47,34 @@ test "a later field may take the bytes on both sides of those that an earlier on
 }
 
 test "the first field on the same bytes decides, and gains what both need" {
-  code = "05 NO PIC X(3). 05 NO REDEFINES NO PIC 9V99. 05 PIC X(5)."
+  code = "05 NO PIC S9(3). 05 NO REDEFINES NO PIC 9V99. 05 PIC X(5)."
   expect picture(code, 4) == "000+++---.."
-  expect mapping_of(code, 4).fields[0].style == :text(false)
+  expect mapping_of(code, 4).fields[0].style == :embedded(false)
 }
 
-test "unless it's wide enough already" {
+test "a sign only makes them clash if it changes the padding" {
+  (usage, positions, is_alike) = each(
+    ("", 10, true),
+    ("COMP-3", 10, true),
+    ("LEADING", 10, false),
+    ("COMP", 10, false),
+    ("COMP", 9, true),  // This gains no bytes.
+  )
+  code = "FD F. 01 NO PIC 9(5) {usage}. 01 NO PIC S9(5) {usage}."
+  expect (find_mapping(code, positions) is not none) == is_alike
+}
+
+test "a field may lie on one repetition of another, but not on two" {
+  code = "FD F. 01 A. 05 NO PIC XX OCCURS 3.\n01 B. 05 PIC XX. 05 NO PIC"
+  expect picture("{code} XX.", 5) == "00+++00+++00+++"
+  expect find_mapping("{code} {each("99", "X(4)")}.", 5) is none
+}
+
+test "text and a number on the same bytes clash" {
+  expect find_mapping("05 NO PIC X(3). 05 NO REDEFINES NO PIC 9V99. 05 PIC X(5).", 4) is none
+}
+
+test "unless one is wide enough already" {
   code = "05 NO PIC X(3). 05 NO REDEFINES NO PIC 9V99. 05 PIC X(5)."
   expect picture(code, 3) == "000++--..."
   expect mapping_of(code, 3).fields[0].style == :unsigned

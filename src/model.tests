@@ -563,6 +563,13 @@ fn deciding_cells(cells: [Cell], ids: [Int]) -> List<Int> {
   found
 }
 
+// Whether two of these fields share a byte, and yet differ in their bytes or their padding.
+fn have_clash(fields: [Cell]) -> Bool {
+  fields.any(
+    a => fields.any(b => a.overlaps(b) and (a.start, a.end, a.kind) != (b.start, b.end, b.kind))
+  )
+}
+
 // Every byte is a letter, and so isn't blank, apart from those of these fields that are numbers.
 fn random_record(edit rng: random.Rng, layout: Node, fields: [Cell], size: Int) -> List<u8> {
   var record = List.filled_by(size, _ => u8(0x41 + rng.below(26)))
@@ -608,7 +615,7 @@ fn convert_by_blanking(conversion: Conversion, take record: List<u8>) -> (List<u
 }
 
 // Converts a record for widening up to three fields, and judges it by the new text. Returns how
-// many fields had a say, or 0 if the layout was refused.
+// many fields had a say, or 0 if the layout or the conversion was refused.
 fn check_conversion(seed: u64, shape: Shape, has_spares: Bool = false) -> Int {
   var rng = random.new(seed)
   var layout = random_layout(edit rng, shape)
@@ -623,10 +630,13 @@ fn check_conversion(seed: u64, shape: Shape, has_spares: Bool = false) -> Int {
   read_back(edit wide, done.file.utf8_lossy())
   (before, after) = (cells_of(layout), cells_of(wide))
   narrow = narrow_ids(layout, request)
+  found = mapping.of(done.layouts[0], planned, request)
+  expect (found is none) == have_clash(before.filter(cell => narrow.has(cell.id)))
+
+  conversion = Conversion { mapping: found else return 0 }
   deciding = deciding_cells(before, narrow)
   fields = deciding.map(index => before[index])
   record = random_record(edit rng, layout, fields, before[before.size - 1].end)
-  conversion = Conversion { mapping: mapping.of(done.layouts[0], planned) }
   (output, lost) = convert_by_blanking(conversion, record)
   expect output.size == after[after.size - 1].end and lost.is_sorted()
 

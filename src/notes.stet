@@ -19,7 +19,7 @@ pub fn on_values(before: Layout, request: Request) -> List<Note> {
   var found = List<Note>()
   for item in before.items {
     for line in item.sized_value_lines {
-      if targets.any(target => item.place.size == target.size and item.place.holds(target)) {
+      if targets.any(target => item.place.lies_on(target)) {
         found.push(Note { line, remark: :narrow_value })
       }
     }

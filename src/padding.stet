@@ -31,6 +31,16 @@ pub fn style_of(item: Item) -> Style {
   }
 }
 
+// Whether both add the same bytes in the same place. A sign at the end makes no difference to that.
+pub fn Style.is_padded_like(self, other: Style) -> Bool {
+  match self {
+    :unsigned | :embedded(false) | :separate(false) =>
+      other is :unsigned | :embedded(false) | :separate(false)
+    :packed(_, _) => other is :packed(_, _)
+    else => other == self
+  }
+}
+
 // Adds the value to the output in `gain` more bytes. Returns false, and adds nothing, if it's a
 // number that isn't valid.
 pub fn pad(
@@ -46,6 +56,13 @@ pub fn pad(
   claim output[..start] == old output
   claim if result { is_same_value(style, encoding, value, output[start..]) }
   claim if style is :text(_) | :binary(_) { result }
+
+  // Another view that's padded alike keeps its value too, if these bytes were one of its values.
+  claim every other: Style {
+    if result and style.is_padded_like(other) and is_same_value(other, encoding, value, value) {
+      is_same_value(other, encoding, value, output[start..])
+    }
+  }
 
   // A half-byte that a packed number didn't use never becomes a digit of its value.
   claim if result and style is :packed(_, true) and not value.all(byte => byte == value[0]) {

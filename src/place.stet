@@ -48,6 +48,12 @@ pub fn Place.holds(self, other: Place) -> Bool {
   other.bytes_before(@start).ceil_div(other.size) < other.bytes_before(@end()) / other.size
 }
 
+// Whether it has just those bytes.
+pub fn Place.lies_on(self, other: Place) -> Bool { @size == other.size and @holds(other) }
+
+// Whether its first repetition has any of the other's bytes.
+pub fn Place.meets(self, other: Place) -> Bool { other.bytes_between(@start, @end()) > 0 }
+
 // Whether the offset falls between two bytes of one repetition.
 pub fn Place.is_split_at(self, offset: Int) -> Bool { @bytes_before(offset) % @size != 0 }
 

@@ -68,9 +68,7 @@ fn table_of_changes(before: Layout, after: Layout, request: Request) -> Text {
     now = after.items[index]
     holds_target = was.field is not none
       and not targets.has(index)
-      and resized.any(
-        target => before.items[target].place.bytes_between(was.place.start, was.place.end()) > 0
-      )
+      and resized.any(target => was.place.meets(before.items[target].place))
     word = verb(was, now, targets.has(index), holds_target) else continue
 
     var details = List<Text>()
@@ -123,6 +121,12 @@ fn verb(was: Item, now: Item, is_target: Bool, holds_target: Bool) -> Text? {
 fn positions(place: Place) -> Text { "{place.start + 1}-{place.end()}" }
 fn strides(place: Place) -> List<Int> { place.repeats.map(repeat => repeat.stride) }
 fn spacing(place: Place) -> Text { strides(place).map(stride => "{stride}").join("/") }
+
+// Says why a layout has no mapping.
+pub fn describe_clash(file_name: Str, request: Request) -> Text {
+  why = "{request.names[0]} can't keep its value in every view"
+  printf.replace_control_chars("{file_name}: {why}, so nothing is converted")
+}
 
 // Returns the lines that tell of a data file that has been read to its end.
 pub fn describe_conversion(

@@ -16,9 +16,13 @@ pub fn copybook(code: Str) -> Text {
     .join("")
 }
 
-// The conversion for widening NO in this code, where the record may grow.
-pub fn conversion_of(code: Str, positions: Positions) -> Conversion {
+// The mapping for widening NO in this code, where the record may grow.
+pub fn find_mapping(code: Str, positions: Positions) -> mapping.Mapping? {
   before = copy layout.read(source.split(copybook(code)))[0]
-  planned = plan.widen(before, Request { names: ["NO"], positions, may_grow: true })
-  Conversion { mapping: mapping.of(before, planned) }
+  request = Request { names: ["NO"], positions, may_grow: true }
+  mapping.of(before, plan.widen(before, request), request)
+}
+
+pub fn conversion_of(code: Str, positions: Positions) -> Conversion {
+  Conversion { mapping: find_mapping(code, positions) else panic("no fields clash") }
 }

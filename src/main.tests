@@ -740,3 +740,68 @@ test "whichever of two views a record uses, its value is kept or no file is made
     }
   })
 }
+
+const shares = "shares bytes with the widened field, so check its data by hand"
+
+const with_trailer = """
+    FD F.
+    01 A.
+       05 KIND PIC X(5).
+       05 CUST-NO PIC 9(8).
+       05 NM PIC X(3).
+       05 FILLER PIC X(4).
+    01 T.
+       05 T-KIND PIC X.
+       05 TOTAL PIC 9(15).
+       05 FILLER PIC X(4).
+    """
+
+test "a trailer's total that a conversion changes is pointed out" with scenarios {
+  printed = "c.cpy:9: TOTAL {shares}\nold.dat: 1 record converted, from 20 to 20 bytes\n"
+  expect_conversion(
+    with_trailer,
+    "12 --lines",
+    "T123456789012345    \n",
+    CommandResult { stdout: printed },
+    "T1234000056789012345\n",
+  )
+}
+
+test "but not if nothing is converted" with scenarios {
+  printed = "old.dat: record 1: has 1 byte, not 20\nold.dat: nothing converted, 1 bad record\n"
+  expect_conversion(with_trailer, "12", "T", CommandResult { exit_code: 1, stdout: printed })
+}
+
+test "a dry run points out such fields too, but no group, filler or widened field" with scenarios {
+  code = """
+    FD F.
+    01 A.
+       05 A-KEY.
+          10 CUST-NO PIC 9(8).
+       05 NO-X REDEFINES A-KEY PIC X(8).
+       05 FILLER PIC X(6).
+    01 B.
+       05 CUST-NO PIC 9(8).
+       05 FILLER PIC X(6).
+    01 C.
+       05 FILLER PIC X(8).
+       05 FLAG PIC X.
+       05 FILLER PIC X(5).
+    01 WHOLE PIC X(14).
+    """
+  printed = """
+    c.cpy:5: NO-X {shares}
+    c.cpy:14: WHOLE {shares}
+    old.dat: 2 records would be converted, from 14 to 14 bytes
+    """
+  old_data = "12345678Y     \n00000007      \n"
+  expect_conversion(code, "12 --lines --dry-run", old_data, CommandResult { stdout: "{printed}\n" })
+}
+
+test "a field of the name that isn't being widened is pointed out, and a level 66 isn't"
+    with scenarios {
+  code = "FD F.\n01 A. 05 CUST-NO PIC X(8). 05 PIC X(4).\n66 B RENAMES CUST-NO.\n01 C. 05 CUST-NO"
+  (name, rest) = each(("CUST-NO", "PIC X(12)."), ("'CUST-NO OF A'", "PIC 9(8). 05 PIC X(4)."))
+  printed = "c.cpy:4: CUST-NO {shares}\nold.dat: 0 records converted, from 12 to 12 bytes\n"
+  expect_conversion("{code} {rest}", "12", "", CommandResult { stdout: printed }, "", name)
+}

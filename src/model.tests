@@ -14,7 +14,7 @@ import ./widening
 fn tag_of(id: Int) -> Text { "ID{id.zero_pad(6)}" }
 
 // The records are views of one another either by REDEFINES, or by being those of one file.
-fn write_layout(layout: Node, is_file: Bool) -> Text {
+pub fn write_layout(layout: Node, is_file: Bool) -> Text {
   cells = cells_of(layout)
   var file = (if is_file { "000000 FD F." } else { "000000* A LAYOUT" }).pad_end(80) + "\n"
   for record in layout.members {
@@ -267,7 +267,7 @@ fn expect_growth_is_told(layout: Node, before: [Cell], after: [Cell], printed: S
 }
 
 // The ids of the fields that have the name and are too narrow.
-fn narrow_ids(layout: Node, request: Request) -> List<Int> {
+pub fn narrow_ids(layout: Node, request: Request) -> List<Int> {
   narrow = layout.all().filter(node => node.is_target and node.positions < request.positions)
   narrow.map(node => node.id)
 }
@@ -434,7 +434,7 @@ fn check_widening(
   none
 }
 
-fn random_request(edit rng: random.Rng, layout: Node, id: Int) -> Request {
+pub fn random_request(edit rng: random.Rng, layout: Node, id: Int) -> Request {
   positions = positions_of(layout, id) + 1 + rng.below(8)
 
   // Naming a group or a packed number frees nothing.

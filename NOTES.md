@@ -18,6 +18,7 @@
 11. In a converted file, each widened field has its old value, or else there is no such file. Every other field that shares no byte with one, apart from filler and those that I name as spare, has its old bytes, at its new place, in every view and repetition.
 12. Without `--discard`, a conversion loses no byte that isn't blank.
 13. A converted file is whole or absent, even after a crash, and converting changes no existing file.
+14. Apart from the widened fields, a conversion changes no named field that holds data without telling me.
 
 ## Other rules
 **The field**
@@ -76,6 +77,7 @@
 - A number has to be valid even if it gains digits but no bytes. A field of the name that's wide enough already isn't widened, so it isn't checked, and doesn't decide how shared bytes are padded.
 - Widened fields that share bytes are compared a repetition at a time, so one may lie on just one repetition of another.
 - Displayed numbers are padded the same way if none has a leading sign, and so are all packed numbers, and fields that gain no bytes. Any others have to be stored alike. The first in the source decides what's a valid number.
+- A field that shares a byte with a widened one is pointed out whatever the records hold, even if there are none or no bytes are added. That goes for a field of the name that's wide enough already, or that `OF` leaves out.
 - The valid signs of a packed or EBCDIC number are C, D and F, and not A, B or E. A field with no `S` has to have F, though a packed one may have C too.
 - With `--lines`, a CR before an LF is always the line's end, so a record whose last byte is X'0D' counts as a byte short.
 - A signed displayed number may have a plain digit where its sign goes, which stays plain. A separate sign has to be `+` or `-`. An unsigned one has only digits.

@@ -10,6 +10,7 @@ import system
 import ./converter { Converter }
 import ./layout { Layout }
 import ./mapping
+import ./notes
 import ./plan { Plan, Request }
 import ./records { Conversion }
 import ./report
@@ -208,11 +209,18 @@ fn convert(from: cli.File, to: cli.File, options: Options, request: Request) -> 
     save_converted(old_file, folder, name, edit converter)
   }
 
+  has_succeeded = converter.totals.bad == 0
+  if has_succeeded {
+    for item in notes.find_sharers(before, request) {
+      Console.print(report.describe_sharer(copybook.text(), item))
+    }
+  }
+
   for line in report.describe_conversion(from.text(), converter, request, options.dry_run) {
     Console.print(line)
   }
 
-  if converter.totals.bad > 0 { 1 } else { 0 }
+  if has_succeeded { 0 } else { 1 }
 }
 
 fn complain(message: Str) {

@@ -1,5 +1,5 @@
 // What the report points out for a person to check.
-import ./layout { Layout }
+import ./layout { Item, Layout }
 import ./plan { Request }
 
 pub data Note { line: Int, remark: Remark }
@@ -23,6 +23,23 @@ pub fn on_values(before: Layout, request: Request) -> List<Note> {
         found.push(Note { line, remark: :narrow_value })
       }
     }
+  }
+
+  found
+}
+
+// Finds the named fields that a conversion may change, though they aren't being widened. A plan has
+// a field hold the widened ones alike in each repetition, so its first stands for all.
+pub fn find_sharers(before: Layout, request: Request) -> List<Item> {
+  targets = plan.find_narrow(before, request)
+  is_filler = before.find_filler(request.spares)
+  var found = List<Item>()
+  for index, item in before.items {
+    if item.name is none or item.field is none or is_filler[index] or targets.has(index) {
+      continue
+    }
+
+    if targets.any(target => item.place.meets(before.items[target].place)) { found.push(item) }
   }
 
   found

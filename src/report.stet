@@ -128,6 +128,11 @@ pub fn describe_clash(file_name: Str, request: Request) -> Text {
   printf.replace_control_chars("{file_name}: {why}, so nothing is converted")
 }
 
+pub fn describe_sharer(file_name: Str, item: Item) -> Text {
+  remark = "shares bytes with the widened field, so check its data by hand"
+  printf.replace_control_chars("{file_name}:{item.line + 1}: {item.label()} {remark}")
+}
+
 // Returns the lines that tell of a data file that has been read to its end.
 pub fn describe_conversion(
   file_name: Str,

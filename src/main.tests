@@ -854,3 +854,13 @@ test "in any layout, just the named fields that a conversion may change are poin
     expect List.filled_by(300, seed => check_sharers(u64(seed), shape)).sum() >= 50
   })
 }
+
+test "a file with a field named SKIP1 fails, and stays as it was" with scenarios {
+  file = copybook("01 R.\n05 CUST-NO PIC 9(8).\n05 SKIP1 PIC 9(6).\n05 FILLER PIC X(4).")
+  with_tool(() => {
+    write_file("c.cpy", file)
+    done = run_command("CUST-NO 12 c.cpy")
+    expect done.exit_code == 2 and done.stdout == "0 layouts widened, 1 file failed\n"
+    expect done.stderr.starts_with("widen: c.cpy:3: SKIP1 ") and read_file("c.cpy") == file
+  })
+}

@@ -1,4 +1,5 @@
 import ./layout
+import ./place { Place }
 import ./samples { copybook }
 import ./source
 import ./tokens
@@ -136,4 +137,37 @@ test "no word in the place of a name leaves a field free to be taken for filler"
   lines = source.split(copybook("05 A PIC X. 05 {word} PIC {each("X", "9")}."))
   layouts = layout.read(lines) catch _ { return }  // It may be unreadable.
   expect not layouts[0].find_filler([])[2] or layouts[0].obstacle is not none
+}
+
+// Every word that means something to the reader.
+const reserved = """
+    ALL ARE ASCENDING BINARY BLANK BY CHARACTER COMP COMP-1 COMP-2 COMP-3 COMP-4 COMP-5 COMP-X
+    COMPUTATIONAL COMPUTATIONAL-3 DEPENDING DESCENDING DISPLAY DISPLAY-1 DYNAMIC EJECT EXTERNAL FD
+    GLOBAL IN INDEX INDEXED IS JUST JUSTIFIED LEADING LEFT NATIONAL OCCURS OF PACKED-DECIMAL PIC
+    PICTURE POINTER RECORD REDEFINES RENAMES RIGHT SD SEPARATE SIGN SKIP1 SKIP2 SKIP3 SPACES SYNC
+    SYNCHRONIZED THRU TIMES TO TRAILING USAGE VALUE VALUES WHEN ZERO
+    """
+
+// The names that the code defines, and each item's place and whether it's filler.
+fn meaning_of(code: Str) -> (List<Text>, List<Place>, List<Bool>) {
+  found = copy layout.read(source.split(copybook("05 A PIC X.\n{code}")))[0]
+  (found.names, found.items.map(item => item.place), found.find_filler([]))
+}
+
+test "any word for a name means what an ordinary name would, or else the file fails" {
+  word = each(reserved.words().map(each => "{each}") + clause_words)
+  code = each(
+    "05 # PIC X(6).",
+    "05 # PIC 9(6).",
+    "05 #\nPIC S9(6) COMP-3.",
+    "05\n# PIC X.",
+    "05 #. 10 B PIC 9(6).",
+    "88 # VALUE 'A'.",
+    "66 # RENAMES A.",
+    "05 B PIC 9(6) OCCURS 2 INDEXED BY #.",
+  )
+  written = code.replace("#", each(word, word.lower_ascii()))
+  meaning = meaning_of(written) catch _ { return }  // It may be unreadable.
+  (names, places, filler) = meaning_of(code.replace("#", "PLAIN"))
+  expect meaning == (names.map(name => name.replace("PLAIN", word)), places, filler)
 }

@@ -19,6 +19,7 @@
 12. Without `--discard`, a conversion loses no byte that isn't blank.
 13. A converted file is whole or absent, even after a crash, and converting changes no existing file.
 14. Apart from the widened fields, a conversion changes no named field that holds data without telling me.
+15. A field's name never changes its size, or makes it filler, unless I name it as spare.
 
 ## Other rules
 **The field**
@@ -72,6 +73,8 @@
 - A copybook without a level 01 is one record. Debugging lines count as comments.
 - A layout with `SYNCHRONIZED` or `OCCURS DEPENDING ON` is refused.
 - A file with tabs in its code, a continued word, a reserved word for a name, a usage that isn't IBM's, `COPY` or anything else that isn't a data entry fails, whether or not it has the field.
+- The reserved words are those that begin a clause, usages such as `NATIONAL` and `BINARY`, and `EJECT` and `SKIP1` to `SKIP3`. So an unnamed `05 COMP-3 PIC 9(5)` fails too, and needs `FILLER` or `USAGE` before its usage.
+- `EJECT` and `SKIP1` to `SKIP3` are listing statements on a line of their own, with or without a period, and between entries.
 
 **Converting data**
 - A number has to be valid even if it gains digits but no bytes. A field of the name that's wide enough already isn't widened, so it isn't checked, and doesn't decide how shared bytes are padded.

@@ -72,7 +72,8 @@ fn starts_clause(word: Str) -> Bool {
 
 // Whether the word is a whole clause that filler could have, and so may be meant for a name.
 fn may_be_a_name(word: Str) -> Bool {
-  word is "DISPLAY" | "DISPLAY-1" | "JUST" | "JUSTIFIED" | "LEADING" | "TRAILING"
+  usage_named(word) is not none
+    or word is "JUST" | "JUSTIFIED" | "LEADING" | "TRAILING" | "SYNC" | "SYNCHRONIZED"
     or word is "GLOBAL" | "EXTERNAL"
 }
 
@@ -243,6 +244,7 @@ fn read_clause(edit cursor: Cursor, edit entry: Entry) {
         [cursor.next_value()]
       }
 
+      if values.is_empty() { fail cursor.error("expected a value") }
       entry.has_literal = not values.all(value => is_fill(value))
       if has_sized_value(values, starts_with_all) { entry.has_sized_value = true }
     }
@@ -300,6 +302,9 @@ fn read_occurs(edit cursor: Cursor, edit entry: Entry) {
     words = cursor.operands()
     if words.has("DEPENDING") { varies = true }
     entry.index_names.append(index_names_in(words))
+    if words.has("INDEXED") and entry.index_names.is_empty() {
+      fail cursor.error("expected a name that isn't a reserved word after INDEXED BY")
+    }
   }
 
   if varies {

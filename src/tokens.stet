@@ -53,8 +53,26 @@ pub fn read(lines: [Line]) -> List<Token> {
     read_line(number, code, edit tokens)
   }
 
-  tokens.retain(token => token.text.upper_ascii() is not "EJECT" | "SKIP1" | "SKIP2" | "SKIP3")
-  tokens
+  without_listing_statements(tokens)
+}
+
+// Within an entry, such a word may be meant for a name, unless it has a line to itself.
+fn without_listing_statements(all: [Token]) -> List<Token> {
+  var kept = List<Token>()
+  for line in all.chunks_by(token => token.span.line) {
+    is_alone = line.count(token => token.kind is not :period) == 1
+    for token in line {
+      word = token.text.upper_ascii()
+      if word is not "EJECT" | "SKIP1" | "SKIP2" | "SKIP3" {
+        kept.push(token)
+      } else if not is_alone and kept.last() is some(last) and last.kind is not :period {
+        reason = "{word} is a reserved word, so it can't be part of an entry"
+        fail Unreadable { line: token.span.line, reason }
+      }
+    }
+  }
+
+  kept
 }
 
 fn read_line(line: Int, code: [u8], edit tokens: List<Token>) {

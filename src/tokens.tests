@@ -8,6 +8,13 @@ test "only the body of a code line is read" {
   ) == "05|A|PIC|X|."
 }
 
+test "a listing statement is passed over on a line of its own, or between entries" {
+  word = each("EJECT", "SKIP1", "skip2", "Skip3")
+  expect texts("       05 A\n       {word} *> NEW PAGE\n       PIC X.") == "05|A|PIC|X|."
+  expect texts("       05 A.\n       {word}.\n       10 B.") == "05|A|.|.|10|B|."
+  expect texts("       05 A. {word}\n       10 B VALUE '{word}'.") == "05|A|.|10|B|VALUE|'{word}'|."
+}
+
 test "punctuation separates only before a space" {
   expect texts("       PIC 9,999.99. VALUE 1, 2; 3 .") == "PIC|9,999.99|.|VALUE|1|2|3|."
 }

@@ -864,3 +864,21 @@ test "a file with a field named SKIP1 fails, and stays as it was" with scenarios
     expect done.stderr.starts_with("widen: c.cpy:3: SKIP1 ") and read_file("c.cpy") == file
   })
 }
+
+test "a record's length with a comma in it stays, with no note" with scenarios {
+  code = """
+    01 R.
+       05 CUST-NO PIC 9(8).
+       05 NM PIC X(992).
+       05 FILLER PIC X(200).
+    * RECORD LENGTH 1,200 BYTES
+    """
+  printed = """
+    c.cpy: R keeps its 1,200 bytes
+      widened  CUST-NO  line 2  1-8        -> 1-12       9(8) -> 9(12)
+      moved    NM       line 3  9-1000     -> 13-1004
+      shrank   FILLER   line 4  1001-1200  -> 1005-1200  X(200) -> X(196)
+    1 layout widened
+    """
+  expect_run(code, printed, code.replace("9(8)", "9(12)").replace("X(200)", "X(196)"))
+}

@@ -137,3 +137,31 @@ test "and one that fits its neighbor, but names another field that it fits too" 
 test "numbers that weren't the place of anything that moved are left in peace" {
   expect beside("SINCE 1998, 1 = YES, 4 LETTERS") == "SINCE 1998, 1 = YES, 4 LETTERS"
 }
+
+type Large = Int where 1000 <= it <= 400_000_000
+
+test "any numbers with commas are refreshed, and keep them" (ahead: Large, spare: Large) {
+  expect refreshed(with_commas(ahead, 8, spare)) == with_commas(ahead, 12, spare - 4)
+}
+
+fn with_commas(ahead: Int, size: Int, spare: Int) -> Text {
+  copybook("""
+    05 A PIC X({ahead}).
+    * POS {(ahead + 1).with_commas()}-{(ahead + size).with_commas()}
+    05 NO PIC X({size}).
+    05 PIC X({spare}).
+    * {spare.with_commas()} BYTES
+    * RECORD LENGTH {(ahead + size + spare).with_commas()} BYTES
+    """)
+}
+
+test "no part of a longer number is changed, wherever column 72 cuts it" {
+  mark = each("", ",", ".", "'", "_", "/", ":")
+  number = each("1{mark}200", "200{mark}500", "200{mark}5", "1{mark}200{mark}200")
+  comment = each("#", "# BYTES", "LEN #", "RECORD LENGTH # BYTES").replace("#", number)
+  start = each("      * ", "       05 PIC X(200). *> ")
+  line = start.pad_end(72 - each(1..=comment.size + 2)) + comment
+  filler = if start.contains("PIC") { "" } else { copybook("05 PIC X(200).") }
+  expect refreshed("{copybook("05 NO PIC X(8).")}{line}\n{filler}")
+    .contains(line.replace("X(200)", "X(196)"))
+}

@@ -20,6 +20,7 @@
 13. A converted file is whole or absent, even after a crash, and converting changes no existing file.
 14. Apart from the widened fields, a conversion changes no named field that holds data without telling me.
 15. A field's name never changes its size, or makes it filler, unless I name it as spare.
+16. A number in a comment is changed whole or not at all.
 
 ## Other rules
 **The field**
@@ -58,6 +59,8 @@
 **Offset comments**
 - They may be after `*>`, on a comment line above or below the entry, or in columns 73 to 80.
 - The forms are `POS 9-16`, `POS 9`, `OFFSET 8`, `LEN 8`, `RECORD LENGTH 80`, `8 BYTES`, `009-016`, a comment that's one number, and close variants. Leading zeros are kept. A lone number in columns 73 to 80 is a sequence number.
+- A comma between a digit and just three more is part of the number. A refreshed number has commas only if it had one, so 998 becomes 1002.
+- If a number to refresh is joined to more digits, by one of `. , / : ' _` or across column 72, its whole comment stays, and is pointed out. Eight letters or digits in columns 73 to 80 are always a tag of their own.
 - `OFFSET` counts from 0 and the rest from 1, unless more of the file's comments fit the other way.
 - A number is changed only if it was right for the old layout. One that wasn't stays, and is pointed out as not matching if the position or length that it would give has changed. That leaves out a bare range or a word such as `START` or `COL` among other words. So a position that never fitted isn't pointed out if its entry doesn't move.
 - A comment that fits two entries equally, such as `LEN 8` between two fields of 8 bytes, is taken for the lower one's. If the choice matters, it's pointed out, and isn't deleted with filler.

@@ -30,7 +30,8 @@ data Comment {
   line: Int,
   spot: Spot,
   text: List<u8>,
-  in_full: List<u8>,  // The text, and any of it that runs on past column 72.
+  in_full: List<u8>,  // The text, and any more of it on the other side of column 72.
+  start: Int = 0,     // Where the text is in that.
   terms: Terms,
   owners: List<Owner>,  // This is empty beside an entry that has no place, such as an FD.
   nearby: List<Owner>,  // The entries on its line or else around it, and their records.
@@ -39,6 +40,10 @@ data Comment {
 // Whether all of the code that's beside it goes.
 fn Comment.is_deleted(self) -> Bool {
   @spot is not :own_line and not @owners.is_empty() and @owners.all(each => each.now.size == 0)
+}
+
+fn Comment.is_whole(self, number: Number) -> Bool {
+  not terms.is_part_of_number(@in_full, @start + number.from, @start + number.to)
 }
 
 // The kinds of term that a file counts from 0.
@@ -119,11 +124,12 @@ fn find_comments(lines: [Line], entries: [Entry]) -> List<Comment> {
       found.has_prose = true
     }
 
+    overflowing = with_overflow(line)
     all.push(Comment {
       line: number,
       spot: if has_code { :beside_code } else { :own_line },
       text,
-      in_full: with_overflow(line),
+      in_full: overflowing else text,
       terms: found,
       owners,
       nearby,
@@ -138,7 +144,8 @@ fn find_comments(lines: [Line], entries: [Entry]) -> List<Comment> {
         line: number,
         spot: :tag,
         text: tag,
-        in_full: tag,
+        in_full: overflowing else tag,
+        start: if overflowing is some(both) { both.size - tag.trim_end().size } else { 0 },
         terms: in_tag,
         owners,
         nearby,
@@ -151,12 +158,12 @@ fn find_comments(lines: [Line], entries: [Entry]) -> List<Comment> {
 }
 
 // A comment that reaches column 71 may go on past 72, unless what's there is a tag of the usual
-// kind.
-fn with_overflow(line: Line) -> List<u8> {
+// kind. Returns both parts, or none if it doesn't go on.
+fn with_overflow(line: Line) -> List<u8>? {
   (text, tag) = (tokens.comment(line), line.tag().trim_end())
   start = tokens.code_size(line)
   is_usual_tag = tag.size == tag_width and tag.all(c => c.is_letter() or c.is_digit())
-  if text.is_empty() or start + text.size < source.body_width - 1 or is_usual_tag { return text }
+  if text.is_empty() or start + text.size < source.body_width - 1 or is_usual_tag { return none }
 
   concat([line.body()[start..], tag])
 }
@@ -232,8 +239,24 @@ fn Counting.is_ambiguous(self, comment: Comment, best: Owner) -> Bool {
     )
 }
 
+// Whether refreshing would change something that only looks like this owner's place.
+fn Counting.may_spoil(self, comment: Comment, owner: Owner) -> Bool {
+  owner.now.size > 0
+    and comment.terms.all.any(
+      term => @new_values(term, owner) is some(new)
+        and new != written_values(term)
+        and not numbers(term).all(number => comment.is_whole(number))
+    )
+}
+
 fn Refresh.add(edit self, comment: Comment, counting: Counting) {
   owner = counting.best_owner(comment)
+  if counting.may_spoil(comment, owner) {
+    note = Note { line: comment.line, remark: :stale }
+    if @notes.last() != note { @notes.push(note) }
+    return
+  }
+
   if counting.is_ambiguous(comment, owner) {
     @notes.push(Note { line: comment.line, remark: :ambiguous })
     if owner.now.size == 0 { return }

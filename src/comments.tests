@@ -138,6 +138,17 @@ test "numbers that weren't the place of anything that moved are left in peace" {
   expect beside("SINCE 1998, 1 = YES, 4 LETTERS") == "SINCE 1998, 1 = YES, 4 LETTERS"
 }
 
+test "a record that grows has its length refreshed, comma and all" {
+  code = "01 R.\n05 NO PIC X(8).\n05 A PIC X(992).\n05 B PIC X(200).\n* RECORD LENGTH 1,200 BYTES"
+  expect refreshed(copybook(code)) == copybook(code.replace("(8)", "(12)").replace(",200", ",204"))
+}
+
+test "a start and a length that read as one number are still pointed out, and an amount isn't" {
+  (comment, note) = each(("SORTED ON (9,100)", "2 stale\n"), ("UP TO 1,100 EUR", ""))
+  code = "05 NO PIC X(8).\n05 A PIC X(100). *> {comment}"
+  expect refreshed(copybook(code)) == copybook(code.replace("(8)", "(12)")) + note
+}
+
 type Large = Int where 1000 <= it <= 400_000_000
 
 test "any numbers with commas are refreshed, and keep them" (ahead: Large, spare: Large) {

@@ -38,6 +38,14 @@ fn Owner.has_outlived(self, number: Int) -> Bool {
   any i in 0..was.size { was[i] == number and (now[i] != number or @now.size == 0) }
 }
 
+// What reads as one number, such as 9,100, may be meant for its start and its length.
+fn Owner.has_outlived_list(self, written: [u8]) -> Bool {
+  if not written.has(',') { return false }
+
+  parts = written.split(',').filter_map(part => part.to_int())
+  @was.start <= parts[0] <= @was.start + 1 and parts.any(part => @has_outlived(part))
+}
+
 fn Counting.may_be_stale(self, comment: Comment, distant: Distant) -> Bool {
   if comment.spot is :tag or comment.is_deleted() { return false }
 
@@ -57,6 +65,10 @@ fn Counting.may_be_stale(self, comment: Comment, distant: Distant) -> Bool {
 
   subjects = comment.nearby + named
   terms.numbers_in(comment.in_full).any(
-    number => not refreshed.has(number) and subjects.any(owner => owner.has_outlived(number.value))
+    number => not refreshed.has(number)
+      and subjects.any(
+        owner => owner.has_outlived(number.value)
+          or owner.has_outlived_list(comment.in_full[number.from..number.to])
+      )
   )
 }

@@ -25,6 +25,7 @@ table keyword(word: Str) -> Kind? {
 
 const digits = ascii_set("0123456789")
 const name_bytes = ascii_set_where(c => c is 'A'..='Z' | '0'..='9' | '-')
+const within_number = ascii_set(".,/:'_")
 const after_keyword = ascii_set(" :=.(")
 const frame = ascii_set(" *>")
 
@@ -39,7 +40,7 @@ pub fn find(comment: [u8]) -> Terms {
       at = end
     } else {
       found.has_prose = true
-      at = text.skip(at, name_bytes)
+      at = text.skip(number_end(text, at), name_bytes)
     }
   }
 
@@ -69,8 +70,16 @@ fn read_term(text: [u8], at: Int) -> (Term, Int)? {
 }
 
 fn read_number(text: [u8], from: Int) -> Number? {
-  to = text.skip(from, digits)
-  Number { value: try text[from..to].to_int(), from, to }
+  to = number_end(text, from)
+  if to == from { return none }
+  Number { value: try text[from..to].replace(",", "").to_int(), from, to }
+}
+
+// A comma between a digit and just three more is part of the number.
+fn number_end(text: [u8], from: Int) -> Int {
+  var to = text.skip(from, digits)
+  while to > from and text.get(to) == ',' and text.skip(to + 1, digits) == to + 4 { to += 4 }
+  to
 }
 
 fn read_range_end(text: [u8], first: Number) -> Number? {
@@ -84,24 +93,27 @@ fn read_range_end(text: [u8], first: Number) -> Number? {
 // Whether the digits before this are part of something longer, such as a date, a name or a price.
 fn goes_on(rest: [u8]) -> Bool {
   next = rest.first() else return false
-  name_bytes.has(next) or (next is '.' | ',' | '/' | ':' and rest.get(1)?.is_digit() == true)
+  name_bytes.has(next) or has_more_digits(next, rest.get(1))
 }
 
-// Every run of digits, whatever it means. Two such as 1,200 are also read as one number.
+// Takes the two bytes on one side of a number.
+fn has_more_digits(near: u8?, far: u8?) -> Bool {
+  next = near else return false
+  next.is_digit() or (within_number.has(next) and far?.is_digit() == true)
+}
+
+// Whether these bytes are just a part of a number, as 200 is of 1.200.
+pub fn is_part_of_number(text: [u8], from: Int, to: Int) -> Bool {
+  has_more_digits(text.get(from - 1), text.get(from - 2))
+    or has_more_digits(text.get(to), text.get(to + 1))
+}
+
+// Every number, whatever it means.
 pub fn numbers_in(comment: [u8]) -> List<Number> {
   var found = List<Number>(), at = 0
   while at < comment.size {
-    if read_number(comment, at) is some(number) {
-      if found.last() is some(head) and comment[head.to..at] == ",".bytes and number.to - at == 3 {
-        if comment[head.from..number.to].replace(",", "").to_int() is some(value) {
-          found.push(Number { value, from: head.from, to: number.to })
-        }
-      }
-
-      found.push(number)
-    }
-
-    at = max(comment.skip(at, digits), at + 1)
+    if read_number(comment, at) is some(number) { found.push(number) }
+    at = max(number_end(comment, at), at + 1)
   }
 
   found
@@ -120,10 +132,10 @@ pub fn replace(comment: [u8], changes: [(Number, Int)]) -> List<u8> {
   text
 }
 
-// Keeps leading zeros, and uses a wide gap to keep the rest of the comment in its columns.
+// Uses a wide gap to keep the rest of the comment in its columns.
 fn replace_one(text: [u8], number: Number, value: Int) -> List<u8> {
   width = number.to - number.from
-  written = value.zero_pad(if text[number.from] == '0' { width } else { 1 })
+  written = written_like(text[number.from..number.to], value)
   (head, tail) = (text[..number.from], text[number.to..])
   growth = written.size - width
   gap = " ".repeat(max(growth, 1) + 1)
@@ -133,4 +145,16 @@ fn replace_one(text: [u8], number: Number, value: Int) -> List<u8> {
 
   gap_at = tail.find_bytes(gap) else return concat([head, written, tail])
   concat([head, written, tail[..gap_at], " ".repeat(gap.size - growth), tail[gap_at + gap.size..]])
+}
+
+// Keeps the old number's leading zeros and commas.
+fn written_like(was: [u8], value: Int) -> Text {
+  var written = value.zero_pad(if was[0] == '0' { was.count(c => c != ',') } else { 1 })
+  var at = written.size - 3
+  while at > 0 and was.has(',') {
+    written.insert(at, ",")
+    at -= 3
+  }
+
+  written
 }

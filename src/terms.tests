@@ -41,6 +41,19 @@ test "a new number keeps its zeros, and a box keeps its border" {
   expect with_first("LEN 10 A  *", 6) == "LEN 6 A   *"
 }
 
+test "a comma between a digit and just three more is part of the number" {
+  expect terms_in("POS 1,001-12,345,678 LEN 1,200") == "position 1001-12345678, length 1200"
+  expect terms_in("POS 1, 200 BYTES") == "position 1, length 200"
+  expect numbers_in("1,20 3,4000 5,600,7 A,800").map(number => number.value)
+    == [1, 20, 3, 4000, 5600, 7, 800]
+}
+
+test "a new number has commas if the old one had" {
+  expect with_first("LEN 999,999", 1_000_003) == "LEN 1,000,003"
+  expect with_first("LEN 1,002", 998) == "LEN 998" and with_first("LEN 998", 1002) == "LEN 1002"
+  expect with_first("POS 0,009", 13) == "POS 0,013"
+}
+
 test "any comment can be searched and changed" (pieces: List<Piece>, value: u16) {
   comment = concat(pieces.map(piece => piece.text))
   changed = replace(comment, find(comment).all.map(term => (term.first, Int(value))))
@@ -52,6 +65,7 @@ table Piece | text: Str {
   unit      | "BYTES"
   space     | " "
   dash      | "-"
+  comma     | ","
   zero      | "0"
   nine      | "9"
   accent    | "é"

@@ -882,3 +882,46 @@ test "a record's length with a comma in it stays, with no note" with scenarios {
     """
   expect_run(code, printed, code.replace("9(8)", "9(12)").replace("X(200)", "X(196)"))
 }
+
+test "comments that only look like offsets stay, and are pointed out" with scenarios {
+  code = """
+    01 R.
+    * 2004-05-11 CUST-NO WAS WIDENED TO 8 BYTES
+       05 CUST-NO PIC 9(8).
+       05 GRADE PIC X(4). *> SCHOOL YEARS 9-12 ONLY
+    """
+  printed = """
+    c.cpy: R keeps its 16 bytes
+      widened  CUST-NO  line 3  1-8    -> 1-12   9(8) -> 9(12)
+      moved    GRADE    line 4  9-12   -> 13-16
+      removed  FILLER   line 5  13-16
+    c.cpy:2: this comment's numbers may not fit the new layout, so check it by hand
+    c.cpy:4: this comment's numbers may not fit the new layout, so check it by hand
+    1 layout widened
+    """
+  expect_run("{code}\n   05 FILLER PIC X(4).", printed, code.replace("9(8)", "9(12)"))
+}
+
+test "a labelled position or an entry's name still lets a length be refreshed" with scenarios {
+  code = """
+    01 R.
+       05 CUST-KEY.
+          10 BRANCH PIC X(4).
+          10 CUST-NO PIC 9(8). *> CUSTOMER NUMBER, POS 5 LEN 8
+    * KEY LENGTH 12
+       05 FILLER PIC X(12). *> FILLER 12 BYTES
+    """
+  printed = """
+    c.cpy: R keeps its 24 bytes
+      grew     CUST-KEY  line 2  1-12   -> 1-16
+      widened  CUST-NO   line 4  5-12   -> 5-16   9(8) -> 9(12)
+      shrank   FILLER    line 6  13-24  -> 17-24  X(12) -> X(8)
+    c.cpy:5: this comment's numbers may not fit the new layout, so check it by hand
+    1 layout widened
+    """
+  new_code = code
+    .replace("9(8)", "9(12)")
+    .replace("LEN 8", "LEN 12")
+    .replace("X(12). *> FILLER 12", "X(8).  *> FILLER 8")
+  expect_run(code, printed, new_code)
+}

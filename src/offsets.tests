@@ -2,6 +2,7 @@
 // Each comment is compared with the one that the model would write for the new layout.
 import random
 import ./cells { Cell, Node, cells_of, first_cell }
+import ./notes { Remark }
 import ./plan { Request }
 import ./random_layouts { Shape, random_field, random_layout }
 import ./widening
@@ -313,4 +314,81 @@ test "many such numbers are pointed out" {
   set_time_limit(120s)
   shape = Shape { has_views: each(false, true), has_tables: true, has_records: false }
   expect List.filled_by(100, seed => check_shifted(u64(seed), shape, :beside)).sum() >= 25
+}
+
+// Widens a layout with one length or bare range, first alone and then with more words. Returns
+// whether it was changed when it was alone.
+fn check_words(seed: u64, shape: Shape, spot: Spot) -> Bool {
+  var rng = random.new(seed), rows = List<Row>()
+  var layout = random_layout(edit rng, shape)
+  target = random_field(edit rng, layout)
+  layout.choose_targets([target])
+  for record in layout.members {
+    add_rows(edit rng, record, 1, layout.members[0].name(), 0, :beside, edit rows)
+  }
+
+  id = if rng.below(2) == 0 { target } else { random_field(edit rng, layout) }
+  forms = ["%a-%z", "%a TO %z", "LEN %n", "%n BYTES", "LENGTH %n BYTES", "%a-%z (SIZE=%n)"]
+  text = in_words(forms[rng.below(forms.size)], first_cell(cells_of(layout), id))
+  first = rows.find_where(row => row.id == id) else panic("each item is written")
+  name = rows[first].code.split(' ').get(1) else panic("it has a name")
+  request = Request { names: ["NO"], positions: 5 + rng.below(8), may_grow: true }
+  (alone, remarks) = refresh_one(rows, first, spot, text, request)
+
+  named = ["{name} #", "# ({name.lower_ascii()})", "--{name}: # --"][rng.below(3)]
+  expect refresh_one(rows, first, spot, named.replace("#", text), request).0
+      == named.replace("#", alone)
+    or remarks == [:ambiguous]
+
+  others = [
+    "WAS #",
+    "# only",
+    "{name} WAS #",
+    "2004-05-11 #",
+    "ГОДЫ #",
+    "{name}-OLD #",
+    "RECORD: #",
+  ]
+  wordy = others[rng.below(others.size)].replace("#", text)
+  (kept, told) = refresh_one(rows, first, spot, wordy, request)
+  expect kept == wordy and (alone == text or told == [:stale])
+  alone != text
+}
+
+// Gives a comment to the entry that begins at this row. Returns what becomes of it, and its notes.
+fn refresh_one(
+  rows: [Row],
+  first: Int,
+  spot: Spot,
+  text: Str,
+  request: Request,
+) -> (Text, List<Remark>) {
+  var lines = rows.map(row => " {row.code}")
+  at = match spot {
+    :above => first
+    :beside | :tag => first + 1
+    :below => first + 2
+  }
+
+  match spot {
+    :beside => lines[at] += " *> {text}"
+    :tag => lines[at] = "{lines[at].pad_end(66)}{text}    "
+    :above | :below => lines.insert(at, "* {text}")
+  }
+
+  file = List.filled_by(lines.size, i => "{i.zero_pad(6)}{lines[i]}\n").join("")
+  done = widening.widen(file, request)
+  line = line_numbered(done.file.utf8_lossy().lines(), at) else ""
+  (
+    comment_in(line).trim_prefix("> "),
+    done.notes.filter(note => note.line == at).map(note => note.remark),
+  )
+}
+
+test "a length or a range among other words stays, and is pointed out if it would have changed" {
+  set_time_limit(120s)
+  spot = each(Spot.all)
+  shape = Shape { has_views: each(false, true), has_tables: true, has_records: false }
+  changes = List.filled_by(300, seed => check_words(u64(seed), shape, spot))
+  expect changes.count(has_changed => has_changed) >= 75
 }

@@ -59,6 +59,7 @@
 **Offset comments**
 - They may be after `*>`, on a comment line above or below the entry, or in columns 73 to 80.
 - The forms are `POS 9-16`, `POS 9`, `OFFSET 8`, `LEN 8`, `RECORD LENGTH 80`, `8 BYTES`, `009-016`, a comment that's one number, and close variants. Leading zeros are kept. A lone number in columns 73 to 80 is a sequence number.
+- A length or a bare range stays if its comment has other words, and is pointed out where it would have changed. README.md gives the exceptions. Other numbers count as words, and so do words in any alphabet or past column 72, but `BYTES` doesn't. The names that don't count are `FILLER` and those of the file's fields and groups, and not its conditions.
 - A comma between a digit and just three more is part of the number. A refreshed number has commas only if it had one, so 998 becomes 1002.
 - If a number to refresh is joined to more digits, by one of `. , / : ' _` or across column 72, its whole comment stays, and is pointed out. Eight letters or digits in columns 73 to 80 are always a tag of their own.
 - `OFFSET` counts from 0 and the rest from 1, unless more of the file's comments fit the other way.

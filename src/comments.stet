@@ -2,7 +2,8 @@
 //
 // A comment belongs to the entry on its line. One on a line of its own belongs to whichever it
 // describes best of the entries around it and their records. A number is only taken for an offset
-// if it was right before. A guess between two entries is pointed out.
+// if it was right before, and a length or a bare range isn't if it's among other words. A guess
+// between two entries is pointed out.
 part stale
 
 import ./layout { Item, Layout }
@@ -46,6 +47,14 @@ fn Comment.is_whole(self, number: Number) -> Bool {
   not terms.is_part_of_number(@in_full, @start + number.from, @start + number.to)
 }
 
+// Whether its words may give its numbers some other meaning. Entries' names don't.
+fn Comment.is_wordy(self, names: Set<Text>) -> Bool {
+  if @terms.has_label { return false }
+
+  whole = terms.find(@in_full)
+  not whole.has_label and whole.has_words_but(names)
+}
+
 // The kinds of term that a file counts from 0.
 data Counting { from_zero: List<Kind> }
 
@@ -54,10 +63,11 @@ pub fn refresh(lines: [Line], before: [Layout], after: [Layout]) -> Refresh {
   all = find_comments(lines, entries)
   counting = find_counting(all)
   distant = find_distant(entries)
+  names = Set.of(entries.flat_map(entry => terms.whole_words(entry.name else "FILLER")))
   var result = Refresh {}
   for comment in all {
     if not comment.terms.all.is_empty() and not comment.owners.is_empty() {
-      result.add(comment, counting)
+      result.add(comment, counting, comment.is_wordy(names))
     }
 
     if result.notes.last()?.line != comment.line and counting.may_be_stale(comment, distant) {
@@ -240,18 +250,18 @@ fn Counting.is_ambiguous(self, comment: Comment, best: Owner) -> Bool {
 }
 
 // Whether refreshing would change something that only looks like this owner's place.
-fn Counting.may_spoil(self, comment: Comment, owner: Owner) -> Bool {
+fn Counting.may_spoil(self, comment: Comment, owner: Owner, is_wordy: Bool) -> Bool {
   owner.now.size > 0
     and comment.terms.all.any(
       term => @new_values(term, owner) is some(new)
         and new != written_values(term)
-        and not numbers(term).all(number => comment.is_whole(number))
+        and (is_wordy or not numbers(term).all(number => comment.is_whole(number)))
     )
 }
 
-fn Refresh.add(edit self, comment: Comment, counting: Counting) {
+fn Refresh.add(edit self, comment: Comment, counting: Counting, is_wordy: Bool) {
   owner = counting.best_owner(comment)
-  if counting.may_spoil(comment, owner) {
+  if counting.may_spoil(comment, owner, is_wordy) {
     note = Note { line: comment.line, remark: :stale }
     if @notes.last() != note { @notes.push(note) }
     return
@@ -263,7 +273,7 @@ fn Refresh.add(edit self, comment: Comment, counting: Counting) {
   }
 
   if not owner.is_in_changed_layout { return }
-  if owner.now.size == 0 { return @add_orphan(comment, owner, counting) }
+  if owner.now.size == 0 { return @add_orphan(comment, owner, counting, is_wordy) }
 
   Owner { was, now, .. } = owner
   var changes = List<(Number, Int)>(), remark: Remark? = none
@@ -287,10 +297,17 @@ fn Refresh.add(edit self, comment: Comment, counting: Counting) {
 }
 
 // A comment that only gave the place of filler goes with it, as does all that's on its lines.
-fn Refresh.add_orphan(edit self, comment: Comment, owner: Owner, counting: Counting) {
+fn Refresh.add_orphan(
+  edit self,
+  comment: Comment,
+  owner: Owner,
+  counting: Counting,
+  is_wordy: Bool,
+) {
   if comment.is_deleted() { return }
 
-  if not comment.terms.has_prose and comment.terms.all.all(term => counting.fits(term, owner)) {
+  has_more = comment.terms.has_prose or is_wordy
+  if not has_more and comment.terms.all.all(term => counting.fits(term, owner)) {
     _ = @set_text(comment, [])
   } else {
     @notes.push(Note { line: comment.line, remark: :orphaned })

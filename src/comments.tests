@@ -18,8 +18,41 @@ test "a comment keeps its own way of counting" {
   expect beside("POS 9-12") == "POS 13-16" and beside("009-012") == "013-016"
   expect beside("OFFSET 8 LEN 4") == "OFFSET 12 LEN 4" and beside("OFFSET 9") == "OFFSET 13"
   expect beside("0008") == "0012"
-  expect beside("BRANCH, 9 TO 12, VALUES 1-5, 1998-01-05")
-    == "BRANCH, 13 TO 16, VALUES 1-5, 1998-01-05"
+  expect beside("BRANCH, POS 9 TO 12, VALUES 1-5, 1998-01-05")
+    == "BRANCH, POS 13 TO 16, VALUES 1-5, 1998-01-05"
+}
+
+test "among other words, a range needs a label" {
+  bare = "BRANCH, 9 TO 12, VALUES 1-5, 1998-01-05"
+  expect beside(bare) == "{bare}\n2 stale"
+
+  label = each("POS", "cols", "BYTES", "COLUMNS", "POSITION IS", "OFFSET")
+  expect beside("THE BRANCH, {label} 9-12") == "THE BRANCH, {label} 13-16"
+}
+
+test "and a length needs a labelled position, or the words RECORD LENGTH" {
+  code = "05 NO PIC X(8).\n* MASTER FILE,"
+  (wide, known) = (code.replace("8", "12"), each("record  length is", "COL 1,", "RECORD LENGTH:"))
+  expect refreshed(copybook("{code} {known} 8 BYTES")) == copybook("{wide} {known} 12 BYTES")
+
+  other = each("RECORD SIZE 8", "LRECL 8", "SUBRECORD LENGTH 8", "1-8 (8 BYTES)")
+  expect refreshed(copybook("{code} {other}")) == copybook("{wide} {other}") + "2 stale\n"
+}
+
+test "one that wouldn't have changed gets no note" {
+  expect beside("WAS CUT TO 4 BYTES") == "WAS CUT TO 4 BYTES"
+}
+
+test "words count on both sides of column 72" {
+  comment = each("SCHOOL YEARS 9-12", "9-12 ARE THE YEARS")
+  line = "       05 A PIC X(4). *>".pad_end(72 - each(1..=comment.size)) + "{comment}\n"
+  expect refreshed(copybook("05 NO PIC X(8).") + line)
+    == "{copybook("05 NO PIC X(12).")}{line}2 stale\n"
+}
+
+test "words in any alphabet keep a comment from going with its filler" {
+  expect refreshed(copybook("05 NO PIC X(8).\n* 予備 9-12\n05 PIC X(4)."))
+    == copybook("05 NO PIC X(12).\n* 予備 9-12") + "2 orphaned\n"
 }
 
 test "a position that didn't fit stays, and is pointed out" {

@@ -20,7 +20,7 @@ table Form      | pattern: Str           | is_offset: Bool | fits_in_tag: Bool {
   record_length | "RECORD LENGTH %n"     | false           | false
   bytes         | "%n BYTES"             | false           | false
   range         | "%a-%z"                | false           | true
-  prose         | "THE KEY, %a TO %z"    | false           | false
+  prose         | "KEY, COLS %a TO %z"   | false           | false
   number        | "%a"                   | false           | false
 }
 

@@ -1,5 +1,6 @@
 // Finds the offsets and lengths that a comment mentions, such as POS 9-16 or LEN=8, and changes
 // them.
+import unicode
 
 // A `loose` term may well be a position, but needn't be. It has a keyword with other meanings, or
 // it's just a range, or a number that's the whole comment.
@@ -11,8 +12,17 @@ pub data Number { value: Int, from: Int, to: Int }
 // `last` is the end of a range.
 pub data Term { kind: Kind, first: Number, last: Number? = none }
 
-// `has_prose` says that the comment has words or numbers beside its terms.
-pub data Terms { all: List<Term> = [], has_prose: Bool = false }
+pub data Terms {
+  all: List<Term> = [],
+  has_prose: Bool = false,  // The comment has words or numbers beside its terms.
+  has_label: Bool = false,  // It has a labelled position, or says RECORD LENGTH.
+  rest: List<u8>,           // The comment in capitals, with spaces in place of its terms.
+}
+
+// Whether the comment has a word that's neither one of these names nor part of a term.
+pub fn Terms.has_words_but(self, names: Set<Text>) -> Bool {
+  whole_words(@rest).any(word => not is_unit(word) and not names.has(word))
+}
 
 table keyword(word: Str) -> Kind? {
   "OFFSET" or "OFFSETS"                        => :offset
@@ -23,6 +33,8 @@ table keyword(word: Str) -> Kind? {
   else                                         => none
 }
 
+fn is_unit(word: Str) -> Bool { word is "BYTE" | "BYTES" }
+
 const digits = ascii_set("0123456789")
 const name_bytes = ascii_set_where(c => c is 'A'..='Z' | '0'..='9' | '-')
 const within_number = ascii_set(".,/:'_")
@@ -31,12 +43,17 @@ const frame = ascii_set(" *>")
 
 pub fn find(comment: [u8]) -> Terms {
   text = comment.upper_ascii()
-  var found = Terms {}, at = 0
+  var found = Terms { has_label: says_record_length(text), rest: text }, at = 0
   while at < text.size {
     if not text[at].is_letter() and not text[at].is_digit() {
       at += 1
     } else if read_term(text, at) is some((term, end)) {
       found.all.push(term)
+      if term.kind is not :length and (term.first.from > at or ends_with_label(text[..at])) {
+        found.has_label = true
+      }
+
+      found.rest[at..end].fill(' ')
       at = end
     } else {
       found.has_prose = true
@@ -45,6 +62,16 @@ pub fn find(comment: [u8]) -> Terms {
   }
 
   found
+}
+
+fn says_record_length(text: [u8]) -> Bool {
+  text.contains("RECORD ") and " {whole_words(text).join(" ")} ".contains(" RECORD LENGTH ")
+}
+
+// Whether a range that comes next is plainly a position, though it has no keyword.
+fn ends_with_label(text: [u8]) -> Bool {
+  word = whole_words(text).last_where(each => each != "IS") else return false
+  word is "COLUMN" | "COLUMNS" or keyword(word) is some(:position | :offset)
 }
 
 // Returns the term that starts here, and where it ends.
@@ -61,7 +88,7 @@ fn read_term(text: [u8], at: Int) -> (Term, Int)? {
 
   unit_at = text.skip(end, " ")
   unit_end = text.skip(unit_at, name_bytes)
-  if text[unit_at..unit_end].utf8_lossy() is "BYTE" | "BYTES" {
+  if is_unit(text[unit_at..unit_end].utf8_lossy()) {
     return (Term { kind: :length, first }, unit_end)
   }
 
@@ -123,6 +150,19 @@ pub fn numbers_in(comment: [u8]) -> List<Number> {
 pub fn words_in(comment: [u8]) -> List<Text> {
   spaced = comment.upper_ascii().map(c => if name_bytes.has(c) or c == '_' { c } else { u8(' ') })
   spaced.words().map(word => word.utf8_lossy())
+}
+
+const joiners = ascii_set("-_")
+
+// Every word and number, in any alphabet. A byte that isn't UTF-8 is taken for a letter.
+pub fn whole_words(text: [u8]) -> List<Text> {
+  var spaced = ""
+  for c in text.utf8_lossy().chars {
+    is_in_word = unicode.is_letter(c) or c is '0'..='9' | '-' | '_' | '\u{FFFD}'
+    spaced.push_char(if is_in_word { c } else { ' ' })
+  }
+
+  spaced.words().map(word => "{word.trim_chars(joiners)}").filter(word => not word.is_empty())
 }
 
 // Gives numbers new values. They have to be in the order of the comment.

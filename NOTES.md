@@ -60,11 +60,12 @@
 - They may be after `*>`, on a comment line above or below the entry, or in columns 73 to 80.
 - The forms are `POS 9-16`, `POS 9`, `OFFSET 8`, `LEN 8`, `RECORD LENGTH 80`, `8 BYTES`, `009-016`, a comment that's one number, and close variants. Leading zeros are kept. A lone number in columns 73 to 80 is a sequence number.
 - A length or a bare range stays if its comment has other words, and is pointed out where it would have changed. README.md gives the exceptions. Other numbers count as words, and so do words in any alphabet or past column 72, but `BYTES` doesn't. The names that don't count are `FILLER` and those of the file's fields and groups, and not its conditions.
+- It also stays, and is pointed out, if it fits both its neighbor and another entry that it names, and they'd give it different numbers.
 - A comma between a digit and just three more is part of the number. A refreshed number has commas only if it had one, so 998 becomes 1002.
 - If a number to refresh is joined to more digits, by one of `. , / : ' _` or across column 72, its whole comment stays, and is pointed out. Eight letters or digits in columns 73 to 80 are always a tag of their own.
 - `OFFSET` counts from 0 and the rest from 1, unless more of the file's comments fit the other way.
 - A number is changed only if it was right for the old layout. One that wasn't stays, and is pointed out as not matching if the position or length that it would give has changed. That leaves out a bare range or a word such as `START` or `COL` among other words. So a position that never fitted isn't pointed out if its entry doesn't move.
-- A comment that fits two entries equally, such as `LEN 8` between two fields of 8 bytes, is taken for the lower one's. If the choice matters, it's pointed out, and isn't deleted with filler.
+- A comment that fits two entries equally, such as `LEN 8` between two fields of 8 bytes, is taken for the lower one's, unless a rule above has it stay. If the choice matters, it's pointed out, and isn't deleted with filler.
 - Any other comment stays, but is pointed out if it has an old position or length of an entry that it's next to, or that it names on a line of its own. So is one in a known form that fits any entry that moved. That's a guess, and it leaves out tags.
 - The report also points out a comment that has no room for its new numbers. No note affects the exit code.
 

@@ -67,7 +67,8 @@ pub fn refresh(lines: [Line], before: [Layout], after: [Layout]) -> Refresh {
   var result = Refresh {}
   for comment in all {
     if not comment.terms.all.is_empty() and not comment.owners.is_empty() {
-      result.add(comment, counting, comment.is_wordy(names))
+      is_in_doubt = comment.is_wordy(names) or counting.is_about_another(comment, distant)
+      result.add(comment, counting, is_in_doubt)
     }
 
     if result.notes.last()?.line != comment.line and counting.may_be_stale(comment, distant) {
@@ -249,19 +250,28 @@ fn Counting.is_ambiguous(self, comment: Comment, best: Owner) -> Bool {
     )
 }
 
+// Whether it has no label, and fits an entry that it names, which would give it other numbers.
+fn Counting.is_about_another(self, comment: Comment, distant: Distant) -> Bool {
+  if comment.terms.has_label { return false }
+
+  named = distant.named_in(comment.terms.rest)
+  named.any(other => @score(comment, other) > 0)
+    and not named.any(other => @reading(comment, other) == @reading(comment, @best_owner(comment)))
+}
+
 // Whether refreshing would change something that only looks like this owner's place.
-fn Counting.may_spoil(self, comment: Comment, owner: Owner, is_wordy: Bool) -> Bool {
+fn Counting.may_spoil(self, comment: Comment, owner: Owner, is_in_doubt: Bool) -> Bool {
   owner.now.size > 0
     and comment.terms.all.any(
       term => @new_values(term, owner) is some(new)
         and new != written_values(term)
-        and (is_wordy or not numbers(term).all(number => comment.is_whole(number)))
+        and (is_in_doubt or not numbers(term).all(number => comment.is_whole(number)))
     )
 }
 
-fn Refresh.add(edit self, comment: Comment, counting: Counting, is_wordy: Bool) {
+fn Refresh.add(edit self, comment: Comment, counting: Counting, is_in_doubt: Bool) {
   owner = counting.best_owner(comment)
-  if counting.may_spoil(comment, owner, is_wordy) {
+  if counting.may_spoil(comment, owner, is_in_doubt) {
     note = Note { line: comment.line, remark: :stale }
     if @notes.last() != note { @notes.push(note) }
     return
@@ -273,7 +283,7 @@ fn Refresh.add(edit self, comment: Comment, counting: Counting, is_wordy: Bool) 
   }
 
   if not owner.is_in_changed_layout { return }
-  if owner.now.size == 0 { return @add_orphan(comment, owner, counting, is_wordy) }
+  if owner.now.size == 0 { return @add_orphan(comment, owner, counting, is_in_doubt) }
 
   Owner { was, now, .. } = owner
   var changes = List<(Number, Int)>(), remark: Remark? = none
@@ -302,11 +312,11 @@ fn Refresh.add_orphan(
   comment: Comment,
   owner: Owner,
   counting: Counting,
-  is_wordy: Bool,
+  is_in_doubt: Bool,
 ) {
   if comment.is_deleted() { return }
 
-  has_more = comment.terms.has_prose or is_wordy
+  has_more = comment.terms.has_prose or is_in_doubt
   if not has_more and comment.terms.all.all(term => counting.fits(term, owner)) {
     _ = @set_text(comment, [])
   } else {

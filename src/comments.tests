@@ -167,6 +167,17 @@ test "and one that fits its neighbor, but names another field that it fits too" 
     .ends_with(".\n3 stale\n")
 }
 
+test "a length that's right for the entry that it names doesn't get its neighbor's" {
+  code = "05 CUST-KEY.\n10 A PIC X(4).\n10 NO PIC X(8).\n* CUST-KEY LENGTH 12\n05 PIC X(12)."
+  new_code = code.replace("X(8)", "X(12)").replace("05 PIC X(12)", "05 PIC X(8)")
+  expect refreshed(copybook(code)) == copybook(new_code) + "4 stale\n"
+}
+
+test "but it may name another view that grows alike" {
+  code = "05 NO PIC X(8).\n05 A REDEFINES NO\nPIC X(8)\n. *> NO, 8 BYTES"
+  expect refreshed(copybook(code)) == copybook(code.replace("8", "12"))
+}
+
 test "numbers that weren't the place of anything that moved are left in peace" {
   expect beside("SINCE 1998, 1 = YES, 4 LETTERS") == "SINCE 1998, 1 = YES, 4 LETTERS"
 }

@@ -15,11 +15,9 @@ fn find_distant(entries: [Entry]) -> Distant {
   distant
 }
 
-fn Distant.named_in(self, comment: Comment) -> List<Owner> {
+fn Distant.named_in(self, text: [u8]) -> List<Owner> {
   var named = List<Owner>()
-  if comment.spot is not :own_line { return named }
-
-  for word in terms.words_in(comment.in_full) {
+  for word in terms.words_in(text) {
     if @by_name.get(word) is some(owners) { named.extend(owners) }
   }
 
@@ -49,7 +47,7 @@ fn Owner.has_outlived_list(self, written: [u8]) -> Bool {
 fn Counting.may_be_stale(self, comment: Comment, distant: Distant) -> Bool {
   if comment.spot is :tag or comment.is_deleted() { return false }
 
-  named = distant.named_in(comment)
+  named = if comment.spot is :own_line { distant.named_in(comment.in_full) } else { [] }
   var refreshed = List<Number>()
   for term in comment.terms.all {
     new = if comment.owners.is_empty() { none } else { @new_values(term, @best_owner(comment)) }

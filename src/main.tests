@@ -925,3 +925,32 @@ test "a labelled position or an entry's name still lets a length be refreshed" w
     .replace("X(12). *> FILLER 12", "X(8).  *> FILLER 8")
   expect_run(code, printed, new_code)
 }
+
+test "filler is spare under text that begins within the table, and holds each repetition"
+    with scenarios {
+  code = """
+    01 R.
+       05 T OCCURS 2.
+          10 A PIC X.
+          10 NR PIC X.
+       05 FILLER PIC X(4).
+    01 V REDEFINES R.
+       05 B PIC X.
+       05 REST PIC X(7).
+    """
+  printed = """
+    c.cpy: R keeps its 8 bytes
+      grew      T       line 2  1-2  -> 1-3  every 2 -> 3 bytes
+      moved     A       line 3  1-1  -> 1-1  every 2 -> 3 bytes
+      widened   NR      line 4  2-2  -> 2-3  X -> X(2), every 2 -> 3 bytes
+      shrank    FILLER  line 5  5-8  -> 7-8  X(4) -> X(2)
+      affected  REST    line 8  2-8  -> 2-8  NR is in it
+    1 layout widened
+    """
+  with_tool(() => {
+    write_file("c.cpy", copybook(code))
+    expect run_command("NR 2 c.cpy {each("", "--grow")}") == CommandResult { stdout: "{printed}\n" }
+    expect read_file("c.cpy")
+      == copybook(code.replace("NR PIC X", "NR PIC X(2)").replace("X(4)", "X(2)"))
+  })
+}

@@ -5,7 +5,7 @@ import ./cells { Cell, Node, cells_of, first_cell }
 import ./layout as layouts
 import ./mapping
 import ./plan { Reason, Request }
-import ./random_layouts { Shape, add_spares, random_field, random_layout }
+import ./random_layouts { Shape, add_spares, random_cut_tables, random_field, random_layout }
 import ./records { Conversion, Fault }
 import ./report
 import ./source
@@ -537,6 +537,24 @@ test "layouts with indexes are widened" {
 
   reasons = List.filled_by(1000, seed => check_case(u64(seed), shape))
   expect reasons.count(reason => reason is none) >= 250
+}
+
+test "text that begins anywhere in a table frees just the filler that it should" {
+  set_time_limit(120s)
+  var widened = 0
+  for seed in 0..1000 {
+    var rng = random.new(u64(seed))
+    var layout = random_cut_tables(edit rng)
+    id = random_field(edit rng, layout)
+    request = Request {
+      ..random_request(edit rng, layout, id),
+      positions: positions_of(layout, id) + 2,
+    }
+
+    if check_widening(edit layout, id, [id], request, is_file: false) is none { widened += 1 }
+  }
+
+  expect 250 <= widened < 1000
 }
 
 test "any fields of one name are widened in turn, or none is" (seed: u64, shape: Shape) {

@@ -134,3 +134,28 @@ pub fn random_field(edit rng: random.Rng, layout: Node) -> Int {
   rng.choice(cells_of(layout).filter(cell => cell.is_data() and cell.kind.has_name()))?.id
     else panic("it has data")
 }
+
+// Makes a record of nested tables, each of which is followed by filler. Another view cuts it into
+// pieces of text at any bytes.
+pub fn random_cut_tables(edit rng: random.Rng) -> Node {
+  var record = Node { kind: :text, positions: 1 }
+  depth = 1 + rng.below(2)
+  for level in 0..=depth {
+    ahead = Node { kind: :text, positions: 1 + rng.below(2) }
+    filler = Node { kind: :filler, positions: 1 + rng.below(1 + 8 * level) }
+    occurs = if level < depth { 2 + rng.below(2) } else { 1 }
+    record = Node { kind: :group, occurs, members: [ahead, record, filler] }
+  }
+
+  var pieces = List<Node>(), left = cells_of(record).last()?.end else panic("it has one")
+  while left > 0 {
+    positions = min(left, 1 + rng.below(if pieces.is_empty() { 6 } else { 3 * left }))
+    pieces.push(Node { kind: :text, positions })
+    left -= positions
+  }
+
+  view = Node { kind: :group, is_view: true, members: pieces }
+  var layout = Node { kind: :group, members: [record, view] }, next = 0
+  number(edit layout, edit next)
+  layout
+}

@@ -2,7 +2,6 @@
 
 ## Open questions
 - **May a `--spare` field be deleted when it's used up, as filler is?** Not today, since rule 10 keeps every name, and a program may still mention it. It keeps one byte, so `RESERVED PIC X(4)` gives only 3, and the rest comes from later filler, or else the layout is refused or grows.
-- **Should filler be taken from under text that begins within the field's table?** The rule under Filler says so, if the text holds every repetition of the field. The program also wants the text to begin no later than the table, so it refuses or grows a few layouts needlessly. Mending that would change answers without `--spare`, which its ticket ruled out.
 
 ## Rules that must always hold
 1. A record keeps its exact length unless I permit growth, counting every repetition of a repeated group.

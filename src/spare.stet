@@ -125,10 +125,9 @@ fn end_of_room(length: Int, filler: Place, target: Place) -> Int {
 // targets in its own repetition of the tables that it shares with them. Text that holds all of
 // those gains at least as many bytes as it gives up.
 fn start_of_room(text: Place, filler: Place, target: Place) -> Int {
-  reach = target.reach_beside(filler)
   served = Place {
-    start: reach.from,
-    size: reach.to - reach.from,
+    start: target.start,
+    size: target.reach_beside(filler).to - target.start,
     repeats: target.repeats[..target.repeats.size - target.repeats_without(filler).size],
   }
 

@@ -254,9 +254,11 @@ fn Counting.is_ambiguous(self, comment: Comment, best: Owner) -> Bool {
 fn Counting.is_about_another(self, comment: Comment, distant: Distant) -> Bool {
   if comment.terms.has_label { return false }
 
-  named = distant.named_in(comment.terms.rest)
-  named.any(other => @score(comment, other) > 0)
-    and not named.any(other => @reading(comment, other) == @reading(comment, @best_owner(comment)))
+  (named, owner) = (distant.named_in(comment.terms.rest), @best_owner(comment))
+  not named.has(owner)
+    and named.any(
+      other => @score(comment, other) > 0 and @reading(comment, other) != @reading(comment, owner)
+    )
 }
 
 // Whether refreshing would change something that only looks like this owner's place.

@@ -54,3 +54,12 @@ yes '123  ' | head -n 4000000 | tr -d '\n' > table
 yes '0123 ' | head -n 4000000 | tr -d '\n' > expected
 exits_with 0 NO 4 table.cpy --convert table --to new
 cmp expected new
+
+# A view that lies on just the last of them is noticed.
+printf '       01 V REDEFINES R.\n       05 PIC X(9999995).\n       05 LAST PIC XXX.\n' >> table.cpy
+exits_with 0 NO 4 table.cpy --convert table --to other --grow --dry-run
+grep -q '^table.cpy:7: LAST shares bytes' out
+sed s/LAST/NO/ table.cpy > clash.cpy
+exits_with 1 NO 4 clash.cpy --convert table --to other --grow
+grep -q "^clash.cpy: NO can't keep its value" out
+test ! -e other

@@ -60,3 +60,15 @@ END
 "$PROGRAM" CUST-NO 899999998 longest.cpy --spare RESERVED > out
 grep -q 'keeps its 999,999,999 bytes' out
 test "$(grep -c 'RESERVED PIC X(1)' longest.cpy)" = 2
+
+# Thousands of comments, half with just a name that many entries share, and half with other words.
+awk 'BEGIN {
+  print "       05 CUST-NO PIC 9(8)."
+  for (i = 0; i < 10000; i++) {
+    print "       05 F PIC X(10). *> " (i % 2 ? "F " : "YEARS ") 9 + 10 * i "-" 18 + 10 * i
+  }
+}' > words.cpy
+"$PROGRAM" CUST-NO 12 words.cpy --grow > out
+test "$(grep -c 'may not fit the new layout' out)" = 5000
+grep -q 'YEARS 99989-99998$' words.cpy
+grep -q 'F 100003-100012$' words.cpy

@@ -335,7 +335,12 @@ fn Refresh.set_text(edit self, comment: Comment, text: [u8]) -> Bool {
     @tags[comment.line] = source.padded(text.trim_end(), comment.text.size)
   } else {
     if text.size > source.body_width { return false }
-    @comments[comment.line] = text
+
+    // A number that runs on past column 72 mustn't be pulled apart.
+    end = comment.text.size
+    is_pinned = terms.numbers_in(comment.in_full).any(number => number.from < end < number.to)
+    indent = if is_pinned { end - text.size } else { 0 }
+    @comments[comment.line] = concat([source.padded([], indent), text])
   }
 
   true

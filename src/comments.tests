@@ -188,7 +188,11 @@ test "a record that grows has its length refreshed, comma and all" {
 }
 
 test "a start and a length that read as one number are still pointed out, and an amount isn't" {
-  (comment, note) = each(("SORTED ON (9,100)", "2 stale\n"), ("UP TO 1,100 EUR", ""))
+  (comment, note) = each(
+    ("SORTED ON (9,100)", "2 stale\n"),
+    ("AT 9,109,209,309,409,509,609,709", "2 stale\n"),
+    ("UP TO 1,100 EUR", ""),
+  )
   code = "05 NO PIC X(8).\n05 A PIC X(100). *> {comment}"
   expect refreshed(copybook(code)) == copybook(code.replace("(8)", "(12)")) + note
 }
@@ -219,4 +223,10 @@ test "no part of a longer number is changed, wherever column 72 cuts it" {
   filler = if start.contains("PIC") { "" } else { copybook("05 PIC X(200).") }
   expect refreshed("{copybook("05 NO PIC X(8).")}{line}\n{filler}")
     .contains(line.replace("X(200)", "X(196)"))
+}
+
+test "nor is it pulled apart there when its comment gets shorter" {
+  was = "       05 PIC X(10)." + "*> POS 11 LEN 10 SINCE 1998".pad_start(54)
+  now = "       05 PIC X(8)." + "*> POS 13 LEN 8 SINCE 1998".pad_start(55)
+  expect refreshed("{copybook("05 NO PIC X(10).")}{was}") == "{copybook("05 NO PIC X(12).")}{now}"
 }

@@ -139,7 +139,9 @@ pub fn is_part_of_number(text: [u8], from: Int, to: Int) -> Bool {
 pub fn numbers_in(comment: [u8]) -> List<Number> {
   var found = List<Number>(), at = 0
   while at < comment.size {
-    if read_number(comment, at) is some(number) { found.push(number) }
+    // One that's too long to read may be a list, so its first part stands for it.
+    read = read_number(comment, at) else read_number(comment[..comment.skip(at, digits)], at)
+    if read is some(number) { found.push(number) }
     at = max(number_end(comment, at), at + 1)
   }
 

@@ -1,7 +1,7 @@
 # Notes
 
 ## Open questions
-- **May a `--spare` field be deleted when it's used up, as filler is?** Not today, since rule 10 keeps every name, and a program may still mention it. It keeps one byte, so `RESERVED PIC X(4)` gives only 3, and the rest comes from later filler, or else the layout is refused or grows.
+None.
 
 ## Rules that must always hold
 1. A record keeps its exact length unless I permit growth, counting every repetition of a repeated group.
@@ -21,6 +21,8 @@
 15. A field's name never changes its size, or makes it filler, unless I name it as spare.
 16. A number in a comment is changed whole or not at all.
 
+README.md lists the known bugs, which break rules 6 and 16 for a few kinds of comment.
+
 ## Other rules
 **The field**
 - Every field of the name is widened, in any letter case. If one in a layout can't be, none in that layout is.
@@ -34,7 +36,7 @@
 - Only an unnamed item or `FILLER` with a plain text or unsigned whole-number picture is filler. A name such as `RESERVED` isn't, unless `--spare` gives it, nor are the bytes past the end of a short view.
 - Filler isn't spare if it has a condition, if it or a group around it has a value other than spaces, zeros or the like, or if its group has nothing else.
 - A filler entry that has `INDEXED BY` isn't spare either, in any view, though it isn't data. Other filler inside an indexed table may be.
-- A byte is spare only if it's after the field and no view has data there, apart from text that holds the field too, which the report then lists. If the field repeats, that text has to hold each repetition that the byte would go to: those in its own repetition of any table that they share. Filler under a table of another shape isn't taken.
+- A byte is spare only if it's after the field and no view has data there, apart from text that holds the field too, which the report then lists. If the field repeats, that text has to hold each repetition that the byte would go to: those in its own repetition of any table that they share. It may begin within the table. Filler under a table of another shape isn't taken.
 - In the limit on named groups that README.md gives, data is any of the group's own fields but true filler, so it takes in an inner group that has only filler. A field of the name that's wide enough already isn't being widened.
 - A level 66 counts as a named group, so `66 OPENED RENAMES YYYY THRU DD` keeps its separators.
 - The nearest filler goes first, unless only another choice makes the sum come out. Repeated filler gives the same from every repetition, and repeat counts never change.
@@ -46,7 +48,7 @@
 - A field that `--spare` names counts as filler in all of these rules, if a `FILLER` written the same way would. Otherwise it's an ordinary field, and changes nothing.
 - So it frees nothing if its group has only filler and spare fields. A `FILLER` beside it there is still spare, as it is without `--spare`.
 - Likewise, it frees nothing if a level 66 renames just it, or a run of only filler and spare fields.
-- If the usual choice of bytes would use one up, the choice is made again, and each spare field that could lose all its bytes keeps its last, in every repetition and view. Where they overlap, the one that ends first goes first, and its byte may do for the others.
+- A spare field is never deleted. If the usual choice of bytes would use one up, the choice is made again, and each spare field that could lose all its bytes keeps its last, in every repetition and view. Where they overlap, the one that ends first goes first, and its byte may do for the others.
 - If it holds the widened field in another view, the report says so, as for any field with a name.
 - A single name is one word that doesn't begin with a hyphen, and has no comma, semicolon, period, quote, `*` or `?`. The widened field's own name is refused even if `OF` picks just one field of that name.
 
@@ -70,7 +72,7 @@
 
 **The source**
 - The layouts are COBOL copybooks, with the field sizes of IBM's mainframe compiler.
-- A column is one byte. Any encoding that extends ASCII will do, and line ends are kept. EBCDIC has to be converted first.
+- A column is one byte. Any encoding that extends ASCII is read, and line ends are kept. EBCDIC has to be converted first.
 - Lines end with LF or CR LF. A file fails if it has a CR within a line, or is one line of more than 80 columns.
 - Code or a `*>` comment that would pass column 72 goes on a new line, with no sequence number or tag. What was past column 72 stays where it was, even the end of a comment.
 - A changed file is replaced, with the same permissions. A symbolic link is followed, but another hard link keeps the old text.

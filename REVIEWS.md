@@ -1,4 +1,5 @@
 # Reviews
+Bugs 1, 2, 6, 7 and 8 have since been fixed, as has the last case of question 7. The fields in questions 2 and 9 now get a note. README.md lists the bugs that remain.
 
 ## 2027-01-07, at 78c5806
 Copybooks are shown from column 7 on. The command is `widen CUST-NO 12 c.cpy` unless it says otherwise.

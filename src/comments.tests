@@ -230,3 +230,34 @@ test "nor is it pulled apart there when its comment gets shorter" {
   now = "       05 PIC X(8)." + "*> POS 13 LEN 8 SINCE 1998".pad_start(55)
   expect refreshed("{copybook("05 NO PIC X(10).")}{was}") == "{copybook("05 NO PIC X(12).")}{now}"
 }
+
+test "a comment that touches its tag doesn't go with its filler, though one near it does" {
+  (narrow, wide) = (copybook("05 NO PIC X(8).\n05 PIC X(4)."), copybook("05 NO PIC X(12)."))
+  touching = "      *{"POS 9-12".pad_start(65)}CUSTOMER\n"
+  expect refreshed(narrow + touching) == "{wide}{touching}3 orphaned\n"
+  expect refreshed(narrow + touching.replace(" POS 9-12", "POS 9-12 ")) == wide
+}
+
+test "an entry's name keeps a comment from going with its filler, but not from being refreshed" {
+  expect refreshed(copybook("05 NO PIC X(8).\n* FILLER 9-12\n05 PIC X(4)."))
+    == copybook("05 NO PIC X(12).\n* FILLER 9-12") + "2 orphaned\n"
+  expect refreshed(copybook("05 NO PIC X(8).\n* FILLER 9-14\n05 PIC X(6)."))
+    == copybook("05 NO PIC X(12).\n* FILLER 13-14\n05 PIC X(2).")
+}
+
+test "a comment may name an entry in the middle of another alphabet's words" {
+  code = "* 支店BRANCHは @9\n01 R.\n05 NO PIC X(8).\n05 BRANCH PIC X(4).\n05 PIC X(50)."
+  expect refreshed(copybook(code)).ends_with(".\n1 stale\n")
+}
+
+test "a comment and its tag each get their note, but a line is only called stale once" {
+  (comment, told) = each(("X 9-12", "2 stale\n"), ("POS 30", "2 unmatched\n2 unmatched\n"))
+  line = tagged("05 A PIC X(4). *> {comment}", comment)
+  expect refreshed(copybook("05 NO PIC X(8).") + line) == copybook("05 NO PIC X(12).") + line + told
+}
+
+test "a comment that fits two entries and has a wrong number gets both notes" {
+  code = "05 A PIC X(8).\n* POS 30-37 LEN 8\n05 NO PIC X(8)."
+  expect refreshed(copybook(code))
+    .ends_with("LEN 12\n       05 NO PIC X(12).\n2 ambiguous\n2 unmatched\n")
+}

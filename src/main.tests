@@ -954,3 +954,158 @@ test "filler is spare under text that begins within the table, and holds each re
       == copybook(code.replace("NR PIC X", "NR PIC X(2)").replace("X(4)", "X(2)"))
   })
 }
+
+test "OF picks one field of the name, and a later run widens the other" with scenarios {
+  code = """
+    01 PAY.
+       05 PAYER.
+          10 CUST-NO PIC 9(8).
+       05 PAYEE.
+          10 CUST-NO PIC 9(8).
+       05 FILLER PIC X(10).
+    """
+  first = """
+    c.cpy: PAY keeps its 26 bytes
+      grew     PAYER    line 2  1-8    -> 1-12
+      widened  CUST-NO  line 3  1-8    -> 1-12   9(8) -> 9(12)
+      moved    PAYEE    line 4  9-16   -> 13-20
+      moved    CUST-NO  line 5  9-16   -> 13-20
+      shrank   FILLER   line 6  17-26  -> 21-26  X(10) -> X(6)
+    1 layout widened
+    """
+  second = """
+    c.cpy: PAY keeps its 26 bytes
+      grew     PAYEE    line 4  13-20  -> 13-24
+      widened  CUST-NO  line 5  13-20  -> 13-24  9(8) -> 9(12)
+      shrank   FILLER   line 6  21-26  -> 25-26  X(6) -> X(2)
+    1 layout widened
+    """
+  halfway = code.replace("9(8).\n   05 PAYEE", "9(12).\n   05 PAYEE").replace("X(10)", "X(6)")
+  expect_run(code, first, halfway, name: "'cust-no of payer'")
+  expect_run(halfway, second, code.replace("9(8)", "9(12)").replace("X(10)", "X(2)"))
+}
+
+test "each layout that isn't widened is told of, counted and left as it was" with scenarios {
+  file = copybook("""
+    01 SPLIT.
+       05 CUST-NO PIC 9(8).
+       05 PARTS REDEFINES CUST-NO.
+          10 BASE-NO PIC 9(7).
+          10 CHECK-NO PIC 9.
+       05 FILLER PIC X(9).
+    01 DONE.
+       05 CUST-NO PIC 9(12).
+    01 VARIED.
+       05 CUST-NO PIC 9(8).
+       05 N PIC 9.
+       05 T PIC X OCCURS 1 TO 5 DEPENDING ON N.
+    FD F RECORD CONTAINS 9 CHARACTERS.
+    01 FIXED.
+       05 CUST-NO PIC 9(8).
+       05 FILLER PIC X.
+    """)
+  printed = """
+    c.cpy: SPLIT stays unchanged: BASE-NO (line 4) cuts across CUST-NO in another view
+    c.cpy: DONE is wide enough already
+    c.cpy: VARIED stays unchanged: CUST-NO (line 10) has no certain place, since OCCURS DEPENDING ON on line 12 makes its length vary
+    c.cpy: FIXED stays unchanged: FIXED (line 14) would grow, but its FD's RECORD clause fixes its length
+    0 layouts widened, 1 wide enough already, 3 refused, 1 file without the field
+    """
+  with_tool(() => {
+    write_file("c.cpy", file)
+    write_file("d.cpy", copybook("01 RATE PIC 9V99."))
+    expect run_command("CUST-NO 12 c.cpy d.cpy --grow")
+      == CommandResult { exit_code: 1, stdout: "{printed}\n" }
+    expect read_file("c.cpy") == file
+  })
+}
+
+test "a field named NATIONAL fails its file, and a listing statement doesn't" with scenarios {
+  bad = copybook("01 R.\n05 NATIONAL PIC X(8).\n05 CUST-NO PIC 9(8).\n05 FILLER PIC X(4).")
+  good = copybook("01 R.\n05 CUST-NO PIC 9(8).\nSKIP1\n05 FILLER PIC X(6).")
+  printed = """
+    c.cpy: R keeps its 14 bytes
+      widened  CUST-NO  line 2  1-8   -> 1-12   9(8) -> 9(12)
+      shrank   FILLER   line 4  9-14  -> 13-14  X(6) -> X(2)
+    1 layout widened, 1 file failed
+    """
+  with_tool(() => {
+    write_file("bad.cpy", bad)
+    write_file("c.cpy", good)
+    expect run_command("CUST-NO 12 bad.cpy c.cpy") == CommandResult {
+      exit_code: 2,
+      stdout: "{printed}\n",
+      stderr: "widen: bad.cpy:2: NATIONAL is a reserved word, so put a name or FILLER before it\n",
+    }
+
+    expect read_file("bad.cpy") == bad
+    expect read_file("c.cpy") == good.replace("9(8)", "9(12)").replace("X(6)", "X(2)")
+  })
+}
+
+test "a date that a level 66 names keeps its separator" with scenarios {
+  code = """
+    01 R.
+       05 CUST-NO PIC S9(9) COMP-3.
+       05 YY PIC 99.
+       05 FILLER PIC X.
+       05 MM PIC 99.
+       05 FILLER PIC X(5).
+    66 OPENED RENAMES YY THRU MM.
+    """
+  printed = """
+    c.cpy: R keeps its 15 bytes
+      widened  CUST-NO  line 2  1-5    -> 1-7    S9(9) -> S9(12)
+      moved    YY       line 3  6-7    -> 8-9
+      moved    FILLER   line 4  8-8    -> 10-10
+      moved    MM       line 5  9-10   -> 11-12
+      shrank   FILLER   line 6  11-15  -> 13-15  X(5) -> X(3)
+      moved    OPENED   line 7  6-10   -> 8-12
+    1 layout would be widened
+    """
+  expect_run(code, printed, code, options: "--dry-run")
+}
+
+test "comments stay if they have no room, fit two entries or are about filler that's gone"
+    with scenarios {
+  code = """
+    01 R.
+       05 CUST-NO PIC X(8).                                          POS  1-8
+    * LEN 8
+       05 NM PIC X(8).
+    * SPARE 17-20
+    """
+  printed = """
+    c.cpy: R keeps its 20 bytes
+      widened  CUST-NO  line 2  1-8    -> 1-12   X(8) -> X(12)
+      moved    NM       line 4  9-16   -> 13-20
+      removed  FILLER   line 6  17-20
+    c.cpy:2: this comment has no room for its new offsets, so change it by hand
+    c.cpy:3: this comment fits more than one entry, so check it by hand
+    c.cpy:5: this comment is about filler that's gone, so check it by hand
+    1 layout widened
+    """
+  expect_run("{code}\n   05 FILLER PIC X(4).", printed, code.replace("X(8). ", "X(12)."))
+}
+
+test "a signed and an unsigned view of the field are converted together" with scenarios {
+  code = """
+    FD F.
+    01 A.
+       05 CUST-NO PIC S9(8).
+       05 FILLER PIC X(4).
+    01 B.
+       05 CUST-NO PIC 9(8).
+       05 FILLER PIC X(4).
+    """
+  done = CommandResult { stdout: "old.dat: 1 record converted, from 12 to 12 bytes\n" }
+  expect_conversion(code, "12 --lines", "1234567J    \n", done, "00001234567J\n")
+}
+
+test "two records with no FD are two layouts, so nothing is converted" with scenarios {
+  code = "01 A.\n05 CUST-NO PIC 9(8).\n05 FILLER PIC X(4).\n01 B PIC X(12)."
+  expect_conversion(code, "12 --lines", "12345678    \n", CommandResult {
+    exit_code: 1,
+    stderr: "widen: c.cpy: has 2 layouts, and --convert needs just one\n",
+  })
+}

@@ -23,24 +23,32 @@ fn Comment.is_whole(self, number: Number) -> Bool {
   not terms.is_part_of_number(@in_full, @start + number.from, @start + number.to)
 }
 
-// Whether its words may give its numbers some other meaning. Entries' names don't.
-fn Comment.is_wordy(self, names: Set<Text>) -> Bool {
+// There are two tests for other words, as they guard against different harms. This one keeps a
+// number from being changed when it may mean something else. A label settles what's meant, and an
+// entry's name or BYTES leaves no doubt, but any other word counts, even past column 72.
+fn Comment.may_mean_something_else(self, name_words: Set<Text>) -> Bool {
   if @terms.has_label { return false }
 
   whole = terms.find(@in_full)
-  not whole.has_label and whole.has_words_but(names)
+  not whole.has_label
+    and terms.words_in(whole.rest).any(word => not terms.is_unit(word) and not name_words.has(word))
 }
+
+// This one tells a comment that's nothing but a place, so deleting it would lose nothing. Here a
+// label excuses no word, and a name is worth keeping too.
+fn Comment.is_just_a_place(self) -> Bool { @terms.stand_alone() and not @touches_tag }
 
 pub fn refresh(lines: [Line], before: [Layout], after: [Layout]) -> Refresh {
   entries = list_entries(before, after)
   all = find_comments(lines, entries)
   counting = find_counting(all)
   distant = find_distant(entries)
-  names = Set.of(entries.flat_map(entry => terms.whole_words(entry.name else "FILLER")))
+  names = Set.of(entries.flat_map(entry => terms.words_in(entry.name else "FILLER")))
   var result = Refresh {}
   for comment in all {
     if not comment.terms.all.is_empty() and not comment.owners.is_empty() {
-      is_in_doubt = comment.is_wordy(names) or counting.is_about_another(comment, distant)
+      is_in_doubt =
+        comment.may_mean_something_else(names) or counting.is_about_another(comment, distant)
       result.add(comment, counting, is_in_doubt)
     }
 
@@ -87,7 +95,7 @@ fn Refresh.add(edit self, comment: Comment, counting: Counting, is_in_doubt: Boo
       for index, number in numbers(term) {
         if number.value != new[index] { changes.push((number, new[index])) }
       }
-    } else if has_changed and not (term.kind is :loose and comment.terms.has_prose) {
+    } else if has_changed and (term.kind is not :loose or comment.is_just_a_place()) {
       remark = :unmatched
     }
   }
@@ -109,15 +117,13 @@ fn Refresh.add_orphan(
 ) {
   if comment.is_deleted() { return }
 
-  has_more = comment.terms.has_prose or is_in_doubt
+  has_more = not comment.is_just_a_place() or is_in_doubt
   if not has_more and comment.terms.all.all(term => counting.fits(term, owner)) {
     _ = @set_text(comment, [])
   } else {
     @notes.push(Note { line: comment.line, remark: :orphaned })
   }
 }
-
-const tag_width = 8
 
 // Returns false if there's no room for the text.
 fn Refresh.set_text(edit self, comment: Comment, text: [u8]) -> Bool {

@@ -14,15 +14,12 @@ pub data Term { kind: Kind, first: Number, last: Number? = none }
 
 pub data Terms {
   all: List<Term> = [],
-  has_prose: Bool = false,  // The comment has words or numbers beside its terms.
   has_label: Bool = false,  // It has a labelled position, or says RECORD LENGTH.
   rest: List<u8>,           // The comment in capitals, with spaces in place of its terms.
 }
 
-// Whether the comment has a word that's neither one of these names nor part of a term.
-pub fn Terms.has_words_but(self, names: Set<Text>) -> Bool {
-  whole_words(@rest).any(word => not is_unit(word) and not names.has(word))
-}
+// Whether there's no ASCII letter or digit outside its terms.
+pub fn Terms.stand_alone(self) -> Bool { not @rest.any(c => c.is_letter() or c.is_digit()) }
 
 table keyword(word: Str) -> Kind? {
   "OFFSET" or "OFFSETS"                        => :offset
@@ -33,7 +30,7 @@ table keyword(word: Str) -> Kind? {
   else                                         => none
 }
 
-fn is_unit(word: Str) -> Bool { word is "BYTE" | "BYTES" }
+pub fn is_unit(word: Str) -> Bool { word is "BYTE" | "BYTES" }
 
 const digits = ascii_set("0123456789")
 const name_bytes = ascii_set_where(c => c is 'A'..='Z' | '0'..='9' | '-')
@@ -56,7 +53,6 @@ pub fn find(comment: [u8]) -> Terms {
       found.rest[at..end].fill(' ')
       at = end
     } else {
-      found.has_prose = true
       at = text.skip(number_end(text, at), name_bytes)
     }
   }
@@ -65,12 +61,12 @@ pub fn find(comment: [u8]) -> Terms {
 }
 
 fn says_record_length(text: [u8]) -> Bool {
-  text.contains("RECORD ") and " {whole_words(text).join(" ")} ".contains(" RECORD LENGTH ")
+  text.contains("RECORD ") and " {words_in(text).join(" ")} ".contains(" RECORD LENGTH ")
 }
 
 // Whether a range that comes next is plainly a position, though it has no keyword.
 fn ends_with_label(text: [u8]) -> Bool {
-  word = whole_words(text).last_where(each => each != "IS") else return false
+  word = words_in(text).last_where(each => each != "IS") else return false
   word is "COLUMN" | "COLUMNS" or keyword(word) is some(:position | :offset)
 }
 
@@ -148,23 +144,30 @@ pub fn numbers_in(comment: [u8]) -> List<Number> {
   found
 }
 
-// The words that could be names, in capitals.
-pub fn words_in(comment: [u8]) -> List<Text> {
-  spaced = comment.upper_ascii().map(c => if name_bytes.has(c) or c == '_' { c } else { u8(' ') })
-  spaced.words().map(word => word.utf8_lossy())
-}
-
 const joiners = ascii_set("-_")
 
-// Every word and number, in any alphabet. A byte that isn't UTF-8 is taken for a letter.
-pub fn whole_words(text: [u8]) -> List<Text> {
+// Every word and number, in any alphabet, so that none is overlooked. A byte that isn't UTF-8 is
+// taken for a letter, and a row of dashes isn't a word.
+pub fn words_in(text: [u8]) -> List<Text> {
+  spaced = space_out(text, c => unicode.is_letter(c) or c == '\u{FFFD}')
+  spaced.words().map(word => "{word.trim_chars(joiners)}").filter(word => not word.is_empty())
+}
+
+// All that could be an entry's name, in capitals. Unlike a word, a name ends where another alphabet
+// begins, and keeps any hyphens at its ends, so the suffix -KEY doesn't name KEY.
+pub fn names_in(text: [u8]) -> List<Text> {
+  spaced = space_out(text.upper_ascii(), c => c is 'A'..='Z')
+  spaced.words().map(word => "{word}")
+}
+
+// Puts a space in place of all but these letters, digits, hyphens and underscores.
+fn space_out(text: [u8], is_letter: fn(Char) -> Bool) -> Text {
   var spaced = ""
   for c in text.utf8_lossy().chars {
-    is_in_word = unicode.is_letter(c) or c is '0'..='9' | '-' | '_' | '\u{FFFD}'
-    spaced.push_char(if is_in_word { c } else { ' ' })
+    spaced.push_char(if c is '0'..='9' | '-' | '_' or is_letter(c) { c } else { ' ' })
   }
 
-  spaced.words().map(word => "{word.trim_chars(joiners)}").filter(word => not word.is_empty())
+  spaced
 }
 
 // Gives numbers new values. They have to be in the order of the comment.

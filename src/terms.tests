@@ -3,7 +3,7 @@ fn terms_in(comment: Str) -> Text {
   var words = found.all.map(
     term => "{term.kind.name} {term.first.value}" + (term.last.map(last => "-{last.value}") else "")
   )
-  if found.has_prose { words.push("prose") }
+  if not found.stand_alone() { words.push("prose") }
   words.join(", ")
 }
 

@@ -1,6 +1,8 @@
 // Finds a file's comments and tags, and the items that each may describe.
 part of comments
 
+const tag_width = 8
+
 // Where an item is. `whole` counts all of its own repetitions.
 data Extent { start: Int, size: Int, whole: Int }
 
@@ -15,6 +17,7 @@ data Comment {
   text: List<u8>,
   in_full: List<u8>,  // The text, and any more of it on the other side of column 72.
   start: Int = 0,     // Where the text is in that.
+  touches_tag: Bool = false,
   terms: Terms,
   owners: List<Owner>,  // This is empty beside an entry that has no place, such as an FD.
   nearby: List<Owner>,  // The entries on its line or else around it, and their records.
@@ -74,20 +77,14 @@ fn find_comments(lines: [Line], entries: [Entry]) -> List<Comment> {
     nearby = around.map(entry => entry.owner) + around.reversed().map(entry => entry.record)
     owners = if own.is_empty() and not has_code { nearby } else { own.map(entry => entry.owner) }
     text = tokens.comment(line)
-    var found = terms.find(text)
-
-    // A comment that runs past column 72 may have more to it than was read.
-    if line.body().last() != ' ' and line.tag().first() is some(next) and next != ' ' {
-      found.has_prose = true
-    }
-
-    overflowing = with_overflow(line)
+    edge = edge_of(line)
     all.push(Comment {
       line: number,
       spot: if has_code { :beside_code } else { :own_line },
       text,
-      in_full: overflowing else text,
-      terms: found,
+      in_full: edge.joined else text,
+      touches_tag: edge.is_touching,
+      terms: terms.find(text),
       owners,
       nearby,
     })
@@ -101,8 +98,8 @@ fn find_comments(lines: [Line], entries: [Entry]) -> List<Comment> {
         line: number,
         spot: :tag,
         text: tag,
-        in_full: overflowing else tag,
-        start: if overflowing is some(both) { both.size - tag.trim_end().size } else { 0 },
+        in_full: edge.joined else tag,
+        start: if edge.joined is some(both) { both.size - tag.trim_end().size } else { 0 },
         terms: in_tag,
         owners,
         nearby,
@@ -114,13 +111,26 @@ fn find_comments(lines: [Line], entries: [Entry]) -> List<Comment> {
   all
 }
 
-// A comment that reaches column 71 may go on past 72, unless what's there is a tag of the usual
-// kind. Returns both parts, or none if it doesn't go on.
-fn with_overflow(line: Line) -> List<u8>? {
-  (text, tag) = (tokens.comment(line), line.tag().trim_end())
-  start = tokens.code_size(line)
-  is_usual_tag = tag.size == tag_width and tag.all(c => c.is_letter() or c.is_digit())
-  if text.is_empty() or start + text.size < source.body_width - 1 or is_usual_tag { return none }
+// How a line's comment meets what's past column 72. Nothing says whether that's a tag or more of
+// the comment, so there are two guesses, which err in different ways.
+data Edge {
+  // Both parts, if they're to be read as one. A space may fall in column 72, so it's enough to
+  // reach
+  // 71. A tag of the usual kind is left out, or its word would keep a true offset from a refresh.
+  joined: List<u8>?,
 
-  concat([line.body()[start..], tag])
+  // No space parts them, so even what looks like a usual tag may be the end of a word. That's
+  // enough to keep the line from being deleted.
+  is_touching: Bool,
+}
+
+fn edge_of(line: Line) -> Edge {
+  (body, text, tag) = (line.body(), tokens.comment(line), line.tag().trim_end())
+  start = tokens.code_size(line)
+  reaches_edge = not text.is_empty() and start + text.size >= source.body_width - 1
+  is_usual_tag = tag.size == tag_width and tag.all(c => c.is_letter() or c.is_digit())
+  Edge {
+    joined: if reaches_edge and not is_usual_tag { concat([body[start..], tag]) } else { none },
+    is_touching: body.last() != ' ' and line.tag().first() is some(next) and next != ' ',
+  }
 }

@@ -1,9 +1,9 @@
-// Brings offset comments up to date.
+// Brings offset comments up to date. `fate_of` decides whether each is refreshed, left, deleted or
+// pointed out, and the parts only gather the facts for that.
 //
 // A comment belongs to the entry on its line. One on a line of its own belongs to whichever it
 // describes best of the entries around it and their records. A number is only taken for an offset
-// if it was right before, and a length or a bare range isn't if it's among other words. A guess
-// between two entries is pointed out.
+// if it was right before.
 part comments/finding, comments/fitting, comments/stale
 
 import ./layout { Item, Layout }
@@ -19,8 +19,74 @@ pub data Refresh {
   notes: List<Note> = [],
 }
 
-fn Comment.is_whole(self, number: Number) -> Bool {
-  not terms.is_part_of_number(@in_full, @start + number.from, @start + number.to)
+// `drop_with_code` takes no work here, since the rewrite drops all that's on deleted filler's
+// lines.
+type Action = leave | refresh(List<u8>) | delete | drop_with_code
+
+// What's done to a comment, and what the report says of it.
+data Fate { action: Action, remarks: List<Remark> = [] }
+
+// What's known of the whole file.
+data Survey { counting: Counting, distant: Distant, name_words: Set<Text> }
+
+pub fn refresh(lines: [Line], before: [Layout], after: [Layout]) -> Refresh {
+  entries = list_entries(before, after)
+  all = find_comments(lines, entries)
+  survey = Survey {
+    counting: find_counting(all),
+    distant: find_distant(entries),
+    name_words: Set.of(entries.flat_map(entry => terms.words_in(entry.name else "FILLER"))),
+  }
+
+  var result = Refresh {}
+  for comment in all { result.add(comment, fate_of(comment, survey)) }
+  result
+}
+
+// A comment that there's nothing else to say of is still searched for an old position or length.
+fn fate_of(comment: Comment, survey: Survey) -> Fate {
+  var fate = fate_by_terms(comment, survey)
+  if fate.remarks.is_empty() and survey.counting.may_be_stale(comment, survey.distant) {
+    fate.remarks.push(:stale)
+  }
+
+  fate
+}
+
+fn fate_by_terms(comment: Comment, survey: Survey) -> Fate {
+  if comment.terms.all.is_empty() or comment.owners.is_empty() { return Fate { action: :leave } }
+
+  Survey { counting, distant, name_words } = survey
+  owner = counting.best_owner(comment)
+  is_ambiguous = counting.is_ambiguous(comment, owner)
+  is_in_doubt = comment.may_mean_something_else(name_words)
+    or counting.is_about_another(comment, owner, distant)
+
+  // A comment goes with its filler only if it surely gave that filler's place, and no more.
+  if owner.is_gone() {
+    if is_ambiguous { return Fate { action: :leave, remarks: [:ambiguous] } }
+    if comment.is_beside_deleted_code() { return Fate { action: :drop_with_code } }
+
+    all_fit = comment.terms.all.all(term => counting.fits(term, owner))
+    if all_fit and comment.is_just_a_place() and not is_in_doubt { return Fate { action: :delete } }
+    return Fate { action: :leave, remarks: [:orphaned] }
+  }
+
+  // Nothing is changed that may only look like the owner's place.
+  outdated = comment.terms.all.filter(term => counting.is_outdated(term, owner))
+  if outdated.any(term => is_in_doubt or not comment.has_whole_numbers(term)) {
+    return Fate { action: :leave, remarks: [:stale] }
+  }
+
+  var remarks: List<Remark> = if is_ambiguous { [:ambiguous] } else { [] }
+  text = terms.replace(comment.text, counting.changes(outdated, owner))
+  if not comment.has_room_for(text) {
+    remarks.push(:too_long)
+    return Fate { action: :leave, remarks }
+  }
+
+  if counting.has_unmatched_term(comment, owner) { remarks.push(:unmatched) }
+  Fate { action: if outdated.is_empty() { :leave } else { :refresh(text) }, remarks }
 }
 
 // There are two tests for other words, as they guard against different harms. This one keeps a
@@ -38,107 +104,41 @@ fn Comment.may_mean_something_else(self, name_words: Set<Text>) -> Bool {
 // label excuses no word, and a name is worth keeping too.
 fn Comment.is_just_a_place(self) -> Bool { @terms.stand_alone() and not @touches_tag }
 
-pub fn refresh(lines: [Line], before: [Layout], after: [Layout]) -> Refresh {
-  entries = list_entries(before, after)
-  all = find_comments(lines, entries)
-  counting = find_counting(all)
-  distant = find_distant(entries)
-  names = Set.of(entries.flat_map(entry => terms.words_in(entry.name else "FILLER")))
-  var result = Refresh {}
-  for comment in all {
-    if not comment.terms.all.is_empty() and not comment.owners.is_empty() {
-      is_in_doubt =
-        comment.may_mean_something_else(names) or counting.is_about_another(comment, distant)
-      result.add(comment, counting, is_in_doubt)
-    }
-
-    if result.notes.last()?.line != comment.line and counting.may_be_stale(comment, distant) {
-      result.notes.push(Note { line: comment.line, remark: :stale })
-    }
-  }
-
-  result
+fn Comment.has_whole_numbers(self, term: Term) -> Bool {
+  not numbers(term)
+    .any(number => terms.is_part_of_number(@in_full, @start + number.from, @start + number.to))
 }
 
-// Whether refreshing would change something that only looks like this owner's place.
-fn Counting.may_spoil(self, comment: Comment, owner: Owner, is_in_doubt: Bool) -> Bool {
-  owner.now.size > 0
-    and comment.terms.all.any(
-      term => @new_values(term, owner) is some(new)
-        and new != written_values(term)
-        and (is_in_doubt or not numbers(term).all(number => comment.is_whole(number)))
-    )
-}
-
-fn Refresh.add(edit self, comment: Comment, counting: Counting, is_in_doubt: Bool) {
-  owner = counting.best_owner(comment)
-  if counting.may_spoil(comment, owner, is_in_doubt) {
-    note = Note { line: comment.line, remark: :stale }
-    if @notes.last() != note { @notes.push(note) }
-    return
-  }
-
-  if counting.is_ambiguous(comment, owner) {
-    @notes.push(Note { line: comment.line, remark: :ambiguous })
-    if owner.now.size == 0 { return }
-  }
-
-  if not owner.is_in_changed_layout { return }
-  if owner.now.size == 0 { return @add_orphan(comment, owner, counting, is_in_doubt) }
-
-  Owner { was, now, .. } = owner
-  var changes = List<(Number, Int)>(), remark: Remark? = none
-  for term in comment.terms.all {
-    has_changed =
-      counting.values(term, now.start, now.whole) != counting.values(term, was.start, was.whole)
-    if counting.new_values(term, owner) is some(new) {
-      for index, number in numbers(term) {
-        if number.value != new[index] { changes.push((number, new[index])) }
-      }
-    } else if has_changed and (term.kind is not :loose or comment.is_just_a_place()) {
-      remark = :unmatched
-    }
-  }
-
-  if not changes.is_empty() and not @set_text(comment, terms.replace(comment.text, changes)) {
-    remark = :too_long
-  }
-
-  if remark is some(due) { @notes.push(Note { line: comment.line, remark: due }) }
-}
-
-// A comment that only gave the place of filler goes with it, as does all that's on its lines.
-fn Refresh.add_orphan(
-  edit self,
-  comment: Comment,
-  owner: Owner,
-  counting: Counting,
-  is_in_doubt: Bool,
-) {
-  if comment.is_deleted() { return }
-
-  has_more = not comment.is_just_a_place() or is_in_doubt
-  if not has_more and comment.terms.all.all(term => counting.fits(term, owner)) {
-    _ = @set_text(comment, [])
+fn Comment.has_room_for(self, text: [u8]) -> Bool {
+  if @spot is :tag {
+    text.trim_end().size <= max(tag_width, @text.size)
   } else {
-    @notes.push(Note { line: comment.line, remark: :orphaned })
+    text.size <= source.body_width
   }
 }
 
-// Returns false if there's no room for the text.
-fn Refresh.set_text(edit self, comment: Comment, text: [u8]) -> Bool {
+fn Refresh.add(edit self, comment: Comment, fate: Fate) {
+  match fate.action {
+    :leave | :drop_with_code => {}
+    :refresh(text) => @set_text(comment, text)
+    :delete => @set_text(comment, [])
+  }
+
+  for remark in fate.remarks {
+    // A comment that runs past column 72 is judged on both sides, but is only called stale once.
+    note = Note { line: comment.line, remark }
+    if not (remark is :stale and @notes.last() == note) { @notes.push(note) }
+  }
+}
+
+fn Refresh.set_text(edit self, comment: Comment, text: [u8]) {
   if comment.spot is :tag {
-    if text.trim_end().size > max(tag_width, comment.text.size) { return false }
     @tags[comment.line] = source.padded(text.trim_end(), comment.text.size)
   } else {
-    if text.size > source.body_width { return false }
-
     // A number that runs on past column 72 mustn't be pulled apart.
     end = comment.text.size
     is_pinned = terms.numbers_in(comment.in_full).any(number => number.from < end < number.to)
     indent = if is_pinned { end - text.size } else { 0 }
     @comments[comment.line] = concat([source.padded([], indent), text])
   }
-
-  true
 }

@@ -225,6 +225,11 @@ test "no part of a longer number is changed, wherever column 72 cuts it" {
     .contains(line.replace("X(200)", "X(196)"))
 }
 
+test "a range isn't changed if its other end is part of a longer number" {
+  line = "       05 NO PIC X(8). *> 1.001-008\n"
+  expect refreshed(line) == line.replace("(8)", "(12)") + "1 stale\n"
+}
+
 test "nor is it pulled apart there when its comment gets shorter" {
   was = "       05 PIC X(10)." + "*> POS 11 LEN 10 SINCE 1998".pad_start(54)
   now = "       05 PIC X(8)." + "*> POS 13 LEN 8 SINCE 1998".pad_start(55)

@@ -7,7 +7,10 @@ const tag_width = 8
 data Extent { start: Int, size: Int, whole: Int }
 
 // An item that a comment may describe.
-data Owner { was: Extent, now: Extent, is_in_changed_layout: Bool }
+data Owner { was: Extent, now: Extent }
+
+// Whether it's filler that's used up.
+fn Owner.is_gone(self) -> Bool { @now.size == 0 }
 
 type Spot = beside_code | own_line | tag
 
@@ -23,9 +26,8 @@ data Comment {
   nearby: List<Owner>,  // The entries on its line or else around it, and their records.
 }
 
-// Whether all of the code that's beside it goes.
-fn Comment.is_deleted(self) -> Bool {
-  @spot is not :own_line and not @owners.is_empty() and @owners.all(each => each.now.size == 0)
+fn Comment.is_beside_deleted_code(self) -> Bool {
+  @spot is not :own_line and not @owners.is_empty() and @owners.all(each => each.is_gone())
 }
 
 fn extent_of(item: Item) -> Extent {
@@ -38,11 +40,9 @@ data Entry { name: Text?, first: Int, last: Int, owner: Owner, record: Owner }
 fn list_entries(before: [Layout], after: [Layout]) -> List<Entry> {
   var entries = List<Entry>()
   for at, layout in before {
-    is_in_changed_layout = after[at] != layout
     owners = List.filled_by(layout.items.size, i => Owner {
       was: extent_of(layout.items[i]),
       now: extent_of(after[at].items[i]),
-      is_in_changed_layout,
     })
 
     var record = owners[0]

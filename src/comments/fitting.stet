@@ -40,7 +40,7 @@ fn written_values(term: Term) -> List<Int> { numbers(term).map(number => number.
 
 // Returns none if the term wasn't right. It may describe a table's first repetition or all of them.
 fn Counting.new_values(self, term: Term, owner: Owner) -> List<Int>? {
-  Owner { was, now, .. } = owner
+  Owner { was, now } = owner
   written = written_values(term)
   if written == @values(term, was.start, was.whole) { return @values(term, now.start, now.whole) }
   if written == @values(term, was.start, was.size) { return @values(term, now.start, now.size) }
@@ -60,7 +60,7 @@ fn Counting.best_owner(self, comment: Comment) -> Owner {
 
 // The numbers that a comment should have if it's about this owner, or none if that's gone.
 fn Counting.reading(self, comment: Comment, owner: Owner) -> List<Int>? {
-  if owner.now.size == 0 { return none }
+  if owner.is_gone() { return none }
   comment.terms.all.flat_map(term => @new_values(term, owner) else written_values(term))
 }
 
@@ -76,12 +76,41 @@ fn Counting.is_ambiguous(self, comment: Comment, best: Owner) -> Bool {
 }
 
 // Whether it has no label, and fits an entry that it names, which would give it other numbers.
-fn Counting.is_about_another(self, comment: Comment, distant: Distant) -> Bool {
+fn Counting.is_about_another(self, comment: Comment, owner: Owner, distant: Distant) -> Bool {
   if comment.terms.has_label { return false }
 
-  (named, owner) = (distant.named_in(comment.terms.rest), @best_owner(comment))
+  named = distant.named_in(comment.terms.rest)
   not named.has(owner)
     and named.any(
       other => @score(comment, other) > 0 and @reading(comment, other) != @reading(comment, owner)
     )
+}
+
+// Whether it was right for this owner, and no longer is.
+fn Counting.is_outdated(self, term: Term, owner: Owner) -> Bool {
+  @new_values(term, owner) is some(new) and new != written_values(term)
+}
+
+// The numbers to change, each with its new value.
+fn Counting.changes(self, outdated: [Term], owner: Owner) -> List<(Number, Int)> {
+  var changes = List<(Number, Int)>()
+  for term in outdated {
+    new = @new_values(term, owner) else panic("an outdated term was right before")
+    for index, number in numbers(term) {
+      if number.value != new[index] { changes.push((number, new[index])) }
+    }
+  }
+
+  changes
+}
+
+// Whether a term wasn't right, and the position or length that it would give has changed. Among
+// other words, a loose term that doesn't fit is likely no position at all.
+fn Counting.has_unmatched_term(self, comment: Comment, owner: Owner) -> Bool {
+  Owner { was, now } = owner
+  comment.terms.all.any(
+    term => not @fits(term, owner)
+      and @values(term, now.start, now.whole) != @values(term, was.start, was.whole)
+      and (term.kind is not :loose or comment.is_just_a_place())
+  )
 }

@@ -33,7 +33,7 @@ fn Extent.figures(self) -> List<Int> {
 // Whether a number told of its place before, in some way that it no longer does.
 fn Owner.has_outlived(self, number: Int) -> Bool {
   (was, now) = (@was.figures(), @now.figures())
-  any i in 0..was.size { was[i] == number and (now[i] != number or @now.size == 0) }
+  any i in 0..was.size { was[i] == number and (now[i] != number or @is_gone()) }
 }
 
 // What reads as one number, such as 9,100, may be meant for its start and its length.
@@ -45,7 +45,7 @@ fn Owner.has_outlived_list(self, written: [u8]) -> Bool {
 }
 
 fn Counting.may_be_stale(self, comment: Comment, distant: Distant) -> Bool {
-  if comment.spot is :tag or comment.is_deleted() { return false }
+  if comment.spot is :tag or comment.is_beside_deleted_code() { return false }
 
   named = if comment.spot is :own_line { distant.named_in(comment.in_full) } else { [] }
   var refreshed = List<Number>()

@@ -1,9 +1,7 @@
 import random
 import ./cells { Node, cells_of }
-import ./layout
 import ./random_layouts { Shape, random_layout }
-import ./samples { copybook }
-import ./source
+import ./samples { layout_of }
 
 // Whether the named fields stay aligned if the first code becomes the second.
 fn allows(before: Str, after: Str) -> Bool {
@@ -12,7 +10,7 @@ fn allows(before: Str, after: Str) -> Bool {
 }
 
 fn places_in(code: Str) -> List<Place> {
-  layout.read(source.split(copybook(code)))[0].items
+  layout_of(code).items
     .filter_map(item => if item.name is none or item.field is none { none } else { item.place })
 }
 

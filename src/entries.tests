@@ -1,6 +1,5 @@
-import ./layout
 import ./place { Place }
-import ./samples { copybook }
+import ./samples { copybook, layout_of }
 import ./source
 import ./tokens
 
@@ -134,9 +133,9 @@ test "any list of values is read" {
 
 test "no word in the place of a name leaves a field free to be taken for filler" {
   word = each(clause_words + ["DISPLAY", "DISPLAY-1", "NATIONAL", "BINARY", "INDEX", "IS"])
-  lines = source.split(copybook("05 A PIC X. 05 {word} PIC {each("X", "9")}."))
-  layouts = layout.read(lines) catch _ { return }  // It may be unreadable.
-  expect not layouts[0].find_filler([])[2] or layouts[0].obstacle is not none
+  code = "05 A PIC X. 05 {word} PIC {each("X", "9")}."
+  found = layout_of(code) catch _ { return }  // It may be unreadable.
+  expect not found.find_filler([])[2] or found.obstacle is not none
 }
 
 // Every word that means something to the reader.
@@ -150,7 +149,7 @@ const reserved = """
 
 // The names that the code defines, and each item's place and whether it's filler.
 fn meaning_of(code: Str) -> (List<Text>, List<Place>, List<Bool>) {
-  found = copy layout.read(source.split(copybook("05 A PIC X.\n{code}")))[0]
+  found = layout_of("05 A PIC X.\n{code}")
   (found.names, found.items.map(item => item.place), found.find_filler([]))
 }
 

@@ -1,7 +1,4 @@
-import ./samples { copybook }
-import ./source
-
-fn layouts_of(code: Str) -> List<Layout> { read(source.split(copybook(code))) }
+import ./samples { layout_of, layouts_of }
 
 // Shows each item as its name, offset and size.
 fn places(code: Str) -> Text {
@@ -25,7 +22,7 @@ test "groups nest, and tables count every repetition" {
       05 FILLER PIC X.
     """
   expect places(code) == "R 0+18, A 0+2, T 2+5, B 2+1, C 3+2, FILLER 17+1"
-  expect layouts_of(code)[0].items[4].place.repeats
+  expect layout_of(code).items[4].place.repeats
     == [Repeat { start: 2, stride: 5, count: 3 }, Repeat { start: 3, stride: 2, count: 2 }]
 }
 
@@ -85,12 +82,12 @@ test "a level 66 names a run of its record's items" {
 test "a field has its group's SIGN clause, unless it has its own" {
   code =
     "01 R SIGN LEADING SEPARATE. 05 G. 10 A PIC S9.\n10 B PIC S9 TRAILING. 05 C PIC S9 LEADING."
-  fields = layouts_of(code)[0].items[2..]
+  fields = layout_of(code).items[2..]
   expect fields.map(item => (item.has_leading_sign, item.place.size))
     == [(true, 2), (false, 1), (true, 1)]
 }
 
 test "JUSTIFIED is kept, however it's spelled" {
   code = "05 A PIC X {each("JUST", "JUST RIGHT", "justified right")}. 05 B PIC X."
-  expect layouts_of(code)[0].items[1..].map(item => item.is_justified) == [true, false]
+  expect layout_of(code).items[1..].map(item => item.is_justified) == [true, false]
 }

@@ -1,10 +1,9 @@
 import codec
-import ./samples { copybook }
-import ./source
+import ./samples { layout_of }
 
 // Pads the value of a field that has these clauses by two bytes.
 fn padded_by_two(clauses: Str, encoding: Encoding, value: [u8]) -> List<u8>? {
-  item = copy layout.read(source.split(copybook("01 NO {clauses}.")))[0].items[0]
+  item = copy layout_of("01 NO {clauses}.").items[0]
   expect item.place.size == value.size
 
   var output = copy "<".bytes

@@ -1,7 +1,4 @@
-import ./samples { copybook }
-import ./source
-
-fn layout_of(code: Str) -> Layout { layout.read(source.split(copybook(code)))[0] }
+import ./samples { layout_of }
 
 // Widens NO, and shows the pictures of the layout's fields.
 fn pictures(

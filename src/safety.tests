@@ -1,5 +1,4 @@
-import ./samples { copybook }
-import ./source
+import ./samples { layouts_of }
 
 // Whether it's safe to give these sizes to a record of 4, 2 and 4 bytes, and a view of its field B.
 fn allows(a: Int, b: Int, filler: Int, skipped: Int, may_grow: Bool = false) -> Bool {
@@ -13,8 +12,6 @@ fn record(a: Int, b: Int, filler: Int, skipped: Int) -> List<Layout> {
     """
   layouts_of(code)
 }
-
-fn layouts_of(code: Str) -> List<Layout> { layout.read(source.split(copybook(code))) }
 
 fn allows_change(code: Str, from: Str, to: Str, spares: List<Text> = []) -> Bool {
   is_safe(layouts_of(code), layouts_of(code.replace(from, to)), may_grow: true, spares)

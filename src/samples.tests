@@ -1,5 +1,5 @@
 // Helpers for the other tests.
-import ./layout
+import ./layout { Layout }
 import ./mapping
 import ./plan { Positions, Request }
 import ./records { Conversion }
@@ -16,9 +16,12 @@ pub fn copybook(code: Str) -> Text {
     .join("")
 }
 
+pub fn layouts_of(code: Str) -> List<Layout> { layout.read(source.split(copybook(code))) }
+pub fn layout_of(code: Str) -> Layout { layouts_of(code)[0] }
+
 // The mapping for widening NO in this code, where the record may grow.
 pub fn find_mapping(code: Str, positions: Positions) -> mapping.Mapping? {
-  before = copy layout.read(source.split(copybook(code)))[0]
+  before = layout_of(code)
   request = Request { names: ["NO"], positions, may_grow: true }
   mapping.of(before, plan.widen(before, request), request)
 }

@@ -43,22 +43,8 @@ test "long tables aren't spelled out" {
   expect allows(tables(4, 4, 100_000_000) + raw, tables(3, 3, 100_000_000) + raw)
 }
 
-fn code_of(node: Node, level: Int, base: Str) -> Text {
-  var code = "{node.heading(level, base)} {node.storage()}\n", last_base = ""
-  for member in node.members {
-    if not member.is_view { last_base = member.name() }
-    code += code_of(member, level + 5, last_base)
-  }
-
-  code
-}
-
-fn resize(edit node: Node, id: Int, change: Int) {
-  if node.id == id and node.kind is :text | :filler {
-    node.positions = max(node.positions + change, 1)
-  }
-
-  for edit member in node.members { resize(edit member, id, change) }
+fn code_of(layout: Node) -> Text {
+  layout.entries().map(entry => "{entry.heading} {entry.node.storage()}\n").join("")
 }
 
 // Compares every two cells of the model, and all of their edges. An end that met a start needn't
@@ -87,7 +73,11 @@ fn check_case(seed: u64) -> Verdict {
   old_cells = cells_of(before)
   var after = copy before
   for _ in 0..1 + rng.below(3) {
-    resize(edit after, old_cells[rng.below(old_cells.size)].id, rng.below(5) - 2)
+    (id, change) = (old_cells[rng.below(old_cells.size)].id, rng.below(5) - 2)
+    after.resize(node => {
+      is_chosen = node.id == id and node.kind is :text | :filler
+      if is_chosen { max(node.positions + change, 1) } else { node.positions }
+    })
   }
 
   var pairs = List<(cells.Cell, cells.Cell)>()
@@ -95,7 +85,7 @@ fn check_case(seed: u64) -> Verdict {
     if now.is_data() { pairs.push((old_cells[i], now)) }
   }
 
-  if allows(code_of(before.members[0], 1, ""), code_of(after.members[0], 1, "")) {
+  if allows(code_of(before), code_of(after)) {
     expect is_aligned(pairs, is_strict: false)
     return :aligned
   }

@@ -25,6 +25,12 @@ pub fn Node.choose_targets(edit self, ids: [Int]) {
   for edit member in @members { member.choose_targets(ids) }
 }
 
+// Gives each field in it a new number of positions.
+pub fn Node.resize(edit self, positions_of: fn(Node) -> Int) {
+  if @kind is not :group { @positions = positions_of(self) }
+  for edit member in @members { member.resize(positions_of) }
+}
+
 fn Node.has_name(self) -> Bool { @kind.has_name() or @is_spare }
 
 pub fn Node.name(self) -> Text {
@@ -32,7 +38,7 @@ pub fn Node.name(self) -> Text {
 }
 
 // The first half of its entry. `base` is the item that it redefines, if it's a view.
-pub fn Node.heading(self, level: Int, base: Str) -> Text {
+fn Node.heading(self, level: Int, base: Str) -> Text {
   var code = level.zero_pad(2)
   if @has_name() or not @is_indexed { code += " {@name()}" }  // This leaves room for an index.
   if @is_view { code += " REDEFINES {base}" }
@@ -41,7 +47,22 @@ pub fn Node.heading(self, level: Int, base: Str) -> Text {
   code
 }
 
-// The rest of its entry.
+// An item as it's written, with the first half of its entry.
+pub data Entry { node: Node, heading: Text }
+
+// Lists all that's in a layout, in the order of the source.
+pub fn Node.entries(self, level: Int = 1) -> List<Entry> {
+  var entries = List<Entry>(), base = ""
+  for member in @members {
+    if not member.is_view { base = member.name() }
+    entries.push(Entry { node: member, heading: member.heading(level, base) })
+    entries.append(member.entries(level + 5))
+  }
+
+  entries
+}
+
+// The rest of an entry.
 pub fn Node.storage(self) -> Text {
   match @kind {
     :group => "DISPLAY."

@@ -1,7 +1,7 @@
 // Widens random layouts, and judges the new text by a plain model that spells out every repetition.
 // The model uses none of the program's code.
 import random
-import ./cells { Cell, Node, cells_of, first_cell }
+import ./cells { Cell, Entry, Node, cells_of, first_cell }
 import ./layout as layouts
 import ./mapping
 import ./plan { Reason, Request }
@@ -16,30 +16,21 @@ fn tag_of(id: Int) -> Text { "ID{id.zero_pad(6)}" }
 // The records are views of one another either by REDEFINES, or by being those of one file.
 pub fn write_layout(layout: Node, is_file: Bool) -> Text {
   cells = cells_of(layout)
+  records = layout.members.map(record => Node { ..record, is_view: record.is_view and not is_file })
   var file = (if is_file { "000000 FD F." } else { "000000* A LAYOUT" }).pad_end(80) + "\n"
-  for record in layout.members {
-    base = layout.members[0].name()
-    write(Node { ..record, is_view: record.is_view and not is_file }, 1, base, cells, edit file)
-  }
-
+  entries = Node { ..layout, members: records }.entries()
+  for entry in entries { file += "{card_of(entry, cells)}\n" }
   file
 }
 
 // Some entries end at column 72, so that they have to be wrapped.
-fn write(node: Node, level: Int, base: Str, cells: [Cell], edit file: Text) {
-  if node.kind is :filler and node.positions == 0 {
-    return file.add("000000* GONE".pad_end(80) + "\n")
-  }
+fn card_of(entry: Entry, cells: [Cell]) -> Text {
+  Entry { node, heading } = entry
+  if node.kind is :filler and node.positions == 0 { return "000000* GONE".pad_end(80) }
 
-  code =
-    "{node.heading(level, base)} {node.storage()} *> POS {first_cell(cells, node.id).start + 1}"
-  file += "{node.id.zero_pad(6)} {if node.id % 2 == 0 { code.pad_end(65) } else { code.pad_start(65) }}{tag_of(node.id)}\n"
-
-  var last_base = ""
-  for member in node.members {
-    if not member.is_view { last_base = member.name() }
-    write(member, level + 5, last_base, cells, edit file)
-  }
+  code = "{heading} {node.storage()} *> POS {first_cell(cells, node.id).start + 1}"
+  body = if node.id % 2 == 0 { code.pad_end(65) } else { code.pad_start(65) }
+  "{node.id.zero_pad(6)} {body}{tag_of(node.id)}"
 }
 
 // Columns 8 to 72 of the entry's line, and of any that were added after it.
@@ -57,12 +48,10 @@ fn number_after(text: Str, mark: Str) -> Int {
 
 const ends_number = ascii_set(" )")
 
-fn read_back(edit node: Node, file: Str) {
-  if node.kind is not :group {
-    node.positions = entry_text(file, node.id).map(text => number_after(text, "(")) else 0
-  }
-
-  for edit member in node.members { read_back(edit member, file) }
+// The layout with the sizes that this text gives its fields.
+fn read_back(take layout: Node, file: Str) -> Node {
+  layout.resize(node => entry_text(file, node.id).map(text => number_after(text, "(")) else 0)
+  layout
 }
 
 fn positions_of(node: Node, id: Int) -> Int {
@@ -286,8 +275,7 @@ fn widen_text(layout: Node, request: Request, is_file: Bool) -> Answer {
   new_file = done.file.utf8_lossy()
   expect new_file.lines().all(line => line.size == 80)
 
-  var wide = copy layout
-  read_back(edit wide, new_file)
+  wide = read_back(layout, new_file)
   (before, after) = (cells_of(layout), cells_of(wide))
   printed = report.describe("a", done.layouts[0], done.outcomes[0], request)
   expect_moves_are_told(before, after, new_file, printed)
@@ -356,6 +344,7 @@ fn widen_as_filler(layout: Node, ids: [Int], request: Request, is_file: Bool) ->
 }
 
 // Takes away the names of the items with these ids, but only once they're read, as views need them.
+// An item's id is also the index of its line.
 fn widen_unnamed(layout: Node, unnamed: Set<Int>, request: Request, is_file: Bool) -> Answer {
   var as_read = copy layouts.read(source.split(write_layout(layout, is_file)))[0]
   for edit item in as_read.items {
@@ -364,14 +353,9 @@ fn widen_unnamed(layout: Node, unnamed: Set<Int>, request: Request, is_file: Boo
 
   planned = plan.widen(as_read, request) catch refusal { return :refused(refusal.reason) }
   var wide = copy layout
-  read_plan(edit wide, planned.layout)
+  items = planned.layout.items
+  wide.resize(node => items.first_where(item => item.line == node.id)?.field?.positions else 0)
   :rewritten(wide)
-}
-
-// An item's id is also the index of its line.
-fn read_plan(edit node: Node, planned: layouts.Layout) {
-  node.positions = planned.items.first_where(item => item.line == node.id)?.field?.positions else 0
-  for edit member in node.members { read_plan(edit member, planned) }
 }
 
 // Widens the field that has this id, which is one of `ids`, the fields that are being widened.
@@ -644,8 +628,7 @@ fn check_conversion(seed: u64, shape: Shape, has_spares: Bool = false) -> Int {
   done = widening.widen(write_layout(layout, is_file: rng.below(2) == 0), request)
   :widened(planned) = done.outcomes[0] else return 0
 
-  var wide = copy layout
-  read_back(edit wide, done.file.utf8_lossy())
+  wide = read_back(layout, done.file.utf8_lossy())
   (before, after) = (cells_of(layout), cells_of(wide))
   narrow = narrow_ids(layout, request)
   found = mapping.of(done.layouts[0], planned, request)

@@ -1,7 +1,7 @@
 // Widens random copybooks that have offset comments in every form and spot, and several layouts.
 // Each comment is compared with the one that the model would write for the new layout.
 import random
-import ./cells { Cell, Node, cells_of, first_cell }
+import ./cells { Cell, Entry, Node, cells_of, first_cell }
 import ./notes { Remark }
 import ./plan { Request }
 import ./random_layouts { Shape, random_field, random_layout }
@@ -43,15 +43,8 @@ fn Style.write(self, form: Form, cell: Cell, times: Int) -> Text {
 // A line of a copybook, which is found again by its sequence number.
 data Row { layout: Int, id: Int, code: Text = "", comment: Comment? = none }
 
-fn add_rows(
-  edit rng: random.Rng,
-  node: Node,
-  level: Int,
-  base: Str,
-  at: Int,
-  spot: Spot,
-  edit rows: List<Row>,
-) {
+fn add_rows(edit rng: random.Rng, entry: Entry, at: Int, spot: Spot, edit rows: List<Row>) {
+  Entry { node, heading } = entry
   forms = Form.all.filter(form => form.fits_in_tag or spot is not :tag)
   form = forms[rng.below(forms.size)]
   times = if rng.below(2) == 0 { node.occurs } else { 1 }
@@ -59,7 +52,7 @@ fn add_rows(
 
   row = Row { layout: at, id: node.id }
   if spot is :above and comment is not none { rows.push(Row { ..row, comment }) }
-  rows.push(Row { ..row, code: node.heading(level, base) })
+  rows.push(Row { ..row, code: heading })
   rows.push(Row {
     ..row,
     code: node.storage(),
@@ -67,12 +60,6 @@ fn add_rows(
   })
 
   if spot is :below and comment is not none { rows.push(Row { ..row, comment }) }
-
-  var last_base = ""
-  for member in node.members {
-    if not member.is_view { last_base = member.name() }
-    add_rows(edit rng, member, level + 5, last_base, at, spot, edit rows)
-  }
 }
 
 fn Style.line(self, number: Int, row: Row, cells: [Cell]) -> Text {
@@ -91,14 +78,12 @@ fn line_numbered(lines: [Str], number: Int) -> Text? {
   "{line}"
 }
 
-fn read_back(edit node: Node, at: Int, rows: [Row], lines: [Str]) {
-  if node.kind is not :group {
+fn read_back(edit layout: Node, at: Int, rows: [Row], lines: [Str]) {
+  layout.resize(node => {
     number = rows.find_last_where(row => row.layout == at and row.id == node.id and row.code != "")
       else panic("each item is written")
-    node.positions = line_numbered(lines, number)?.cut('(').1?.cut(')').0.to_int() else 0
-  }
-
-  for edit member in node.members { read_back(edit member, at, rows, lines) }
+    line_numbered(lines, number)?.cut('(').1?.cut(')').0.to_int() else 0
+  })
 }
 
 // Whether some other item could have been given the very same comment.
@@ -126,9 +111,7 @@ fn check_case(seed: u64, shape: Shape, spot: Spot) -> Counts {
   for at in 0..1 + rng.below(3) {
     var layout = random_layout(edit rng, shape)
     if rng.below(4) > 0 { layout.choose_targets([random_field(edit rng, layout)]) }
-    for record in layout.members {
-      add_rows(edit rng, record, 1, layout.members[0].name(), at, spot, edit rows)
-    }
+    for entry in layout.entries() { add_rows(edit rng, entry, at, spot, edit rows) }
 
     layouts.push(layout)
   }
@@ -217,9 +200,7 @@ fn check_wording(seed: u64, shape: Shape, setting: Setting) -> Bool {
   var rng = random.new(seed), rows = List<Row>()
   var layout = random_layout(edit rng, shape)
   layout.choose_targets([random_field(edit rng, layout)])
-  for record in layout.members {
-    add_rows(edit rng, record, 1, layout.members[0].name(), 0, :beside, edit rows)
-  }
+  for entry in layout.entries() { add_rows(edit rng, entry, 0, :beside, edit rows) }
 
   cell = first_cell(cells_of(layout), random_field(edit rng, layout))
   wording = random_wording(edit rng)
@@ -267,9 +248,7 @@ fn check_shifted(seed: u64, shape: Shape, spot: Spot) -> Int {
   var rng = random.new(seed), rows = List<Row>()
   var layout = random_layout(edit rng, shape)
   layout.choose_targets([random_field(edit rng, layout)])
-  for record in layout.members {
-    add_rows(edit rng, record, 1, layout.members[0].name(), 0, spot, edit rows)
-  }
+  for entry in layout.entries() { add_rows(edit rng, entry, 0, spot, edit rows) }
 
   // Lengths fit however positions are counted.
   for edit row in rows {
@@ -323,9 +302,7 @@ fn check_words(seed: u64, shape: Shape, spot: Spot) -> Bool {
   var layout = random_layout(edit rng, shape)
   target = random_field(edit rng, layout)
   layout.choose_targets([target])
-  for record in layout.members {
-    add_rows(edit rng, record, 1, layout.members[0].name(), 0, :beside, edit rows)
-  }
+  for entry in layout.entries() { add_rows(edit rng, entry, 0, :beside, edit rows) }
 
   id = if rng.below(2) == 0 { target } else { random_field(edit rng, layout) }
   forms = ["%a-%z", "%a TO %z", "LEN %n", "%n BYTES", "LENGTH %n BYTES", "%a-%z (SIZE=%n)"]

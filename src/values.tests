@@ -1,6 +1,6 @@
 // Widens random layouts that have values and conditions of every form, on items of every kind.
 import random
-import ./cells { Cell, Node, cells_of }
+import ./cells { Cell, Entry, cells_of }
 import ./plan { Request }
 import ./random_layouts { Shape, random_field, random_layout }
 import ./samples { copybook }
@@ -56,9 +56,10 @@ fn Copybook.add_value(edit self, edit rng: random.Rng, id: Int, line: Int) {
   @values.push(Value { id, line, is_telling: telling.has(value) })
 }
 
-fn Copybook.add(edit self, edit rng: random.Rng, node: Node, level: Int, base: Str) {
+fn Copybook.add(edit self, edit rng: random.Rng, entry: Entry) {
+  Entry { node, heading } = entry
   line = @code.count("\n")
-  @code += "{node.heading(level, base)}\n"
+  @code += "{heading}\n"
   if node.kind is :constant {
     @values.push(Value { id: node.id, line, is_telling: true })
   } else if rng.below(6) == 0 {
@@ -72,12 +73,6 @@ fn Copybook.add(edit self, edit rng: random.Rng, node: Node, level: Int, base: S
     @add_value(edit rng, node.id, condition_line)
     @code += ".\n"
   }
-
-  var last_base = ""
-  for member in node.members {
-    if not member.is_view { last_base = member.name() }
-    @add(edit rng, member, level + 5, last_base)
-  }
 }
 
 // Returns how many values were pointed out.
@@ -85,7 +80,7 @@ fn check_case(seed: u64, shape: Shape) -> Int {
   var rng = random.new(seed), book = Copybook {}
   var layout = random_layout(edit rng, shape)
   layout.choose_targets(List.filled_by(1 + rng.below(2), _ => random_field(edit rng, layout)))
-  for record in layout.members { book.add(edit rng, record, 1, layout.members[0].name()) }
+  for entry in layout.entries() { book.add(edit rng, entry) }
 
   request = Request { names: ["NO"], positions: 3 + rng.below(4), may_grow: true }
   done = widening.widen(copybook(book.code), request)

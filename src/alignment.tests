@@ -1,6 +1,6 @@
 import random
-import ./cells { Node, cells_of }
-import ./random_layouts { Shape, random_layout }
+import ./model/cells { Node, cells_of }
+import ./model/random_layouts { Shape, random_layout }
 import ./samples { layout_of }
 
 // Whether the named fields stay aligned if the first code becomes the second.

@@ -1,12 +1,8 @@
 // These tests run the real main on a simulated machine.
-import random
 import server/scenarios {
   CommandResult, check_all_or_nothing, check_concurrent, read_file, read_file_bytes, run_command,
   write_file,
 }
-import ./cells { cells_of }
-import ./model { narrow_ids, random_request, write_layout }
-import ./random_layouts { Shape, add_spares, random_field, random_layout }
 import ./samples { copybook }
 
 const narrow = "       01 R.\n       05 NO PIC 9(4).\n       05 ID PIC X.\n       05 PIC X(5).\n"
@@ -20,7 +16,7 @@ const changes = """
     shrank   FILLER  line 4  6-10  -> 8-10  X(5) -> X(3)
   """
 
-fn with_tool(scene: fn()) {
+pub fn with_tool(scene: fn()) {
   scenarios.run(
     main,
     autostart: false,
@@ -745,7 +741,7 @@ test "whichever of two views a record uses, its value is kept or no file is made
   })
 }
 
-const shares = "shares bytes with the widened field, so check its data by hand"
+pub const shares = "shares bytes with the widened field, so check its data by hand"
 
 const with_trailer = """
     FD F.
@@ -808,51 +804,6 @@ test "a field of the name that isn't being widened is pointed out, and a level 6
   (name, rest) = each(("CUST-NO", "PIC X(12)."), ("'CUST-NO OF A'", "PIC 9(8). 05 PIC X(4)."))
   printed = "c.cpy:4: CUST-NO {shares}\nold.dat: 0 records converted, from 12 to 12 bytes\n"
   expect_conversion("{code} {rest}", "12", "", CommandResult { stdout: printed }, "", name)
-}
-
-// The model shows that a field keeps its bytes if it shares none with a widened one. All the rest
-// have to be pointed out. Returns how many were.
-fn check_sharers(seed: u64, shape: Shape) -> Int {
-  var rng = random.new(seed)
-  var drawn = random_layout(edit rng, shape)
-  if rng.below(2) == 0 { add_spares(edit rng, edit drawn) }
-  ids = List.filled_by(1 + rng.below(3), _ => random_field(edit rng, drawn))
-  request = random_request(edit rng, drawn, ids[0])
-  drawn.choose_targets(ids)
-  write_file("a", write_layout(drawn, is_file: rng.below(2) == 0))
-  write_file("old", "")
-  spares = request.spares.map(name => "--spare {name}").join(" ")
-  done = run_command("NO {request.positions} a --convert old --to new --grow -n {spares}")
-  if done.exit_code == 1 { return 0 }
-
-  (cells, targets) = (cells_of(drawn), narrow_ids(drawn, request))
-  widened = cells.filter(cell => targets.has(cell.id))
-  changed = cells.filter(cell => cell.is_data() and widened.any(other => other.overlaps(cell)))
-  sharers = drawn.all().filter(
-    node => node.kind.has_name()
-      and not targets.has(node.id)
-      and changed.any(cell => cell.id == node.id)
-  )
-
-  notes = sharers.map(node => "a:{node.id + 1}: {node.name()} {shares}\n").join("")
-  expect done.exit_code == 0 and done.stdout.cut_text("old: 0 records").0 == notes
-  sharers.size
-}
-
-test "in any layout, just the named fields that a conversion may change are pointed out"
-    with scenarios {
-  set_time_limit(120s)
-  shape = Shape {
-    has_views: true,
-    has_tables: each(false, true),
-    has_records: each(false, true),
-    has_constants: true,
-    has_indexes: true,
-  }
-
-  with_tool(() => {
-    expect List.filled_by(300, seed => check_sharers(u64(seed), shape)).sum() >= 50
-  })
 }
 
 test "a file with a field named SKIP1 fails, and stays as it was" with scenarios {

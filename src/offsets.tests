@@ -1,10 +1,10 @@
 // Widens random copybooks that have offset comments in every form and spot, and several layouts.
 // Each comment is compared with the one that the model would write for the new layout.
 import random
-import ./cells { Cell, Node, cells_of, first_cell }
+import ./model/cells { Cell, Node, cells_of, first_cell }
 import ./notes { Remark }
 import ./plan { Request }
-import ./random_layouts { Shape, random_field, random_layout }
+import ./model/random_layouts { Shape, random_field, random_layout }
 import ./widening { Widening }
 
 // A comment that runs on is cut in two by column 72. One at the top is far from its entry.

@@ -1,8 +1,8 @@
 // Widens random layouts that have values and conditions of every form, on items of every kind.
 import random
-import ./cells { Cell, Entry, cells_of }
+import ./model/cells { Cell, Entry, cells_of }
 import ./plan { Request }
-import ./random_layouts { Shape, random_field, random_layout }
+import ./model/random_layouts { Shape, narrow_ids, random_field, random_layout }
 import ./samples { copybook }
 import ./widening
 
@@ -84,10 +84,10 @@ fn check_case(seed: u64, shape: Shape) -> Int {
 
   request = Request { names: ["NO"], positions: 3 + rng.below(4), may_grow: true }
   done = widening.widen(copybook(book.code), request)
-  narrow = layout.all().filter(node => node.is_target and node.positions < request.positions)
+  narrow = narrow_ids(layout, request)
   cells = cells_of(layout)
   widened: List<Cell> = if done.outcomes is [:widened(_)] {
-    cells.filter(cell => narrow.any(node => node.id == cell.id))
+    cells.filter(cell => narrow.has(cell.id))
   } else {
     []
   }

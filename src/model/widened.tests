@@ -1,61 +1,17 @@
-// Widens random layouts, and judges the new text by a plain model that spells out every repetition.
-// The model uses none of the program's code.
+// Widens random layouts, and judges the new text and the report by the model.
 import random
-import ./cells { Cell, Entry, Node, cells_of, first_cell }
-import ./layout as layouts
-import ./mapping
-import ./plan { Reason, Request }
-import ./random_layouts { Shape, add_spares, random_cut_tables, random_field, random_layout }
-import ./records { Conversion, Fault }
-import ./report
-import ./source
-import ./widening
-
-fn tag_of(id: Int) -> Text { "ID{id.zero_pad(6)}" }
-
-// The records are views of one another either by REDEFINES, or by being those of one file.
-pub fn write_layout(layout: Node, is_file: Bool) -> Text {
-  cells = cells_of(layout)
-  records = layout.members.map(record => Node { ..record, is_view: record.is_view and not is_file })
-  var file = (if is_file { "000000 FD F." } else { "000000* A LAYOUT" }).pad_end(80) + "\n"
-  entries = Node { ..layout, members: records }.entries()
-  for entry in entries { file += "{card_of(entry, cells)}\n" }
-  file
+import ../layout as layouts
+import ../plan { Reason, Request }
+import ../report
+import ../source
+import ../widening
+import ./cards { entry_text, number_after, read_back, write_layout }
+import ./cells { Cell, Node, cells_of, first_cell, positions_of }
+import ./free_bytes {
+  groups_holding, possible_growths, shapes_without, spare_bytes, without_kept_bytes,
 }
-
-// Some entries end at column 72, so that they have to be wrapped.
-fn card_of(entry: Entry, cells: [Cell]) -> Text {
-  Entry { node, heading } = entry
-  if node.kind is :filler and node.positions == 0 { return "000000* GONE".pad_end(80) }
-
-  code = "{heading} {node.storage()} *> POS {first_cell(cells, node.id).start + 1}"
-  body = if node.id % 2 == 0 { code.pad_end(65) } else { code.pad_start(65) }
-  "{node.id.zero_pad(6)} {body}{tag_of(node.id)}"
-}
-
-// Columns 8 to 72 of the entry's line, and of any that were added after it.
-fn entry_text(file: Str, id: Int) -> Text? {
-  lines = file.lines()
-  first =
-    try lines.find_where(line => line.starts_with(id.zero_pad(6)) and line[72..] == tag_of(id))
-  added = lines[first + 1..].find_where(line => line[0] != ' ') else lines.size - first - 1
-  lines[first..=first + added].map(line => line[7..72]).join(" ")
-}
-
-fn number_after(text: Str, mark: Str) -> Int {
-  text.cut_text(mark).1?.split_in(ends_number).first()?.to_int() else panic("no {mark} in {text}")
-}
-
-const ends_number = ascii_set(" )")
-
-// The layout with the sizes that this text gives its fields.
-fn read_back(take layout: Node, file: Str) -> Node {
-  layout.resize(node => entry_text(file, node.id).map(text => number_after(text, "(")) else 0)
-  layout
-}
-
-fn positions_of(node: Node, id: Int) -> Int {
-  if node.id == id { node.positions } else { node.members.sum(member => positions_of(member, id)) }
+import ./random_layouts {
+  Shape, add_spares, narrow_ids, random_cut_tables, random_field, random_layout, random_request,
 }
 
 // Whether anything that a program can name has just a part of the field. A record may, since it has
@@ -88,105 +44,6 @@ fn is_uneven(cells: [Cell]) -> Bool {
   }
 
   false
-}
-
-// The repetitions of the field that a byte of filler would go to: those in its own repetition of
-// each table that they're both in.
-fn served_by(filler: Cell, targets: [Cell]) -> List<Cell> {
-  var served = copy targets
-  for around in filler.tables {
-    if served.any(target => target.tables.has(around)) {
-      served.retain(
-        target => around.repetition_at(target.start) == around.repetition_at(filler.start)
-      )
-    }
-  }
-
-  served
-}
-
-// The ids of the groups that hold the bytes of one of these fields, in any view.
-fn groups_holding(cells: [Cell], ids: [Int]) -> Set<Int> {
-  fields = cells.filter(cell => ids.has(cell.id))
-  holders = cells.filter(cell => cell.kind is :group and fields.any(field => cell.holds(field)))
-  Set.of(holders.map(cell => cell.id))
-}
-
-// Where the data is in each group that holds none of these fields, by the group's id.
-fn shapes_without(layout: Node, ids: [Int]) -> Map<Int, List<Int>> {
-  holders = groups_holding(cells_of(layout), ids)
-  others = layout.all().filter(node => node.kind is :group and not holders.has(node.id))
-  Map.of(others, group => (group.id, group.data_offsets()))
-}
-
-fn is_spare(
-  cells: [Cell],
-  targets: [Cell],
-  shapes: Map<Int, List<Int>>,
-  filler: Cell,
-  offset: Int,
-) -> Bool {
-  offset >= targets[0].end
-    and not filler.is_indexed
-    and cells
-      .filter(cell => cell.has(offset))
-      .all(
-        cell => filler.tables.first_items(cell.tables.size) == cell.tables
-          and not (shapes.get(cell.id) is some(data) and data.any(at => cell.start + at > offset))
-          and (not (cell.is_data() or (cell.kind is :filler and cell.is_indexed))
-            or (cell.kind is :text | :filler
-              and served_by(filler, targets).all(target => cell.holds(target))))
-      )
-}
-
-// Lists the spare bytes. Those in one list are the same byte of each repetition of some filler, and
-// can only be taken together.
-fn spare_bytes(cells: [Cell], shapes: Map<Int, List<Int>>) -> List<List<Int>> {
-  targets = cells.filter(cell => cell.is_target)
-  var spare = Set<List<Int>>()
-  for id in Set.of(cells.filter(cell => cell.kind is :filler).map(cell => cell.id)) {
-    fillers = cells.filter(cell => cell.id == id)
-    for at in 0..fillers[0].end - fillers[0].start {
-      if fillers.all(filler => is_spare(cells, targets, shapes, filler, filler.start + at)) {
-        spare.add(fillers.map(filler => filler.start + at))
-      }
-    }
-  }
-
-  spare.keys()
-}
-
-// Leaves out the last byte of each spare field that could otherwise lose them all.
-fn without_kept_bytes(layout: Node, cells: [Cell], take spare: List<List<Int>>) -> List<List<Int>> {
-  named = layout.all().filter(node => node.is_spare).map(node => first_cell(cells, node.id))
-  for cell in named.sorted_by(each => each.end) {
-    if every offset in cell.start..cell.end { spare.any(bytes => bytes.has(offset)) } {
-      spare.retain(bytes => not bytes.has(cell.end - 1))
-    }
-  }
-
-  spare
-}
-
-// Tries every choice of spare bytes that makes no record shorter. For each, lists how much the
-// records would grow.
-fn possible_growths(
-  records: [Cell],
-  targets: [Cell],
-  spare: [List<Int>],
-  gain: Int,
-) -> Set<List<Int>> {
-  var growths =
-    Set.of([records.map(record => gain * targets.count(target => record.has(target.end - 1)))])
-  for bytes in spare {
-    losses = records.map(record => bytes.count(offset => record.has(offset)))
-    for growth in growths.keys() {
-      less = List.filled_by(records.size, i => growth[i] - losses[i])
-      if less.all(each => each >= 0) { growths.add(less) }
-    }
-  }
-
-  growths
 }
 
 // Cuts the record wherever data begins or ends. The pieces have to stay in order, and all that may
@@ -253,12 +110,6 @@ fn expect_growth_is_told(layout: Node, before: [Cell], after: [Cell], printed: S
   }
 
   expect if grown.is_empty() { kept.has(heading) } else { grown.has(heading) }
-}
-
-// The ids of the fields that have the name and are too narrow.
-pub fn narrow_ids(layout: Node, request: Request) -> List<Int> {
-  narrow = layout.all().filter(node => node.is_target and node.positions < request.positions)
-  narrow.map(node => node.id)
 }
 
 type Answer = rewritten(Node) | refused(Reason)
@@ -418,21 +269,6 @@ fn check_widening(
   none
 }
 
-pub fn random_request(edit rng: random.Rng, layout: Node, id: Int) -> Request {
-  positions = positions_of(layout, id) + 1 + rng.below(8)
-
-  // Naming a group or a packed number frees nothing.
-  has_spares = layout.all().any(node => node.is_spare)
-  named =
-    layout.all().filter(node => node.is_spare or (has_spares and node.kind is :group | :packed))
-  Request {
-    names: ["NO"],
-    positions,
-    may_grow: rng.below(3) == 0,
-    spares: named.map(node => node.name()),
-  }
-}
-
 fn check_case(seed: u64, shape: Shape, has_spares: Bool = false) -> Reason? {
   var rng = random.new(seed)
   var layout = random_layout(edit rng, shape)
@@ -553,164 +389,16 @@ test "many layouts have several fields widened" {
   expect counts.count(widened => widened > 1) >= 25
 }
 
-// The indexes of the cells that decide how their bytes are padded, for widening these fields.
-fn deciding_cells(cells: [Cell], ids: [Int]) -> List<Int> {
-  var found = List<Int>()
-  for id in ids.sorted() {
-    for index, cell in cells {
-      if cell.id == id and not found.any(at => cells[at].overlaps(cell)) { found.push(index) }
-    }
-  }
-
-  found
-}
-
-// Whether two of these fields share a byte, and yet differ in their bytes or their padding.
-fn have_clash(fields: [Cell]) -> Bool {
-  fields.any(
-    a => fields.any(b => a.overlaps(b) and (a.start, a.end, a.kind) != (b.start, b.end, b.kind))
-  )
-}
-
-// Every byte is a letter, and so isn't blank, apart from those of these fields that are numbers.
-fn random_record(edit rng: random.Rng, layout: Node, fields: [Cell], size: Int) -> List<u8> {
-  var record = List.filled_by(size, _ => u8(0x41 + rng.below(26)))
-  for cell in fields {
-    for at in cell.start..cell.end {
-      if cell.kind is :digits { record[at] = u8(0x30 + rng.below(10)) }
-      if cell.kind is :packed {
-        is_unused = at == cell.start and positions_of(layout, cell.id) % 2 == 0
-        high = if is_unused { 0 } else { rng.below(10) }
-        record[at] = u8(16 * high + if at == cell.end - 1 { 15 } else { rng.below(10) })
-      }
-    }
-  }
-
-  record
-}
-
-fn padded(value: [u8], cell: Cell) -> List<u8> {
-  gain = cell.end - cell.start - value.size
-  match cell.kind {
-    :digits => concat(["0".repeat(gain), value])
-    :packed => concat([List.filled(gain, u8(0)), value])
-    else => concat([value, " ".repeat(gain)])
-  }
-}
-
-// Blanks each byte that the conversion objects to, until it gives a record. Returns that record,
-// and the offsets of those bytes in the order that they were named.
-fn convert_by_blanking(conversion: Conversion, take record: List<u8>) -> (List<u8>, List<Int>) {
-  var lost = List<Int>()
-  loop {
-    var output = List<u8>()
-    has_discarded = conversion.convert(record, edit output) catch Fault.not_blank(offset) {
-      expect not lost.has(offset)
-      lost.push(offset)
-      record[offset] = ' '
-      continue
-    }
-
-    expect not has_discarded
-    return (output, lost)
-  }
-}
-
-// Converts a record for widening up to three fields, and judges it by the new text. Returns how
-// many fields had a say, or 0 if the layout or the conversion was refused.
-fn check_conversion(seed: u64, shape: Shape, has_spares: Bool = false) -> Int {
-  var rng = random.new(seed)
-  var layout = random_layout(edit rng, shape)
-  if has_spares { add_spares(edit rng, edit layout) }
-  ids = List.filled_by(1 + rng.below(3), _ => random_field(edit rng, layout))
-  request = random_request(edit rng, layout, ids[0])
-  layout.choose_targets(ids)
-  done = widening.widen(write_layout(layout, is_file: rng.below(2) == 0), request)
-  :widened(planned) = done.outcomes[0] else return 0
-
-  wide = read_back(layout, done.file.utf8_lossy())
-  (before, after) = (cells_of(layout), cells_of(wide))
-  narrow = narrow_ids(layout, request)
-  found = mapping.of(done.layouts[0], planned, request)
-  expect (found is none) == have_clash(before.filter(cell => narrow.has(cell.id)))
-
-  conversion = Conversion { mapping: found else return 0 }
-  deciding = deciding_cells(before, narrow)
-  fields = deciding.map(index => before[index])
-  record = random_record(edit rng, layout, fields, before[before.size - 1].end)
-  (output, lost) = convert_by_blanking(conversion, record)
-  expect output.size == after[after.size - 1].end and lost.is_sorted()
-
-  // Each field is at its new place, in every view and repetition.
-  for index, was in before {
-    (value, now) = (record[was.start..was.end], after[index])
-    if narrow.has(was.id) {
-      expect output[now.start..now.end] == padded(value, now)
-    } else if was.is_data() and not fields.any(field => field.overlaps(was)) {
-      expect output[now.start..now.end] == value
-    }
-  }
-
-  // All other bytes are there in order, apart from those that were objected to.
-  var expected = List<u8>()
-  for at, byte in record {
-    if deciding.first_where(index => before[index].has(at)) is some(index) {
-      was = before[index]
-      if at == was.start { expected.append(padded(record[at..was.end], after[index])) }
-    } else if not lost.has(at) {
-      expected.push(byte)
-    }
-  }
-
-  expect output == expected
-
-  // Discarding loses just those.
-  var discarded = List<u8>()
-  expect Conversion { ..conversion, may_discard: true }.convert(record, edit discarded)
-    == not lost.is_empty()
-  expect discarded == output
-
-  // They're spare, and none is taken in place of the one before it, unless a spare field keeps
-  // that.
-  if ids.size == 1 {
-    spare = spare_bytes(before, shapes_without(layout, narrow))
-    expect lost.all(offset => spare.any(bytes => bytes.has(offset)))
-    free = without_kept_bytes(layout, before, spare)
-    for bytes in spare {
-      nearer = bytes.map(offset => offset - 1)
-      if bytes.all(offset => lost.has(offset)) and free.has(nearer) {
-        expect nearer.all(offset => lost.has(offset))
-      }
-    }
-  }
-
-  Set.of(fields.map(cell => cell.id)).size
-}
-
-test "a converted record fits any layout's new text" (seed: u64, shape: Shape) {
-  set_time_limit(120s)
-  _ = check_conversion(seed, shape)
-}
-
-test "many records are converted, some for several fields" {
-  set_time_limit(120s)
-  shape = Shape { has_views: true, has_tables: each(false, true), has_records: each(false, true) }
-  counts = List.filled_by(1000, seed => check_conversion(u64(seed), shape))
-  expect counts.count(fields => fields > 0) >= 100 and counts.count(fields => fields > 1) >= 25
-}
-
 test "spare fields count as filler in any layout, and keep their names" (seed: u64, shape: Shape) {
   set_time_limit(120s)
   _ = check_case(seed, shape, has_spares: true)
   _ = check_namesakes(seed, shape, has_spares: true)
-  _ = check_conversion(seed, shape, has_spares: true)
 }
 
-test "many layouts with spare fields are widened and converted" {
+test "many layouts with spare fields are widened" {
   set_time_limit(120s)
   shape = Shape { has_views: true, has_tables: each(false, true), has_records: each(false, true) }
   seeds = List.filled_by(600, seed => u64(seed))
   expect seeds.count(seed => check_case(seed, shape, has_spares: true) is none) >= 150
   expect seeds.count(seed => check_namesakes(seed, shape, has_spares: true) > 1) >= 25
-  expect seeds.count(seed => check_conversion(seed, shape, has_spares: true) > 0) >= 60
 }

@@ -26,9 +26,9 @@ pub fn Node.choose_targets(edit self, ids: [Int]) {
 }
 
 // Gives each field in it a new number of positions.
-pub fn Node.resize(edit self, positions_of: fn(Node) -> Int) {
-  if @kind is not :group { @positions = positions_of(self) }
-  for edit member in @members { member.resize(positions_of) }
+pub fn Node.resize(edit self, new_positions: fn(Node) -> Int) {
+  if @kind is not :group { @positions = new_positions(self) }
+  for edit member in @members { member.resize(new_positions) }
 }
 
 fn Node.has_name(self) -> Bool { @kind.has_name() or @is_spare }
@@ -148,4 +148,8 @@ pub fn Node.data_offsets(self) -> List<Int> {
   }
 
   offsets.values()
+}
+
+pub fn positions_of(node: Node, id: Int) -> Int {
+  if node.id == id { node.positions } else { node.members.sum(member => positions_of(member, id)) }
 }

@@ -1,6 +1,7 @@
-// Makes random layouts for the other tests.
+// Makes random layouts and requests for the other tests.
 import random
-import ./cells { Kind, Node, cells_of }
+import ./cells { Kind, Node, cells_of, positions_of }
+import ../plan { Request }
 
 pub data Shape {
   has_views: Bool,
@@ -133,6 +134,27 @@ pub fn add_spares(edit rng: random.Rng, edit node: Node) {
 pub fn random_field(edit rng: random.Rng, layout: Node) -> Int {
   rng.choice(cells_of(layout).filter(cell => cell.is_data() and cell.kind.has_name()))?.id
     else panic("it has data")
+}
+
+pub fn random_request(edit rng: random.Rng, layout: Node, id: Int) -> Request {
+  positions = positions_of(layout, id) + 1 + rng.below(8)
+
+  // Naming a group or a packed number frees nothing.
+  has_spares = layout.all().any(node => node.is_spare)
+  named =
+    layout.all().filter(node => node.is_spare or (has_spares and node.kind is :group | :packed))
+  Request {
+    names: ["NO"],
+    positions,
+    may_grow: rng.below(3) == 0,
+    spares: named.map(node => node.name()),
+  }
+}
+
+// The ids of the fields that have the name and are too narrow.
+pub fn narrow_ids(layout: Node, request: Request) -> List<Int> {
+  narrow = layout.all().filter(node => node.is_target and node.positions < request.positions)
+  narrow.map(node => node.id)
 }
 
 // Makes a record of nested tables, each of which is followed by filler. Another view cuts it into

@@ -323,7 +323,7 @@ test "filler that defines an index stays" with scenarios {
 
 // Converts old.dat to new.dat for this code, and expects this result and that file, if any. The
 // other two files have to stay as they were.
-fn expect_conversion(
+pub fn expect_conversion(
   code: Str,
   arguments: Str,
   old_data: [u8],
@@ -337,127 +337,6 @@ fn expect_conversion(
     expect run_command("{name} {arguments} c.cpy --convert old.dat --to new.dat") == expected
     expect read_file("new.dat") == new_data
     expect read_file("c.cpy") == copybook(code) and read_file_bytes("old.dat") == old_data
-  })
-}
-
-const customer = "01 REC.\n05 CUST-NO PIC 9(8).\n05 NM PIC X(4).\n05 FILLER PIC X(6)."
-const accounts = "01 REC.\n05 ACCT OCCURS 2.\n10 CUST-NO PIC S9(3) SIGN LEADING.\n10 FILLER PIC X."
-
-test "lines are converted, with their endings and their headers" with scenarios {
-  expect_conversion(
-    customer,
-    "12 --lines",
-    "12345678ANNA 0 0 Z\n        HEAD      \r\n",
-    CommandResult { stdout: "old.dat: 2 records converted, from 18 to 18 bytes\n" },
-    "000012345678ANNA Z\n            HEAD  \r\n",
-  )
-}
-
-test "a record grows if that's permitted, and leading signs stay in front" with scenarios {
-  expect_conversion(
-    accounts,
-    "5 --grow",
-    "J23 045 ",
-    CommandResult { stdout: "old.dat: 1 record converted, from 8 to 10 bytes\n" },
-    "}012300045",
-  )
-}
-
-test "otherwise just the refusal is printed" with scenarios {
-  expect_conversion(accounts, "5", "J23 045 ", CommandResult {
-    exit_code: 1,
-    stdout: "c.cpy: REC stays unchanged: REC (line 1) needs 2 more bytes than later filler can give (--grow permits that)\n",
-  })
-}
-
-test "bad records are listed, and no file is made" with scenarios {
-  printed = """
-    old.dat: record 2: CUST-NO at 1-8 isn't a valid number
-    old.dat: record 3: byte 14 isn't blank (--discard lets it go)
-    old.dat: record 4: has 7 bytes, not 18
-    old.dat: nothing converted, 3 bad records
-    """
-  expect_conversion(
-    customer,
-    each("12 --lines", "12 --lines --dry-run"),
-    "12345678ANNA      \n1234 678BERTX     \n00000007CARL XY   \n1234567\n",
-    CommandResult { exit_code: 1, stdout: "{printed}\n" },
-  )
-}
-
-test "--discard lets hidden data go, and counts the records" with scenarios {
-  expect_conversion(
-    customer,
-    "12 --lines --discard",
-    "12345678ANNA      \n00000007CARL XY   ",
-    CommandResult {
-      stdout: "old.dat: 2 records converted, from 18 to 18 bytes, 1 with data discarded\n",
-    },
-    "000012345678ANNA  \n000000000007CARL  ",
-  )
-}
-
-test "a packed number is converted among EBCDIC spaces" with scenarios {
-  expect_conversion(
-    "01 REC.\n05 CUST-NO PIC S9(3) COMP-3.\n05 FILLER PIC X(3).",
-    "5 --ebcdic",
-    "\u{12}=@@@",
-    CommandResult { stdout: "old.dat: 1 record converted, from 5 to 5 bytes\n" },
-    "\0\u{12}=@@",
-  )
-}
-
-test "a dry run converts nothing" with scenarios {
-  expect_conversion(
-    "01 REC.\n05 CUST-NO PIC X(4) JUSTIFIED RIGHT.\n05 FILLER PIC X(2).",
-    "6 --dry-run",
-    "AB12    CD  ",
-    CommandResult { stdout: "old.dat: 2 records would be converted, from 6 to 6 bytes\n" },
-  )
-}
-
-test "an empty file is converted to an empty one" with scenarios {
-  printed = "old.dat: 0 records converted, from 18 to 18 bytes\n"
-  expect_conversion(customer, "12", "", CommandResult { stdout: printed }, "")
-}
-
-test "there has to be just one layout, with something to widen" with scenarios {
-  (code, why) = each(
-    ("{customer}\n01 OTHER PIC X.", "has 2 layouts, and --convert needs just one"),
-    ("01 OTHER PIC X.", "nothing to widen, as it doesn't have the field"),
-    ("* NO ENTRIES", "nothing to widen, as it doesn't have the field"),
-    ("01 CUST-NO PIC X(12).", "nothing to widen, as the field is wide enough already"),
-  )
-  expect_conversion(code, "12", "", CommandResult { exit_code: 1, stderr: "widen: c.cpy: {why}\n" })
-}
-
-test "an existing file is never replaced, and a dry run says so too" with scenarios {
-  with_tool(() => {
-    write_file("c.cpy", copybook(customer))
-    write_file("old.dat", "12345678ANNA      ")
-    write_file("new.dat", "KEEP")
-    name = each("new.dat", "old.dat", "c.cpy")
-    was = read_file(name)
-    expect run_command("CUST-NO 12 c.cpy --convert old.dat --to {name} {each("", "--lines", "-n")}")
-      == CommandResult { exit_code: 2, stderr: "widen: {name}: it already exists\n" }
-    expect read_file(name) == was
-  })
-}
-
-test "a file that can't be read or saved is named" with scenarios {
-  with_tool(() => {
-    write_file("old", "1234A     ")
-    (arguments, name) = each(
-      ("gone --convert old --to new", "gone"),
-      ("prose --convert old --to new", "prose"),
-      ("a --convert gone --to new", "gone"),
-      ("a --convert . --to new", "."),
-      ("a --convert old --to gone/new", "gone/new"),
-      ("a --convert old --to new/", "new/"),
-    )
-    done = run_command("NO 6 {arguments} {each("", "-n")}")
-    expect done.exit_code == 2 and done.stdout == "" and done.stderr.starts_with("widen: {name}:")
-    expect read_file("new") is none
   })
 }
 
@@ -476,39 +355,6 @@ test "a wrong command line converts nothing, and widens nothing" with scenarios 
     )
     expect run_command("NO 6 a {arguments}").exit_code == 2
     expect read_file("a") == narrow and read_file("new") is none
-  })
-}
-
-const to_new = "NO 6 a --convert old --to new"
-
-test "whatever fails, the converted file is whole or absent, and no other changes" with scenarios {
-  with_tool(() => {
-    // The larger file takes several writes.
-    write_file("old", "1234A     ".repeat(each(1, 30_000)))
-    check_all_or_nothing(to_new)
-  })
-}
-
-test "of two conversions to one name at once, just one makes the file" with scenarios {
-  with_tool(() => {
-    write_file("old", "1234A     ")
-    check_concurrent(to_new, "NO 7 a --convert old --to new", busy: ["busy"])
-  })
-}
-
-test "a conversion that fails leaves nothing behind, even after it has begun to write"
-    with scenarios {
-  with_tool(() => {
-    is_full = each(false, true)
-    write_file("old", "1234A     ".repeat(30_000) + if is_full { "" } else { "?" })
-    var names = List<Text>()
-    scenarios.main_host().edit_disk(disk => {
-      names = disk.files.keys()
-      if is_full { disk.free_bytes = 280_000 }
-    })
-
-    expect run_command(to_new).exit_code == if is_full { 2 } else { 1 }
-    scenarios.main_host().edit_disk(disk => { expect disk.files.keys() == names })
   })
 }
 
@@ -678,132 +524,6 @@ test "a spare name has to be a single name, and not the field's own" with scenar
     expect done.exit_code == 2 and done.stdout == "" and done.stderr.contains("--spare")
     expect read_file("c.cpy") == copybook(named_filler) and read_file("new") is none
   })
-}
-
-const clash = "c.cpy: CUST-NO can't keep its value in every view, so nothing is converted\n"
-
-const two_sizes = """
-    FD F.
-    01 A.
-       05 CUST-NO PIC X(8).
-       05 CHECK-NO PIC 99.
-       05 FILLER PIC X(4).
-    01 B.
-       05 CUST-NO PIC X(10).
-       05 FILLER PIC X(4).
-    """
-
-test "nothing is converted if one widened field has just a part of another" with scenarios {
-  arguments = "12 --lines {each("", "--discard", "--dry-run")}"
-  refusal = CommandResult { exit_code: 1, stdout: clash }
-  expect_conversion(two_sizes, arguments, "1234567890    \n", refusal)
-}
-
-test "such a copybook is still widened" with scenarios {
-  with_tool(() => {
-    write_file("c.cpy", copybook(two_sizes))
-    expect run_command("CUST-NO 12 c.cpy").exit_code == 0
-    new_code = two_sizes.replace("X(8)", "X(12)").replace("X(10)", "X(14)")
-    expect read_file("c.cpy") == copybook(new_code.replace("\n   05 FILLER PIC X(4).", ""))
-  })
-}
-
-// A value of four bytes in each form. In more bytes, it has as many of `pad` as it needs at the
-// `|`.
-table Stored     | clauses: Str              | value: Str | pad: Str {
-  text           | "X(4)"                    | "1234|"    | " "
-  justified      | "X(4) JUST"               | "|1234"    | " "
-  unsigned       | "9(4)"                    | "|1234"    | "0"
-  decimals       | "99V99"                   | "|1234"    | "0"
-  trailing       | "S9(4)"                   | "|123M"    | "0"
-  leading        | "S9(4) LEADING"           | "}|234"    | "0"
-  trailing_apart | "S9(3) TRAILING SEPARATE" | "|123-"    | "0"
-  leading_apart  | "S9(3) LEADING SEPARATE"  | "-|123"    | "0"
-  packed         | "9(7) COMP-3"             | "|123?"    | "\0"
-  signed_packed  | "S9(7) COMP-3"            | "|123="    | "\0"
-  binary         | "9(9) COMP-5"             | "|é34"     | "\0"
-  signed_binary  | "S9(9) COMP-5"            | "|1234"    | "\0"
-}
-
-test "whichever of two views a record uses, its value is kept or no file is made" with scenarios {
-  views = [each(Stored.all), each(Stored.all)]
-  used = views[each(0, 1)]
-  code = "FD F.\n" + views.map(view => "01 CUST-NO PIC {view.clauses}.").join("\n")
-  with_tool(() => {
-    write_file("c.cpy", copybook(code))
-    write_file("old", used.value.replace("|", ""))
-    done = run_command("CUST-NO 12 c.cpy --convert old --to new --grow --discard")
-    if read_file("new") is some(new) {
-      expect new == used.value.replace("|", used.pad.repeat(new.size - 4))
-    } else {
-      expect done.exit_code == 1 and views[0] != views[1]
-    }
-  })
-}
-
-pub const shares = "shares bytes with the widened field, so check its data by hand"
-
-const with_trailer = """
-    FD F.
-    01 A.
-       05 KIND PIC X(5).
-       05 CUST-NO PIC 9(8).
-       05 NM PIC X(3).
-       05 FILLER PIC X(4).
-    01 T.
-       05 T-KIND PIC X.
-       05 TOTAL PIC 9(15).
-       05 FILLER PIC X(4).
-    """
-
-test "a trailer's total that a conversion changes is pointed out" with scenarios {
-  printed = "c.cpy:9: TOTAL {shares}\nold.dat: 1 record converted, from 20 to 20 bytes\n"
-  expect_conversion(
-    with_trailer,
-    "12 --lines",
-    "T123456789012345    \n",
-    CommandResult { stdout: printed },
-    "T1234000056789012345\n",
-  )
-}
-
-test "but not if nothing is converted" with scenarios {
-  printed = "old.dat: record 1: has 1 byte, not 20\nold.dat: nothing converted, 1 bad record\n"
-  expect_conversion(with_trailer, "12", "T", CommandResult { exit_code: 1, stdout: printed })
-}
-
-test "a dry run points out such fields too, but no group, filler or widened field" with scenarios {
-  code = """
-    FD F.
-    01 A.
-       05 A-KEY.
-          10 CUST-NO PIC 9(8).
-       05 NO-X REDEFINES A-KEY PIC X(8).
-       05 FILLER PIC X(6).
-    01 B.
-       05 CUST-NO PIC 9(8).
-       05 FILLER PIC X(6).
-    01 C.
-       05 FILLER PIC X(8).
-       05 FLAG PIC X.
-       05 FILLER PIC X(5).
-    01 WHOLE PIC X(14).
-    """
-  printed = """
-    c.cpy:5: NO-X {shares}
-    c.cpy:14: WHOLE {shares}
-    old.dat: 2 records would be converted, from 14 to 14 bytes
-    """
-  old_data = "12345678Y     \n00000007      \n"
-  expect_conversion(code, "12 --lines --dry-run", old_data, CommandResult { stdout: "{printed}\n" })
-}
-
-test "a field of the name that isn't being widened is pointed out, and a level 66 isn't"
-    with scenarios {
-  code = "FD F.\n01 A. 05 CUST-NO PIC X(8). 05 PIC X(4).\n66 B RENAMES CUST-NO.\n01 C. 05 CUST-NO"
-  (name, rest) = each(("CUST-NO", "PIC X(12)."), ("'CUST-NO OF A'", "PIC 9(8). 05 PIC X(4)."))
-  printed = "c.cpy:4: CUST-NO {shares}\nold.dat: 0 records converted, from 12 to 12 bytes\n"
-  expect_conversion("{code} {rest}", "12", "", CommandResult { stdout: printed }, "", name)
 }
 
 test "a file with a field named SKIP1 fails, and stays as it was" with scenarios {
@@ -1037,26 +757,4 @@ test "comments stay if they have no room, fit two entries or are about filler th
     1 layout widened
     """
   expect_run("{code}\n   05 FILLER PIC X(4).", printed, code.replace("X(8). ", "X(12)."))
-}
-
-test "a signed and an unsigned view of the field are converted together" with scenarios {
-  code = """
-    FD F.
-    01 A.
-       05 CUST-NO PIC S9(8).
-       05 FILLER PIC X(4).
-    01 B.
-       05 CUST-NO PIC 9(8).
-       05 FILLER PIC X(4).
-    """
-  done = CommandResult { stdout: "old.dat: 1 record converted, from 12 to 12 bytes\n" }
-  expect_conversion(code, "12 --lines", "1234567J    \n", done, "00001234567J\n")
-}
-
-test "two records with no FD are two layouts, so nothing is converted" with scenarios {
-  code = "01 A.\n05 CUST-NO PIC 9(8).\n05 FILLER PIC X(4).\n01 B PIC X(12)."
-  expect_conversion(code, "12 --lines", "12345678    \n", CommandResult {
-    exit_code: 1,
-    stderr: "widen: c.cpy: has 2 layouts, and --convert needs just one\n",
-  })
 }

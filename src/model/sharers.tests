@@ -1,7 +1,8 @@
 // Runs the command on random layouts, and judges its notes on shared bytes by the model.
 import random
 import server/scenarios { run_command, write_file }
-import ../main { shares, with_tool }
+import ../command/shared_bytes { shares }
+import ../main { with_tool }
 import ./cards { write_layout }
 import ./cells { cells_of }
 import ./random_layouts {

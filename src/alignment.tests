@@ -95,11 +95,11 @@ fn check_case(seed: u64) -> Verdict {
   if is_aligned(firsts, is_strict: true) { :wrong_later } else { :wrong_at_first }
 }
 
-test "the check agrees with a model that spells out every repetition" (seed: u64) {
+test "the alignment check agrees with a model that spells out every repetition" (seed: u64) {
   _ = check_case(seed)
 }
 
-test "many of those changes go wrong only in a later repetition" {
+test "many random resizings spoil the alignment only in a later repetition" {
   set_time_limit(120s)
   verdicts = List.filled_by(5000, seed => check_case(u64(seed)))
   for verdict in Verdict.all { expect verdicts.count(each => each == verdict) >= 50 }

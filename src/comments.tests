@@ -30,7 +30,7 @@ test "among other words, a range needs a label" {
   expect beside("THE BRANCH, {label} 9-12") == "THE BRANCH, {label} 13-16"
 }
 
-test "and a length needs a labelled position, or the words RECORD LENGTH" {
+test "among other words, a length needs a labelled position, or the words RECORD LENGTH" {
   code = "05 NO PIC X(8).\n* MASTER FILE,"
   (wide, known) = (code.replace("8", "12"), each("record  length is", "COL 1,", "RECORD LENGTH:"))
   expect refreshed(copybook("{code} {known} 8 BYTES")) == copybook("{wide} {known} 12 BYTES")
@@ -39,7 +39,7 @@ test "and a length needs a labelled position, or the words RECORD LENGTH" {
   expect refreshed(copybook("{code} {other}")) == copybook("{wide} {other}") + "2 stale\n"
 }
 
-test "one that wouldn't have changed gets no note" {
+test "a length among other words gets no note if it wouldn't have changed" {
   expect beside("WAS CUT TO 4 BYTES") == "WAS CUT TO 4 BYTES"
 }
 
@@ -62,7 +62,7 @@ test "a position that didn't fit stays, and is pointed out" {
   expect beside("1-12") == "1-12\n2 unmatched"
 }
 
-test "such a comment is treated alike with other words and without" {
+test "a position that didn't fit is treated alike with other words and without" {
   words = each("", " IN THE MASTER")
   code = "05 A PIC X(4).  *> POS 101{words}\n05 NO PIC X(8).  *> POS 105-112 LEN 8{words}"
   expect refreshed(copybook(code))
@@ -90,7 +90,7 @@ test "a comment that fits two entries is taken for the lower one's, and is point
     == copybook("05 A PIC X(8).\n* LEN 12\n05 NO PIC X(12).") + "2 ambiguous\n"
 }
 
-test "it doesn't go with filler that may not be its own" {
+test "a comment isn't deleted with filler that may not be its own" {
   expect refreshed(copybook("05 NO PIC X(8).\n05 A PIC X(4).\n* LEN 4\n05 PIC X(4)."))
     == copybook("05 NO PIC X(12).\n05 A PIC X(4).\n* LEN 4") + "3 ambiguous\n"
 }
@@ -103,7 +103,7 @@ test "a table's comment may cover one repetition or all" {
       + "4 narrow_value\n4 stale\n"
 }
 
-test "comments on filler that's gone" {
+test "a comment on filler that's gone is deleted, or is pointed out if it says more" {
   expect refreshed(
     copybook("05 NO PIC X(8).\n* POS 9-10\n05 PIC XX. *> 9-10\n* SPARE 11-12\n05 PIC XX.")
   ) == copybook("05 NO PIC X(12).\n* SPARE 11-12") + "4 orphaned\n"
@@ -146,7 +146,7 @@ test "an old position in a form that isn't known is pointed out" {
   expect beside("POS 9,4").cut('\n') is ("POS 9,4", some(_))
 }
 
-test "so is one in a list at the top of the file" {
+test "an old position in a list at the top of the file is pointed out" {
   header = "* NO      POS 1-8\n* BRANCH  POS 9-12\n01 R.\n"
   done = widening.widen(
     copybook("{header}05 NO PIC X(8).\n05 BRANCH PIC X(4).\n05 PIC X(9)."),
@@ -156,13 +156,13 @@ test "so is one in a list at the top of the file" {
   expect done.notes.map(note => note.line) == [0, 1]
 }
 
-test "and a record's old length, beside its FD or with a comma" {
+test "a record's old length is pointed out, beside its FD or with a comma" {
   record = "01 R.\n05 NO PIC X(8).\n05 A PIC X(1200)."
   header = each("FD F. *> RECORD LENGTH 1208", "* LENGTH IS 1,208")
   expect refreshed(copybook("{header}\n{record}")).ends_with(".\n1 stale\n")
 }
 
-test "and one that fits its neighbor, but names another field that it fits too" {
+test "a length is pointed out if it fits both its neighbor and another field that it names" {
   expect refreshed(copybook("05 A PIC X(8).\n05 B PIC X.\n* A HAS LEN 8\n05 NO PIC X(8)."))
     .ends_with(".\n3 stale\n")
 }
@@ -173,7 +173,7 @@ test "a length that's right for the entry that it names doesn't get its neighbor
   expect refreshed(copybook(code)) == copybook(new_code) + "4 stale\n"
 }
 
-test "but it may name another view that grows alike" {
+test "a length is refreshed if it names another view that grows alike" {
   code = "05 NO PIC X(8).\n05 A REDEFINES NO\nPIC X(8)\n. *> NO, 8 BYTES"
   expect refreshed(copybook(code)) == copybook(code.replace("8", "12"))
 }
@@ -230,7 +230,7 @@ test "a range isn't changed if its other end is part of a longer number" {
   expect refreshed(line) == line.replace("(8)", "(12)") + "1 stale\n"
 }
 
-test "nor is it pulled apart there when its comment gets shorter" {
+test "a number isn't pulled apart at column 72 when its comment gets shorter" {
   was = "       05 PIC X(10)." + "*> POS 11 LEN 10 SINCE 1998".pad_start(54)
   now = "       05 PIC X(8)." + "*> POS 13 LEN 8 SINCE 1998".pad_start(55)
   expect refreshed("{copybook("05 NO PIC X(10).")}{was}") == "{copybook("05 NO PIC X(12).")}{now}"

@@ -21,11 +21,11 @@ test "index names are told from the rest of an OCCURS clause" {
   expect entry_of(code).index_names == ["I", "J"]
 }
 
-test "filler needn't say so" {
+test "an entry has no name if it says FILLER, or leaves the name out" {
   expect entry_of(each("05 FILLER PIC X.", "05 PIC X.", "05.", "05 REDEFINES A.")).name is none
 }
 
-test "signs, and clauses that don't affect the size" {
+test "sign clauses are read, and so are those that don't affect the size" {
   expect entry_of("05 A PIC S9 SIGN IS LEADING SEPARATE CHARACTER.").sign
     == SignClause { is_leading: true, is_separate: true }
   expect entry_of("05 A PIC S9 TRAILING.").sign == SignClause {}
@@ -46,7 +46,7 @@ test "what makes a record's length uncertain is an obstacle" {
   expect entry_of("05 A PIC 9 COMP {clause}.").obstacle is not none
 }
 
-test "what isn't understood is refused" {
+test "an entry that isn't understood fails its file" {
   code = each(
     "COPY OTHER.",
     "50 A PIC X.",
@@ -99,7 +99,7 @@ test "a word that may change the size isn't passed over after any clause" {
   expect entries_of("01 A PIC 9\n{each(clauses)}\n{word}.") fails Unreadable { .. }
 }
 
-test "nor is any other word, unless a name could stand there" {
+test "an unknown word isn't passed over, unless a name could stand there" {
   clause = each(clauses.filter(text => not text.contains(" ON ") and not text.contains(" BY ")))
   expect entries_of("01 A PIC 9\n{clause}\nUNHEARD-OF.") fails Unreadable { .. }
 }
@@ -113,7 +113,7 @@ test "a missing period is noticed between any two entries" {
   expect entries_of("{first}{each(" ", "\n")}{second}") fails Unreadable { .. }
 }
 
-test "and between a file's entry and a field" {
+test "a missing period is noticed between a file's entry and a field" {
   expect entries_of("FD F RECORD 80\n01 A PIC X(80).") fails Unreadable { .. }
 }
 

@@ -5,13 +5,13 @@ fn resize(picture: Str, positions: Int, usage: Usage = :display) -> Text? {
   "{field.picture} {field.bytes}"
 }
 
-test "sizes of displayed fields" {
+test "a displayed field gets its size from its picture" {
   expect bytes_of("X(30)") == 30 and bytes_of("xxx") == 3 and bytes_of("S9(7)V99") == 9
   expect bytes_of("$ZZ,ZZ9.99CR") == 12 and bytes_of("9(3)PPP") == 3 and bytes_of("XX9(6)") == 8
   expect bytes_of("N(10)") == 20 and bytes_of("9(4)", :national) == 8
 }
 
-test "sizes of packed, binary and floating-point fields" {
+test "a packed, binary or floating-point field has the size that IBM gives it" {
   expect [1, 2, 3, 8, 9].map(n => bytes_of("S9({n})", :packed)) == [1, 2, 2, 5, 5]
   expect [4, 5, 9, 10, 18].map(n => bytes_of("9({n})", :binary)) == [2, 4, 4, 8, 8]
   expect bytes_of("S9(7)V99", :packed) == 5 and bytes_of("", :without_picture(8)) == 8
@@ -39,7 +39,7 @@ test "resizing keeps the sign, the decimals and the way that the picture was wri
   expect resize("V99", 1) == "9(1)V99 3"
 }
 
-test "what can't be resized" {
+test "a field can't be resized if it has a special form, or past its limit of digits" {
   expect resize(each("Z(7)9", "XX99", "99PP", "N(4)"), 12) is none
   expect resize("9(8)V9", 31) is none and resize("9(8)", 19, :binary) is none
 }
@@ -56,7 +56,7 @@ test "a resized picture reads back as the same field" {
   expect of(field.picture, usage, separates_sign) == field
 }
 
-test "so does any picture that's accepted, however it's mistyped" {
+test "any picture that's accepted reads back the same once resized, however it's mistyped" {
   parts = ["", "S", "s(2)", "V", "v(1)", "P", "9", "9(02)", "X", "A"]
   usage = each(Usage.display, Usage.packed)
   for n in 0..10_000 {

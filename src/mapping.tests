@@ -52,7 +52,7 @@ test "the first field on the same bytes decides, and gains what both need" {
   expect mapping_of(code, 4).fields[0].style == :embedded(false)
 }
 
-test "a sign only makes them clash if it changes the padding" {
+test "a sign only makes fields on the same bytes clash if it changes the padding" {
   (usage, positions, is_alike) = each(
     ("", 10, true),
     ("COMP-3", 10, true),
@@ -74,7 +74,7 @@ test "text and a number on the same bytes clash" {
   expect find_mapping("05 NO PIC X(3). 05 NO REDEFINES NO PIC 9V99. 05 PIC X(5).", 4) is none
 }
 
-test "unless one is wide enough already" {
+test "text and a number on the same bytes don't clash if one is wide enough already" {
   code = "05 NO PIC X(3). 05 NO REDEFINES NO PIC 9V99. 05 PIC X(5)."
   expect picture(code, 3) == "000++--..."
   expect mapping_of(code, 3).fields[0].style == :unsigned

@@ -64,7 +64,7 @@ test "a displayed number has to be valid" {
   expect ["C1F2", "F1E2", "F1CA", "F17B"].all(value => in_hex("PIC S99", value) == "invalid")
 }
 
-test "and so does a separate sign" {
+test "a separate sign has to be valid" {
   expect in_ascii("PIC S9 LEADING SEPARATE", each("11", " 1", "1+", "+A", "+ ")) == "invalid"
   expect in_ascii("PIC S9 TRAILING SEPARATE", each("11", "1 ", "+1", "A+")) == "invalid"
   expect in_hex("PIC S9 LEADING SEPARATE", "2BF1") == "invalid"
@@ -91,14 +91,14 @@ test "a binary number keeps its value, whatever its bytes look like" {
   expect in_hex("PIC S9(4) COMP", "4040") == "00004040"
 }
 
-test "any other field of all spaces, low values or high values gets more of the same" {
+test "a field of all spaces, low values or high values gets more of the same, unless it's binary" {
   clauses = each("XX", "XX JUST", "99", "S99 LEADING", "S9 LEADING SEPARATE", "S99 COMP-3")
   encoding = each(Encoding.all)
   byte = each("00", "FF", if encoding is :ascii { "20" } else { "40" })
   expect in_hex("PIC {clauses}", byte.repeat(2), encoding) == byte.repeat(4)
 }
 
-test "but a mixture of those doesn't" {
+test "a mixture of spaces, low values and high values is treated like any other value" {
   expect in_hex("PIC XX", "00FF") == "00FF4040" and in_hex("PIC 99", "4000") == "invalid"
 }
 

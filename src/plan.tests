@@ -58,7 +58,7 @@ test "the plan lists each change, in the places that the earlier ones left" {
     == [Place { start: 3, size: 2 }, Place { start: 5, size: 2 }]
 }
 
-test "fields that can't be widened" {
+test "a group, an edited field, too great a size or an uncertain place is refused" {
   expect grown("05 NO. 10 A PIC X.", 6) fails Refusal { reason: :is_group, .. }
   expect grown("05 NO PIC ZZ9.", 6) fails Refusal { reason: :has_no_plain_picture, .. }
   expect grown("05 NO PIC 9 COMP.", 19) fails Refusal { reason: :too_wide, .. }
@@ -91,7 +91,7 @@ test "a view that cuts across the field is ambiguous" {
   expect with_view(members) fails Refusal { reason: :cuts_across, .. }
 }
 
-test "so is a named group that has a part of the field, even through filler" {
+test "a named group that has a part of the field is ambiguous, even through filler" {
   members = each(
     "05 PREFIX. 10 C PIC XX. 10 PIC XX.\n05 PIC X(4).",
     "05 PIC X(4).\n05 SUFFIX. 10 PIC XX. 10 C PIC XX.",
@@ -100,7 +100,7 @@ test "so is a named group that has a part of the field, even through filler" {
   expect with_view("05 FILLER. 10 C PIC XX. 10 PIC XX.\n05 PIC X(4).") == "XX XX X(6)"
 }
 
-test "so is a view whose bytes mean something else" {
+test "a view whose bytes mean something else can't grow with the field" {
   members = each("05 C PIC XX. 05 D PIC 9(7) COMP-3.", "05 C PIC 9(6)V99.", "05 C PIC Z(7)9.")
   expect with_view(members) fails Refusal { reason: :cannot_follow, .. }
 }
@@ -169,7 +169,7 @@ test "filler before a named group's data isn't spare" {
   expect past(entries).ends_with(" X(8)")
 }
 
-test "but it is at the group's end, or in a group that has no name" {
+test "filler is spare at a group's end, or in a group that has no name" {
   expect past("05 G. 10 A PIC X. 10 PIC XX.") == "9(5) X X(1) X(9)"
   expect past("05 FILLER. 10 PIC XX. 10 A PIC X.") == "9(5) X(1) X X(9)"
 }
@@ -245,7 +245,7 @@ test "a record that ends within the field's table needs that table's own filler"
   expect pictures(code, 5) fails Refusal { item: 6, reason: :no_room(2) }
 }
 
-test "and if it ends within an inner table, the outer one's filler won't do" {
+test "a record that ends within an inner table can't use the outer one's filler" {
   code = """
     01 R. 05 T OCCURS 2. 10 U OCCURS 2. 15 NO PIC X.
     15 PIC X OCCURS 2. 15 PIC X OCCURS 3. 10 PIC XX.
@@ -326,18 +326,18 @@ test "a spare field keeps a byte, and so its name" {
   expect with_spares("{code} 05 PIC X(4).", 6) == "X(6) X(1) X X(2)"
 }
 
-test "it keeps one in every repetition" {
+test "a spare field keeps a byte in every repetition" {
   table_of = each("05 S PIC X(3) OCCURS 2.", "05 T OCCURS 2. 10 A PIC X. 10 S PIC X(3).")
   expect with_spares("05 NO PIC X.\n{table_of}", 5).ends_with(" X(1)")
   expect with_spares("05 NO PIC X.\n{table_of}", 7) fails Refusal { reason: :no_room(2), .. }
 }
 
-test "it keeps no more where another view has a use for one of its bytes" {
+test "a spare field keeps no extra byte where another view has a use for one" {
   code = "05 NO PIC X. 05 S PIC X(4).\n05 V REDEFINES S. 10 A PIC X. 10 PIC X(3)."
   expect with_spares(code, 4) == "X(4) X(1) X X(0)"
 }
 
-test "filler in another view doesn't take its last byte" {
+test "filler in another view doesn't take a spare field's last byte" {
   code = "01 R. 05 NO PIC X. 05 PIC X(6).\n01 V REDEFINES R. 05 A PIC X. 05 S PIC XX. 05 PIC X(4)."
   expect with_spares(code, 4) == "X(4) X(3) X(4) X(1) X(2)"
 
@@ -350,7 +350,7 @@ test "one byte does for spare fields that overlap" {
   expect with_spares(code, 6) == "X(6) X(1) X(1)"
 }
 
-test "its last byte may go if the choice leaves it another" {
+test "a spare field's last byte may go if the choice leaves it another" {
   code = """
     01 R. 05 NO PIC X. 05 S PIC X(4).
     01 V REDEFINES R. 05 A PIC X. 05 PIC X OCCURS 3. 05 PIC X.
@@ -358,7 +358,7 @@ test "its last byte may go if the choice leaves it another" {
   expect with_spares(code, 2) == "X(2) X(3) X(2) X X(0)"
 }
 
-test "fields of one name don't use it up between them" {
+test "fields of one name don't use up a spare field between them" {
   code = "05 NO PIC X. 05 NO PIC X. 05 S PIC X(4). 05 PIC X(4)."
   expect with_spares(code, 3) == "X(3) X(3) X(1) X(3)"
 }

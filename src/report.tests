@@ -40,7 +40,7 @@ test "a field has moved even if only its later repetitions have" {
     """
 }
 
-test "layouts that aren't changed" {
+test "a layout that isn't changed gets one line, or none if it doesn't have the field" {
   expect report_on("01 A PIC X.") == ""
   expect report_on("01 NO PIC X(7).") == "a.cpy: NO is wide enough already\n"
   expect report_on("01 R. 05 NO PIC XX.\n05 HALF REDEFINES NO PIC X.")
@@ -83,7 +83,7 @@ test "each refusal says what's in the way, and why" {
   expect report_on("01 R.\n{code}", may_grow: true) == "a.cpy: R stays unchanged: {why}\n"
 }
 
-test "so does one for a file's stated length" {
+test "a refusal for a file's stated length names the record, and says why" {
   expect report_on("FD F RECORD 1.\n01 R. 05 NO PIC X.", may_grow: true)
     == "a.cpy: R stays unchanged: R (line 2) would grow, but its FD's RECORD clause fixes its length\n"
 }

@@ -44,7 +44,7 @@ test "an unnamed item that holds data may not shrink or go" {
   expect not is_safe(before, after, may_grow: true, spares: [])
 }
 
-test "true filler may do either" {
+test "true filler may shrink or go" {
   expect allows_change(
     "05 A PIC X. 05 PIC X(4).",
     "X. 05 PIC X(4).",

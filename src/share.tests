@@ -20,7 +20,7 @@ test "near filler is passed over if only that makes the sum come out" {
 type Small = Int where 1 <= it <= 6
 type Need = Int where 0 <= it <= 60
 
-test "no other choice comes closer" (pairs: [(Small, Small); 4], need: Need) {
+test "no other choice of filler comes closer to the need" (pairs: [(Small, Small); 4], need: Need) {
   offers = pairs.map(((size, times)) => Offer { size, times })
   var totals = Set.of([0])
   for offer in offers {

@@ -11,7 +11,7 @@ table Piece | text: Str {
   carriage  | "\r"
 }
 
-test "a line's columns" {
+test "a line is cut into its indicator, body and tag" {
   line = split("000100*" + "B".repeat(65) + "TAG\r\n")[0]
   expect line.is_comment() and line.ending == "\r\n"
   expect line.body() == "B".repeat(65).bytes and line.tag() == "TAG".bytes

@@ -11,7 +11,7 @@ fn with_first(comment: Str, value: Int) -> Text {
   replace(comment, [(find(comment).all[0].first, value)]).utf8_lossy()
 }
 
-test "the ways to write a position and a length" {
+test "each known way to write a position or a length is read as a term" {
   expect terms_in(each("*> POS 9-16", "pos. 009 - 016", "POSITIONS 9 THRU 16", "POS(9..16)"))
     == "position 9-16"
   expect terms_in("*> offset=8, len: 4") == "offset 8, length 4"
@@ -20,7 +20,7 @@ test "the ways to write a position and a length" {
   expect terms_in("*> 0009") == "loose 9"
 }
 
-test "other numbers aren't terms" {
+test "a date, a reference or a price isn't a term" {
   comment = each(
     "2019-03-04",
     "CR-12-15",

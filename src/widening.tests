@@ -45,7 +45,7 @@ test "a damaged copybook is widened once or left alone, and never a crash" (
   }
 }
 
-test "the same goes for any one mark in any column" {
+test "a copybook with any one mark in any column is widened once or left alone" {
   set_time_limit(120s)
   for at in 0..example.size {
     for mark in marks.bytes {

@@ -18,7 +18,8 @@ test "lines are converted, with their endings and their headers" with scenarios 
   )
 }
 
-test "a record grows if that's permitted, and leading signs stay in front" with scenarios {
+test "a converted record grows if that's permitted, and leading signs stay in front"
+    with scenarios {
   expect_conversion(
     accounts,
     "5 --grow",
@@ -28,7 +29,7 @@ test "a record grows if that's permitted, and leading signs stay in front" with 
   )
 }
 
-test "otherwise just the refusal is printed" with scenarios {
+test "a conversion whose record may not grow prints just the refusal" with scenarios {
   expect_conversion(accounts, "5", "J23 045 ", CommandResult {
     exit_code: 1,
     stdout: "c.cpy: REC stays unchanged: REC (line 1) needs 2 more bytes than later filler can give (--grow permits that)\n",
@@ -86,7 +87,7 @@ test "an empty file is converted to an empty one" with scenarios {
   expect_conversion(customer, "12", "", CommandResult { stdout: printed }, "")
 }
 
-test "there has to be just one layout, with something to widen" with scenarios {
+test "a conversion needs just one layout, with something to widen" with scenarios {
   (code, why) = each(
     ("{customer}\n01 OTHER PIC X.", "has 2 layouts, and --convert needs just one"),
     ("01 OTHER PIC X.", "nothing to widen, as it doesn't have the field"),

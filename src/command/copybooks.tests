@@ -56,7 +56,7 @@ test "OF picks one field of the name, and a later run widens the other" with sce
   expect_run(halfway, second, code.replace("9(8)", "9(12)").replace("X(10)", "X(2)"))
 }
 
-test "a dry run reports the same, and changes nothing" with scenarios {
+test "a dry run prints a widening's report, and changes nothing" with scenarios {
   with_tool(() => {
     expect run_command("NO 6 a --dry-run")
       == CommandResult { stdout: "{changes}\n1 layout would be widened\n" }

@@ -22,7 +22,7 @@ test "nothing is converted if one widened field has just a part of another" with
   expect_conversion(two_sizes, arguments, "1234567890    \n", refusal)
 }
 
-test "such a copybook is still widened" with scenarios {
+test "a copybook is still widened if one widened field has just a part of another" with scenarios {
   with_tool(() => {
     write_file("c.cpy", copybook(two_sizes))
     expect run_command("CUST-NO 12 c.cpy").exit_code == 0
@@ -104,12 +104,13 @@ test "a trailer's total that a conversion changes is pointed out" with scenarios
   )
 }
 
-test "but not if nothing is converted" with scenarios {
+test "a trailer's total isn't pointed out if nothing is converted" with scenarios {
   printed = "old.dat: record 1: has 1 byte, not 20\nold.dat: nothing converted, 1 bad record\n"
   expect_conversion(with_trailer, "12", "T", CommandResult { exit_code: 1, stdout: printed })
 }
 
-test "a dry run points out such fields too, but no group, filler or widened field" with scenarios {
+test "a dry run points out fields on shared bytes, but no group, filler or widened field"
+    with scenarios {
   code = """
     FD F.
     01 A.

@@ -31,7 +31,7 @@ test "a later date keeps its separators" with scenarios {
   expect_run(code, printed, code.replace("9(8)", "9(12)").replace("X(20)", "X(16)"))
 }
 
-test "even if the layout is then refused" with scenarios {
+test "a later date keeps its separators, even if the layout is then refused" with scenarios {
   printed = """
     c.cpy: REC stays unchanged: REC (line 1) needs 1 more byte than later filler can give (--grow permits that)
     0 layouts widened, 1 refused
@@ -40,7 +40,7 @@ test "even if the layout is then refused" with scenarios {
   expect_run(code, printed, code, exit_code: 1)
 }
 
-test "or has to grow" with scenarios {
+test "a later date keeps its separators, even if the record then has to grow" with scenarios {
   printed = """
     c.cpy: REC grows from 21 to 22 bytes
       grew     REC      line 1  1-21   -> 1-22

@@ -31,7 +31,8 @@ test "conditions on the field and on a view of it are pointed out, and stay as w
   expect_run(code, printed, code.replace("(8)", "(12)").replace("X(11)", "X(7)"))
 }
 
-test "so are the field's value, and a condition on a group with just its bytes" with scenarios {
+test "the field's value is pointed out, as is a condition on a group with just its bytes"
+    with scenarios {
   code = """
     01 REC.
        05 CUST-KEY.

@@ -5,7 +5,7 @@ import ./widening
 // Widens NO to 12, and returns the new file followed by the notes.
 fn refreshed(file: Str) -> Text {
   done = widening.widen(file, Request { names: ["NO"], positions: 12, may_grow: true })
-  done.file.utf8_lossy() + done.notes.map(note => "{note.line + 1} {note.remark.name}\n").join("")
+  done.file.utf8_lossy() + done.notes.map(note => "{note.line + 1} {note.remark}\n").join("")
 }
 
 // What becomes of a comment beside a field that moves from 9-12 to 13-16.

@@ -15,7 +15,7 @@ import ./plan { Plan, Request }
 import ./records { Conversion }
 import ./report
 import ./source { Unreadable }
-import ./widening { Outcome, Widening }
+import ./widening { Tally, Widening }
 
 // With the claims on `run`, this says that a dry run changes no file.
 claim never uses files except [files.read, widen_in_place, save_converted, io.Folder.open_to_edit]
@@ -52,45 +52,6 @@ Options is cli.Cli {
   to as "--to NEW"
 }
 
-// The first three count layouts, and the rest count files.
-data Tally {
-  widened: Int = 0,
-  wide_enough: Int = 0,
-  refused: Int = 0,
-  without: Int = 0,
-  failed: Int = 0,
-}
-
-fn Tally.add(edit self, outcomes: [Outcome]) {
-  if outcomes.all(outcome => outcome is :absent) { @without += 1 }
-  for outcome in outcomes {
-    match outcome {
-      :absent => {}
-      :wide_enough => @wide_enough += 1
-      :widened(_) => @widened += 1
-      :refused(_) => @refused += 1
-    }
-  }
-}
-
-fn Tally.summary(self, is_dry_run: Bool) -> Text {
-  var parts: List<Text> = [
-    "{@widened.with_noun("layout", "layouts")} {if is_dry_run { "would be widened" } else { "widened" }}",
-  ]
-  if @wide_enough > 0 { parts.push("{@wide_enough} wide enough already") }
-  if @refused > 0 { parts.push("{@refused} refused") }
-  if @without > 0 {
-    parts.push("{@without.with_noun("file", "files")} without the field")
-  }
-
-  if @failed > 0 { parts.push("{@failed.with_noun("file", "files")} failed") }
-  parts.join(", ")
-}
-
-fn Tally.exit_code(self) -> u8 {
-  if @failed > 0 { 2 } else if @refused > 0 or @widened + @wide_enough == 0 { 1 } else { 0 }
-}
-
 // Runs that change the same file take turns. A file whose bytes stay the same isn't replaced.
 fn widen_in_place(path: Path, request: Request) -> Widening {
   var done: Widening? = none
@@ -113,16 +74,12 @@ fn widen_file(file: cli.File, request: Request, is_dry_run: Bool, edit tally: Ta
 
   tally.add(done.outcomes)
   for index, outcome in done.outcomes {
-    for line in report.describe(file.text(), done.layouts[index], outcome, request).lines() {
+    for line in report.describe_layout(file.text(), done.layouts[index], outcome, request).lines() {
       Console.print(line)
     }
   }
 
-  for note in done.notes {
-    Console.print(
-      printf.replace_control_chars("{file.text()}:{note.line + 1}: {note.remark.message}")
-    )
-  }
+  for note in done.notes { Console.print(report.describe_note(file.text(), note)) }
 }
 
 // Passes all of the old file through the converter.
@@ -175,11 +132,10 @@ fn plan_conversion(copybook: cli.File, request: Request) -> (Layout, Plan)? {
   name = copybook.text()
   match done.outcomes {
     [:widened(planned)] => return (done.layouts[0], planned)
-    [:refused(_)] =>
-      Console.print(report.describe(name, done.layouts[0], done.outcomes[0], request).trim_end())
-    [:wide_enough] => complain("{name}: nothing to widen, as the field is wide enough already")
-    [] | [:absent] => complain("{name}: nothing to widen, as it doesn't have the field")
-    else => complain("{name}: has {done.layouts.size} layouts, and --convert needs just one")
+    [:refused(_)] => Console.print(
+      report.describe_layout(name, done.layouts[0], done.outcomes[0], request).trim_end()
+    )
+    else => complain(report.describe_unconvertible(name, done.outcomes))
   }
 
   none
@@ -211,8 +167,8 @@ fn convert(from: cli.File, to: cli.File, options: Options, request: Request) -> 
 
   has_succeeded = converter.totals.bad == 0
   if has_succeeded {
-    for item in notes.find_sharers(before, request) {
-      Console.print(report.describe_sharer(copybook.text(), item))
+    for note in notes.on_shared_bytes(before, request) {
+      Console.print(report.describe_note(copybook.text(), note))
     }
   }
 
@@ -225,10 +181,6 @@ fn convert(from: cli.File, to: cli.File, options: Options, request: Request) -> 
 
 fn complain(message: Str) {
   io.print_error("widen: {printf.replace_control_chars(message)}")
-}
-
-fn why_unreadable(copybook: cli.File, problem: Unreadable) -> Text {
-  "{copybook.text()}:{problem.line + 1}: {problem.reason}"
 }
 
 fn run(options: Options) -> u8 {
@@ -252,7 +204,8 @@ fn run(options: Options) -> u8 {
   if (options.convert, options.to) is (some(from), some(to)) {
     return convert(from, to, options, request) catch e {
       match e {
-        Unreadable(problem) => complain(why_unreadable(options.files[0], problem))
+        Unreadable(problem) =>
+          complain(report.describe_unreadable(options.files[0].text(), problem))
         io.Error(problem) => complain(problem.unquoted())
       }
 
@@ -265,7 +218,7 @@ fn run(options: Options) -> u8 {
     widen_file(file, request, options.dry_run, edit tally) catch e {
       tally.failed += 1
       message = match e {
-        Unreadable(problem) => why_unreadable(file, problem)
+        Unreadable(problem) => report.describe_unreadable(file.text(), problem)
         io.Error(problem) => problem.unquoted()
       }
 
@@ -273,8 +226,9 @@ fn run(options: Options) -> u8 {
     }
   }
 
-  Console.print(tally.summary(options.dry_run))
-  tally.exit_code()
+  Console.print(report.describe_tally(tally, options.dry_run))
+  if tally.failed > 0 { return 2 }
+  if tally.refused > 0 or tally.widened + tally.wide_enough == 0 { 1 } else { 0 }
 }
 
 fn main() -> u8 {

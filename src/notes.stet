@@ -1,17 +1,18 @@
 // What the report points out for a person to check.
-import ./layout { Item, Layout }
+import ./layout { Layout }
 import ./plan { Request }
 
 pub data Note { line: Int, remark: Remark }
 
-pub table Remark | message: Str {
-  narrow_value   | "this value was written for the narrower field, so check it by hand"
-  unmatched      | "this comment doesn't match the old layout, so check it by hand"
-  ambiguous      | "this comment fits more than one entry, so check it by hand"
-  stale          | "this comment's numbers may not fit the new layout, so check it by hand"
-  orphaned       | "this comment is about filler that's gone, so check it by hand"
-  too_long       | "this comment has no room for its new offsets, so change it by hand"
-}
+// The first two are about entries, and the rest about comments.
+pub type Remark =
+  | narrow_value
+  | shares_bytes(name: Text)
+  | unmatched
+  | ambiguous
+  | stale
+  | orphaned
+  | too_long
 
 // Points out the values on each item that has exactly the bytes of a field that's being widened.
 pub fn on_values(before: Layout, request: Request) -> List<Note> {
@@ -28,18 +29,19 @@ pub fn on_values(before: Layout, request: Request) -> List<Note> {
   found
 }
 
-// Finds the named fields that a conversion may change, though they aren't being widened. A plan has
-// a field hold the widened ones alike in each repetition, so its first stands for all.
-pub fn find_sharers(before: Layout, request: Request) -> List<Item> {
+// Points out the named fields that a conversion may change, though they aren't being widened. A
+// plan has a field hold the widened ones alike in each repetition, so its first stands for all.
+pub fn on_shared_bytes(before: Layout, request: Request) -> List<Note> {
   targets = plan.find_narrow(before, request)
   is_filler = before.find_filler(request.spares)
-  var found = List<Item>()
+  var found = List<Note>()
   for index, item in before.items {
-    if item.name is none or item.field is none or is_filler[index] or targets.has(index) {
-      continue
-    }
+    name = item.name else continue
+    if item.field is none or is_filler[index] or targets.has(index) { continue }
 
-    if targets.any(target => item.place.meets(before.items[target].place)) { found.push(item) }
+    if targets.any(target => item.place.meets(before.items[target].place)) {
+      found.push(Note { line: item.line, remark: :shares_bytes(name) })
+    }
   }
 
   found

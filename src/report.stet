@@ -1,15 +1,17 @@
-// Says in words what became of a layout or a data file. Positions count from 1, and lines are the
-// old file's.
+// The wording of all that the program says of a copybook or a data file. Positions count from 1,
+// and lines are the old file's.
 import printf
 import unicode
 import ./converter { Converter }
 import ./layout { Item, Layout }
+import ./notes { Note, Remark }
 import ./place { Place }
 import ./plan { Plan, Reason, Request }
-import ./widening { Outcome }
+import ./source { Unreadable }
+import ./widening { Outcome, Tally }
 
 // Returns whole lines, or nothing for a layout that doesn't have the field.
-pub fn describe(file_name: Str, before: Layout, outcome: Outcome, request: Request) -> Text {
+pub fn describe_layout(file_name: Str, before: Layout, outcome: Outcome, request: Request) -> Text {
   var rows = "", record = 0
   verdict = match outcome {
     :absent => return ""
@@ -122,15 +124,54 @@ fn positions(place: Place) -> Text { "{place.start + 1}-{place.end()}" }
 fn strides(place: Place) -> List<Int> { place.repeats.map(repeat => repeat.stride) }
 fn spacing(place: Place) -> Text { strides(place).map(stride => "{stride}").join("/") }
 
+pub fn describe_note(file_name: Str, note: Note) -> Text {
+  printf.replace_control_chars("{file_name}:{note.line + 1}: {advise(note.remark)}")
+}
+
+fn advise(remark: Remark) -> Text {
+  match remark {
+    :narrow_value => "this value was written for the narrower field, so check it by hand"
+    :shares_bytes(name) => "{name} shares bytes with the widened field, so check its data by hand"
+    :unmatched => "this comment doesn't match the old layout, so check it by hand"
+    :ambiguous => "this comment fits more than one entry, so check it by hand"
+    :stale => "this comment's numbers may not fit the new layout, so check it by hand"
+    :orphaned => "this comment is about filler that's gone, so check it by hand"
+    :too_long => "this comment has no room for its new offsets, so change it by hand"
+  }
+}
+
+pub fn describe_unreadable(file_name: Str, problem: Unreadable) -> Text {
+  "{file_name}:{problem.line + 1}: {problem.reason}"
+}
+
+pub fn describe_tally(tally: Tally, is_dry_run: Bool) -> Text {
+  Tally { widened, wide_enough, refused, without, failed } = tally
+  done = if is_dry_run { "would be widened" } else { "widened" }
+  var parts: List<Text> = ["{widened.with_noun("layout", "layouts")} {done}"]
+  if wide_enough > 0 { parts.push("{wide_enough} wide enough already") }
+  if refused > 0 { parts.push("{refused} refused") }
+  if without > 0 {
+    parts.push("{without.with_noun("file", "files")} without the field")
+  }
+
+  if failed > 0 { parts.push("{failed.with_noun("file", "files")} failed") }
+  parts.join(", ")
+}
+
+// Tells of a copybook that has several layouts or nothing to widen, and so can't guide a
+// conversion.
+pub fn describe_unconvertible(file_name: Str, outcomes: [Outcome]) -> Text {
+  "{file_name}: " + match outcomes {
+    [:wide_enough] => "nothing to widen, as the field is wide enough already"
+    [] | [:absent] => "nothing to widen, as it doesn't have the field"
+    else => "has {outcomes.size} layouts, and --convert needs just one"
+  }
+}
+
 // Says why a layout has no mapping.
 pub fn describe_clash(file_name: Str, request: Request) -> Text {
   why = "{request.names[0]} can't keep its value in every view"
   printf.replace_control_chars("{file_name}: {why}, so nothing is converted")
-}
-
-pub fn describe_sharer(file_name: Str, item: Item) -> Text {
-  remark = "shares bytes with the widened field, so check its data by hand"
-  printf.replace_control_chars("{file_name}:{item.line + 1}: {item.label()} {remark}")
 }
 
 // Returns the lines that tell of a data file that has been read to its end.

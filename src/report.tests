@@ -3,7 +3,7 @@ import ./samples { copybook }
 fn report_on(code: Str, may_grow: Bool = false) -> Text {
   request = Request { names: ["NO"], positions: 6, may_grow }
   done = widening.widen(copybook(code), request)
-  describe("a.cpy", done.layouts[0], done.outcomes[0], request)
+  describe_layout("a.cpy", done.layouts[0], done.outcomes[0], request)
 }
 
 test "everything that changed is listed, and nothing else" {

@@ -3,6 +3,7 @@ import random
 import ./model/cells { Cell, Entry, cells_of }
 import ./plan { Request }
 import ./model/random_layouts { Shape, narrow_ids, random_field, random_layout }
+import ./report
 import ./samples { copybook }
 import ./widening
 
@@ -25,7 +26,7 @@ const message = "this value was written for the narrower field, so check it by h
 fn lines_noted(code: Str) -> List<Int> {
   done = widening.widen(copybook(code), Request { names: ["NO"], positions: 9, may_grow: true })
   expect done.file == copybook(code.replace("(8)", "(9)")).bytes
-  expect done.notes.all(note => note.remark.message == message)
+  expect done.notes.all(note => report.describe_note("a", note) == "a:{note.line + 1}: {message}")
   done.notes.map(note => note.line + 1)
 }
 
@@ -94,8 +95,8 @@ fn check_case(seed: u64, shape: Shape) -> Int {
 
   exact = cells.filter(cell => widened.any(field => field.holds(cell) and cell.holds(field)))
   due = book.values.filter(value => value.is_telling and exact.any(cell => cell.id == value.id))
-  expect done.notes.map(note => (note.line, "{note.remark.message}"))
-    == due.map(value => (value.line, "{message}"))
+  expect done.notes.map(note => report.describe_note("a", note))
+    == due.map(value => "a:{value.line + 1}: {message}")
   due.size
 }
 
@@ -118,7 +119,7 @@ test "each entry has its own note, even on one line or under a level 66" {
 test "notes on values and on comments are in order of line, with values first" {
   code = "01 A.\n05 NO PIC X VALUE 1.\n05 B PIC X. *> START 50\n01 NO PIC X VALUE 1. *> 7-9"
   done = widening.widen(copybook(code), Request { names: ["NO"], positions: 9, may_grow: true })
-  expect done.notes.map(note => "{note.line + 1} {note.remark.name}").join(", ")
+  expect done.notes.map(note => "{note.line + 1} {note.remark}").join(", ")
     == "2 narrow_value, 3 unmatched, 4 narrow_value, 4 unmatched"
 }
 

@@ -18,6 +18,27 @@ pub data Widening {
   notes: List<Note>,
 }
 
+// The first three count layouts, and the rest count files.
+pub data Tally {
+  widened: Int = 0,
+  wide_enough: Int = 0,
+  refused: Int = 0,
+  without: Int = 0,
+  failed: Int = 0,
+}
+
+pub fn Tally.add(edit self, outcomes: [Outcome]) {
+  if outcomes.all(outcome => outcome is :absent) { @without += 1 }
+  for outcome in outcomes {
+    match outcome {
+      :absent => {}
+      :wide_enough => @wide_enough += 1
+      :widened(_) => @widened += 1
+      :refused(_) => @refused += 1
+    }
+  }
+}
+
 pub fn widen(file: [u8], request: Request) -> Widening {
   // No new text gets past the last check.
   claim if succeeds and layout.read(source.split(file)) returns was {

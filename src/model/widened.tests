@@ -128,7 +128,7 @@ fn widen_text(layout: Node, request: Request, is_file: Bool) -> Answer {
 
   wide = read_back(layout, new_file)
   (before, after) = (cells_of(layout), cells_of(wide))
-  printed = report.describe("a", done.layouts[0], done.outcomes[0], request)
+  printed = report.describe_layout("a", done.layouts[0], done.outcomes[0], request)
   expect_moves_are_told(before, after, new_file, printed)
   if done.outcomes[0] is :widened(_) { expect_growth_is_told(layout, before, after, printed) }
 

@@ -8,7 +8,18 @@ import ./notes { Note, Remark }
 import ./place { Place }
 import ./plan { Plan, Reason, Request }
 import ./source { Unreadable }
-import ./widening { Outcome, Tally }
+import ./widening { Outcome, Tally, Widening }
+
+// Returns the lines that tell of one copybook: each of its layouts, and then the notes.
+pub fn describe_widening(file_name: Str, done: Widening, request: Request) -> List<Text> {
+  var lines = List<Text>()
+  for index, outcome in done.outcomes {
+    text = describe_layout(file_name, done.layouts[index], outcome, request)
+    for line in text.lines() { lines.push(line) }
+  }
+
+  lines + done.notes.map(note => describe_note(file_name, note))
+}
 
 // Returns whole lines, or nothing for a layout that doesn't have the field.
 pub fn describe_layout(file_name: Str, before: Layout, outcome: Outcome, request: Request) -> Text {

@@ -199,18 +199,18 @@ test "a start and a length that read as one number are still pointed out, and an
 
 type Large = Int where 1000 <= it <= 400_000_000
 
-test "any numbers with commas are refreshed, and keep them" (ahead: Large, spare: Large) {
-  expect refreshed(with_commas(ahead, 8, spare)) == with_commas(ahead, 12, spare - 4)
+test "any numbers with commas are refreshed, and keep them" (ahead: Large, gap: Large) {
+  expect refreshed(with_commas(ahead, 8, gap)) == with_commas(ahead, 12, gap - 4)
 }
 
-fn with_commas(ahead: Int, size: Int, spare: Int) -> Text {
+fn with_commas(ahead: Int, size: Int, gap: Int) -> Text {
   copybook("""
     05 A PIC X({ahead}).
     * POS {(ahead + 1).with_commas()}-{(ahead + size).with_commas()}
     05 NO PIC X({size}).
-    05 PIC X({spare}).
-    * {spare.with_commas()} BYTES
-    * RECORD LENGTH {(ahead + size + spare).with_commas()} BYTES
+    05 PIC X({gap}).
+    * {gap.with_commas()} BYTES
+    * RECORD LENGTH {(ahead + size + gap).with_commas()} BYTES
     """)
 }
 

@@ -1,3 +1,4 @@
+import ./filler
 import ./place { Place }
 import ./samples { copybook, layout_of }
 import ./source
@@ -135,7 +136,7 @@ test "no word in the place of a name leaves a field free to be taken for filler"
   word = each(clause_words + ["DISPLAY", "DISPLAY-1", "NATIONAL", "BINARY", "INDEX", "IS"])
   code = "05 A PIC X. 05 {word} PIC {each("X", "9")}."
   found = layout_of(code) catch _ { return }  // It may be unreadable.
-  expect not found.find_filler([])[2] or found.obstacle is not none
+  expect not filler.classify(found.items, [])[2] or found.obstacle is not none
 }
 
 // Every word that means something to the reader.
@@ -150,7 +151,7 @@ const reserved = """
 // The names that the code defines, and each item's place and whether it's filler.
 fn meaning_of(code: Str) -> (List<Text>, List<Place>, List<Bool>) {
   found = layout_of("05 A PIC X.\n{code}")
-  (found.names, found.items.map(item => item.place), found.find_filler([]))
+  (found.names, found.items.map(item => item.place), filler.classify(found.items, []))
 }
 
 test "any word for a name means what an ordinary name would, or else the file fails" {
@@ -167,6 +168,6 @@ test "any word for a name means what an ordinary name would, or else the file fa
   )
   written = code.replace("#", each(word, word.lower_ascii()))
   meaning = meaning_of(written) catch _ { return }  // It may be unreadable.
-  (names, places, filler) = meaning_of(code.replace("#", "PLAIN"))
-  expect meaning == (names.map(name => name.replace("PLAIN", word)), places, filler)
+  (names, places, is_filler) = meaning_of(code.replace("#", "PLAIN"))
+  expect meaning == (names.map(name => name.replace("PLAIN", word)), places, is_filler)
 }

@@ -334,98 +334,6 @@ pub fn Layout.inside(self, index: Int) -> List<Int> {
   found
 }
 
-// Whether a program could rely on an item's bytes: it has a name that isn't one of the spares, a
-// condition, a sign or some other special form, or a value spells them out.
-pub spec fn has_a_use(items: [Item], index: Int, spares: [Text]) -> Bool {
-  item = items.get(index) else return false
-  stored = item.field else return true
-  (item.name is some(name) and not spares.has(name))
-    or item.has_conditions
-    or stored.form is :packed | :binary | :other
-    or stored.number.is_signed
-    or stored.number.decimals > 0
-    or is_spelled_out(items, index)
-}
-
-// Whether it or a group around it has a value that spells out its bytes.
-spec fn is_spelled_out(items: [Item], index: Int) -> Bool {
-  decreases index
-
-  item = items.get(index) else return false
-  item.has_literal
-    or (item.parent is some(group) and 0 <= group < index and is_spelled_out(items, group))
-}
-
-// Says of each item whether it's true filler: bytes that the program has no use for. That leaves
-// out a constant, bytes that a condition or a group's value describes, and all that a group has.
-// A field with one of the spare names is judged as if it were a FILLER.
-pub fn Layout.find_filler(self, spares: [Text]) -> List<Bool> {
-  claim result.size == @items.size
-  claim every i in 0..@items.size {
-    if result[i] { not has_a_use(@items, i, spares) }
-  }
-
-  var is_filler = @items.map(
-    item => (if item.name is some(name) { spares.has(name) } else { true })
-      and not item.has_literal
-      and not item.has_conditions
-      and item.field?.is_plain() == true
-  )
-
-  holds_data = @find_holders(index => not is_filler[index])
-  holds_name = @find_holders(index => @items[index].name is not none)
-
-  spec plain = is_filler
-  var is_described = @items.map(item => item.has_literal)
-  for index, item in @items {
-    invariant every i in 0..@items.size {
-      (if @items[i].has_literal or (i < index and is_spelled_out(@items, i)) { is_described[i] })
-        and if is_filler[i] { plain[i] and (i >= index or not is_spelled_out(@items, i)) }
-    }
-
-    group = item.parent else continue
-    if is_described[group] { is_described[index] = true }
-
-    // In a group that has no data, a spare field stays a field, so a FILLER isn't all that it has.
-    has_more = holds_data[group] or (item.name is none and holds_name[group])
-    if is_described[index] or not has_more { is_filler[index] = false }
-  }
-
-  for index in @find_renamed_alone(holds_data) { is_filler[index] = false }
-  is_filler
-}
-
-// Says of each item whether it's one of the chosen fields, or a group that has one at any depth.
-fn Layout.find_holders(self, is_chosen: fn(Int) -> Bool) -> List<Bool> {
-  var holds = List.filled(@items.size, false)
-  for index, item in reverse @items {
-    if item.field is not none and is_chosen(index) { holds[index] = true }
-    if item.parent is some(group) and holds[index] { holds[group] = true }
-  }
-
-  holds
-}
-
-// Finds the named items in each run that a level 66 renames, if that run has no data.
-fn Layout.find_renamed_alone(self, holds_data: [Bool]) -> List<Int> {
-  var found = List<Int>()
-  for item in @items {
-    (first, last) = item.renames else continue
-    (from, to) = (min(first, last), max(first, last))
-
-    // A group that begins within the run may end after it, so only its fields count.
-    if holds_data[to] or (any at in from..to { holds_data[at] and @items[at].field is not none }) {
-      continue
-    }
-
-    for at in from..=to {
-      if @items[at].name is not none { found.push(at) }
-    }
-  }
-
-  found
-}
-
 // The length of each level-01 record.
 pub fn Layout.lengths(self) -> List<Int> {
   @items.filter_map(item => if item.parent is none { item.end() } else { none })

@@ -16,12 +16,12 @@ fn picture(code: Str, positions: Positions) -> Text {
     .join("")
 }
 
-test "the first spare bytes are taken, in every repetition" {
+test "the first free bytes are taken, in every repetition" {
   expect picture("05 PIC X. 05 NO PIC XX. 05 A PIC X. 05 PIC X(3).", 4) == ".00++.--."
   expect picture("05 T OCCURS 2. 10 NO PIC X. 10 PIC X. 05 PIC X(3).", 3) == "0++-0++---."
 }
 
-test "bytes that another view uses aren't the nearest spare ones" {
+test "bytes that another view uses aren't the nearest free ones" {
   code = "01 R. 05 NO PIC X. 05 PIC X(5).\n01 V REDEFINES R. 05 PIC XX. 05 A PIC XX. 05 PIC XX."
   expect picture(code, 3) == "0++-..-."
 }

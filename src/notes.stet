@@ -1,4 +1,5 @@
 // What the report points out for a person to check.
+import ./filler
 import ./layout { Layout }
 import ./plan { Request }
 
@@ -33,7 +34,7 @@ pub fn on_values(before: Layout, request: Request) -> List<Note> {
 // plan has a field hold the widened ones alike in each repetition, so its first stands for all.
 pub fn on_shared_bytes(before: Layout, request: Request) -> List<Note> {
   targets = plan.find_narrow(before, request)
-  is_filler = before.find_filler(request.spares)
+  is_filler = filler.classify(before.items, request.spares)
   var found = List<Note>()
   for index, item in before.items {
     name = item.name else continue

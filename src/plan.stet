@@ -1,14 +1,14 @@
 // Decides the new size of every field in a layout.
 //
 // Widening inserts bytes into the record at the end of each repetition of the field, and removes
-// spare bytes further on. Every item in every view changes by the bytes that were inserted in it
+// free bytes further on. Every item in every view changes by the bytes that were inserted in it
 // and removed from it, so the views can't drift apart.
 import ./field { Count, Field }
+import ./filler { Rigid, has_a_use }
 import ./geometry { is_measured, length_of }
-import ./layout { Item, Layout, has_a_use }
+import ./layout { Item, Layout }
 import ./place { Place }
 import ./share { Offer }
-import ./spare { Rigid }
 
 // The field's name, and then those of any groups that it has to be in.
 pub type Names = List<Text> where it.size > 0
@@ -128,8 +128,8 @@ pub fn widen(before: Layout, request: Request) -> Plan {
     }
   }
 
-  is_filler = before.find_filler(request.spares)
-  rigid = spare.find_rigid(before, is_filler, find_narrow(before, request))
+  is_filler = filler.classify(before.items, request.spares)
+  rigid = filler.find_rigid(before, is_filler, find_narrow(before, request))
   var layout = copy before, changes = List<Change>()
   for target in before.find_named(request.names) {
     // Each field is widened from a layout that keeps the rules so far.
@@ -175,10 +175,12 @@ fn find_change(
 
   // Filler past the end of a record that holds the field can't keep that record's length, so it's
   // a last resort.
-  named = spare.find_named(before, is_filler)
-  var removals = borrow(spare.find(before, is_filler, rigid, target, before.lengths()), named, need)
+  spare_fields = filler.find_spare_fields(before, is_filler)
+  within_records = filler.find_free_bytes(before, is_filler, rigid, target, before.lengths())
+  var removals = borrow(within_records, spare_fields, need)
   if removals.sum(removal => removal.size * removal.count()) < need {
-    removals = borrow(spare.find(before, is_filler, rigid, target, []), named, need)
+    anywhere = filler.find_free_bytes(before, is_filler, rigid, target, [])
+    removals = borrow(anywhere, spare_fields, need)
   }
 
   Change { index, target, wide, removals }
@@ -206,13 +208,13 @@ fn apply(before: Layout, is_filler: [Bool], change: Change) -> Layout {
   after
 }
 
-// Returns the parts of these stretches to remove. Filler that has a name isn't used up, since the
-// name has to stay defined.
-fn borrow(take stretches: List<Place>, named: [Place], need: Count) -> List<Place> {
+// Returns the parts of these stretches to remove. A spare field isn't used up, since its name has
+// to stay defined.
+fn borrow(take stretches: List<Place>, spare_fields: [Place], need: Count) -> List<Place> {
   removals = choose_parts(stretches, need)
-  if not named.any(own => spare.is_used_up(own, removals)) { return removals }
+  if not spare_fields.any(own => filler.is_used_up(own, removals)) { return removals }
 
-  choose_parts(spare.keep_last_bytes(named, stretches), need)
+  choose_parts(filler.keep_last_bytes(spare_fields, stretches), need)
 }
 
 fn choose_parts(stretches: [Place], need: Count) -> List<Place> {
@@ -241,7 +243,7 @@ fn new_field(item: Item, is_filler: Bool, change: Change) -> Field? {
 
   current = try item.field
   growth = held * (wide.bytes - target.size) - removed
-  if not is_filler and growth < 0 { panic("only spare bytes are removed") }
+  if not is_filler and growth < 0 { panic("only free bytes are removed") }
 
   positions = if is_filler {
     current.positions + growth

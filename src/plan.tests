@@ -141,7 +141,7 @@ test "repeated filler gives a byte from each repetition" {
   expect pictures(code, 8) fails Refusal { reason: :no_room(1), .. }
 }
 
-test "filler that has a use isn't spare" {
+test "filler that has a use isn't free" {
   rest = each(
     "05 PIC X(4) VALUE 'BANK'.",
     "05 PIC X(4). 88 IS-BLANK VALUE SPACES.",
@@ -157,7 +157,7 @@ test "filler that has a use isn't spare" {
 // Widens NO from 4 to 5, where these entries come between it and the last filler.
 fn past(entries: Str) -> Text { pictures("05 NO PIC 9(4).\n{entries}\n05 PIC X(9).", 5) }
 
-test "filler before a named group's data isn't spare" {
+test "filler before a named group's data isn't free" {
   entries = each(
     "05 G. 10 PIC XX. 10 A PIC X.",
     "05 G. 10 A PIC X. 10 PIC XX. 10 PIC X VALUE '/'.",
@@ -169,7 +169,7 @@ test "filler before a named group's data isn't spare" {
   expect past(entries).ends_with(" X(8)")
 }
 
-test "filler is spare at a group's end, or in a group that has no name" {
+test "filler is free at a group's end, or in a group that has no name" {
   expect past("05 G. 10 A PIC X. 10 PIC XX.") == "9(5) X X(1) X(9)"
   expect past("05 FILLER. 10 PIC XX. 10 A PIC X.") == "9(5) X(1) X X(9)"
 }
@@ -187,14 +187,14 @@ test "a later field of the name frees its group's filler, but only if it's being
   expect pictures(code.replace("X. 05", "XX. 05"), 2) == "X(2) X(4) XX X(8)"
 }
 
-test "filler with an index isn't spare in any view, but other filler in an indexed table is" {
+test "filler with an index isn't free in any view, but other filler in an indexed table is" {
   expect past("05 PIC XX OCCURS 1 INDEXED BY I.") == "9(5) XX X(8)"
   expect past("05 G. 10 A PIC X. 10 PIC X OCCURS 1.\n05 REDEFINES G PIC XX OCCURS 1 INDEXED BY I.")
     == "9(5) X X XX X(8)"
   expect past("05 OCCURS 1 INDEXED BY I. 10 A PIC X. 10 PIC XX.") == "9(5) X X(1) X(9)"
 }
 
-test "only bytes that are filler in every view are spare, and they count once" {
+test "only bytes that are filler in every view are free, and they count once" {
   code = """
     01 R. 05 NO PIC 9(4). 05 PIC X(6).
     01 V REDEFINES R. 05 PIC X(5). 05 A PIC X(3). 05 PIC XX.

@@ -1,6 +1,7 @@
 // The last check on a rewritten copybook. It compares the layouts that are read from the old and
 // the new text, and knows nothing of how the change was planned.
 import ./alignment { Move }
+import ./filler
 import ./layout { Item, Layout }
 
 pub fn is_safe(before: [Layout], after: [Layout], may_grow: Bool, spares: [Text]) -> Bool {
@@ -19,7 +20,7 @@ fn keeps_lengths(before: [Int], after: [Int], may_grow: Bool) -> Bool {
 // Every field but true filler. That takes in unnamed ones, such as a FILLER that has a value.
 fn data_fields(layout: Layout, spares: [Text]) -> List<Item> {
   var fields = List<Item>()
-  for index, is_filler in layout.find_filler(spares) {
+  for index, is_filler in filler.classify(layout.items, spares) {
     item = layout.items[index]
     if item.field is not none and not is_filler { fields.push(item) }
   }

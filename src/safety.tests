@@ -1,13 +1,13 @@
 import ./samples { layouts_of }
 
 // Whether it's safe to give these sizes to a record of 4, 2 and 4 bytes, and a view of its field B.
-fn allows(a: Int, b: Int, filler: Int, skipped: Int, may_grow: Bool = false) -> Bool {
-  is_safe(record(4, 2, 4, 4), record(a, b, filler, skipped), may_grow, spares: [])
+fn allows(a: Int, b: Int, gap: Int, skipped: Int, may_grow: Bool = false) -> Bool {
+  is_safe(record(4, 2, 4, 4), record(a, b, gap, skipped), may_grow, spares: [])
 }
 
-fn record(a: Int, b: Int, filler: Int, skipped: Int) -> List<Layout> {
+fn record(a: Int, b: Int, gap: Int, skipped: Int) -> List<Layout> {
   code = """
-    05 G. 10 A PIC X({a}). 10 B PIC X({b}). 10 PIC X({filler}).
+    05 G. 10 A PIC X({a}). 10 B PIC X({b}). 10 PIC X({gap}).
     05 V REDEFINES G. 10 PIC X({skipped}). 10 B2 PIC XX.
     """
   layouts_of(code)

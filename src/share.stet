@@ -1,4 +1,4 @@
-// Decides how much to take from each stretch of spare filler.
+// Decides how much to take from each stretch of free bytes.
 part proofs/share
 
 import ./field { Count }

@@ -81,7 +81,7 @@ test "a date that a level 66 names keeps its separator" with scenarios {
   expect_run(code, printed, code, options: "--dry-run")
 }
 
-test "filler is spare in the field's group or at a table's end, but not before an outer group's data"
+test "filler is free in the field's group or at a table's end, but not before an outer group's data"
     with scenarios {
   code = """
     01 REC.
@@ -142,7 +142,7 @@ test "filler that defines an index stays" with scenarios {
   expect_run(code, printed, code.replace("9(8)", "9(12)").replace("X(8)", "X(4)"))
 }
 
-test "filler is spare under text that begins within the table, and holds each repetition"
+test "filler is free under text that begins within the table, and holds each repetition"
     with scenarios {
   code = """
     01 R.

@@ -5,7 +5,7 @@ import ../records { Conversion, Fault }
 import ../widening
 import ./cards { read_back, write_layout }
 import ./cells { Cell, Node, cells_of, positions_of }
-import ./free_bytes { shapes_without, spare_bytes, without_kept_bytes }
+import ./free_bytes { list_free_bytes, shapes_without, without_kept_bytes }
 import ./random_layouts {
   Shape, add_spares, narrow_ids, random_field, random_layout, random_request,
 }
@@ -127,15 +127,15 @@ fn check_conversion(seed: u64, shape: Shape, has_spares: Bool = false) -> Int {
     == not lost.is_empty()
   expect discarded == output
 
-  // They're spare, and none is taken in place of the one before it, unless a spare field keeps
+  // They're free, and none is taken in place of the one before it, unless a spare field keeps
   // that.
   if ids.size == 1 {
-    spare = spare_bytes(before, shapes_without(layout, narrow))
-    expect lost.all(offset => spare.any(bytes => bytes.has(offset)))
-    free = without_kept_bytes(layout, before, spare)
-    for bytes in spare {
+    free = list_free_bytes(before, shapes_without(layout, narrow))
+    expect lost.all(offset => free.any(bytes => bytes.has(offset)))
+    offered = without_kept_bytes(layout, before, free)
+    for bytes in free {
       nearer = bytes.map(offset => offset - 1)
-      if bytes.all(offset => lost.has(offset)) and free.has(nearer) {
+      if bytes.all(offset => lost.has(offset)) and offered.has(nearer) {
         expect nearer.all(offset => lost.has(offset))
       }
     }

@@ -31,7 +31,7 @@ pub fn shapes_without(layout: Node, ids: [Int]) -> Map<Int, List<Int>> {
   Map.of(others, group => (group.id, group.data_offsets()))
 }
 
-fn is_spare(
+fn is_free(
   cells: [Cell],
   targets: [Cell],
   shapes: Map<Int, List<Int>>,
@@ -51,50 +51,50 @@ fn is_spare(
       )
 }
 
-// Lists the spare bytes. Those in one list are the same byte of each repetition of some filler, and
+// Lists the free bytes. Those in one list are the same byte of each repetition of some filler, and
 // can only be taken together.
-pub fn spare_bytes(cells: [Cell], shapes: Map<Int, List<Int>>) -> List<List<Int>> {
+pub fn list_free_bytes(cells: [Cell], shapes: Map<Int, List<Int>>) -> List<List<Int>> {
   targets = cells.filter(cell => cell.is_target)
-  var spare = Set<List<Int>>()
+  var free = Set<List<Int>>()
   for id in Set.of(cells.filter(cell => cell.kind is :filler).map(cell => cell.id)) {
     fillers = cells.filter(cell => cell.id == id)
     for at in 0..fillers[0].end - fillers[0].start {
-      if fillers.all(filler => is_spare(cells, targets, shapes, filler, filler.start + at)) {
-        spare.add(fillers.map(filler => filler.start + at))
+      if fillers.all(filler => is_free(cells, targets, shapes, filler, filler.start + at)) {
+        free.add(fillers.map(filler => filler.start + at))
       }
     }
   }
 
-  spare.keys()
+  free.keys()
 }
 
 // Leaves out the last byte of each spare field that could otherwise lose them all.
 pub fn without_kept_bytes(
   layout: Node,
   cells: [Cell],
-  take spare: List<List<Int>>,
+  take free: List<List<Int>>,
 ) -> List<List<Int>> {
   named = layout.all().filter(node => node.is_spare).map(node => first_cell(cells, node.id))
   for cell in named.sorted_by(each => each.end) {
-    if every offset in cell.start..cell.end { spare.any(bytes => bytes.has(offset)) } {
-      spare.retain(bytes => not bytes.has(cell.end - 1))
+    if every offset in cell.start..cell.end { free.any(bytes => bytes.has(offset)) } {
+      free.retain(bytes => not bytes.has(cell.end - 1))
     }
   }
 
-  spare
+  free
 }
 
-// Tries every choice of spare bytes that makes no record shorter. For each, lists how much the
+// Tries every choice of free bytes that makes no record shorter. For each, lists how much the
 // records would grow.
 pub fn possible_growths(
   records: [Cell],
   targets: [Cell],
-  spare: [List<Int>],
+  free: [List<Int>],
   gain: Int,
 ) -> Set<List<Int>> {
   var growths =
     Set.of([records.map(record => gain * targets.count(target => record.has(target.end - 1)))])
-  for bytes in spare {
+  for bytes in free {
     losses = records.map(record => bytes.count(offset => record.has(offset)))
     for growth in growths.keys() {
       less = List.filled_by(records.size, i => growth[i] - losses[i])

@@ -59,7 +59,7 @@ fn random_view(edit rng: random.Rng, base: Node, shape: Shape, depth: Int) -> No
   }
 }
 
-// The filler of a group that has nothing else isn't spare, and plain tests cover that.
+// The filler of a group that has nothing else isn't free, and plain tests cover that.
 fn with_data(take members: List<Node>) -> List<Node> {
   if members.all(member => not member.kind.has_name()) {
     members.push(Node { kind: :text, positions: 1 })

@@ -8,7 +8,7 @@ import ../widening
 import ./cards { entry_text, number_after, read_back, write_layout }
 import ./cells { Cell, Node, cells_of, first_cell, positions_of }
 import ./free_bytes {
-  groups_holding, possible_growths, shapes_without, spare_bytes, without_kept_bytes,
+  groups_holding, list_free_bytes, possible_growths, shapes_without, without_kept_bytes,
 }
 import ./random_layouts {
   Shape, add_spares, narrow_ids, random_cut_tables, random_field, random_layout, random_request,
@@ -47,8 +47,8 @@ fn is_uneven(cells: [Cell]) -> Bool {
 }
 
 // Cuts the record wherever data begins or ends. The pieces have to stay in order, and all that may
-// happen to one is that it's the field and grows, or that it loses spare bytes.
-fn expect_data_is_kept(before: [Cell], after: [Cell], spare: [List<Int>], gain: Int) {
+// happen to one is that it's the field and grows, or that it loses free bytes.
+fn expect_data_is_kept(before: [Cell], after: [Cell], free: [List<Int>], gain: Int) {
   targets = before.filter(cell => cell.is_target)
   var edges: List<(Int, Int)> = [(0, 0), (before[before.size - 1].end, after[after.size - 1].end)]
   for i, was in before {
@@ -70,7 +70,7 @@ fn expect_data_is_kept(before: [Cell], after: [Cell], spare: [List<Int>], gain: 
     if targets.any(target => target.start == from and target.end == to) {
       expect growth == gain
     } else {
-      expect -spare.sum(bytes => bytes.count(offset => from <= offset < to)) <= growth <= 0
+      expect -free.sum(bytes => bytes.count(offset => from <= offset < to)) <= growth <= 0
     }
   }
 }
@@ -226,14 +226,14 @@ fn check_widening(
   positions = request.positions
   new_bytes = if target.kind is :packed { positions / 2 + 1 } else { positions }
   gain = new_bytes - (target.end - target.start)
-  spare = spare_bytes(before, shapes_without(layout, ids))
+  free = list_free_bytes(before, shapes_without(layout, ids))
   records = layout.members.map(record => first_cell(before, record.id))
   targets = before.filter(cell => cell.is_target)
 
   // Spare fields only keep their last bytes if one would be used up.
   as_filler = widen_as_filler(layout, ids, request, is_file)
   is_keeping = as_filler?.all().any(node => node.is_spare and node.positions == 0) == true
-  offered = if is_keeping { without_kept_bytes(layout, before, spare) } else { spare }
+  offered = if is_keeping { without_kept_bytes(layout, before, free) } else { free }
   growths = possible_growths(records, targets, offered, gain)
   least = growths.keys().min_by(growth => growth.sum()) else panic("taking nothing is a choice")
   if answer is :refused(reason) {

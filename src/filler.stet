@@ -1,10 +1,105 @@
-// Finds the filler that can be given up without harming any view.
+// The rules on which bytes a widening may take. They turn on three ideas, in this order:
+// - Filler is an item that a program has no use for.
+// - Free bytes are those of filler that one field's widening can take without harming any view.
+// - A spare field is one that --spare names. It may count as filler, but always keeps a byte.
 import ./field
-import ./layout { Layout }
+import ./layout { Item, Layout }
 import ./place { Place, Range, Repeat }
 
+// Whether a program could rely on an item's bytes: it has a name that isn't one of the spares, a
+// condition, a sign or some other special form, or a value spells them out.
+pub spec fn has_a_use(items: [Item], index: Int, spares: [Text]) -> Bool {
+  item = items.get(index) else return false
+  stored = item.field else return true
+  (item.name is some(name) and not spares.has(name))
+    or item.has_conditions
+    or stored.form is :packed | :binary | :other
+    or stored.number.is_signed
+    or stored.number.decimals > 0
+    or is_spelled_out(items, index)
+}
+
+// Whether it or a group around it has a value that spells out its bytes.
+spec fn is_spelled_out(items: [Item], index: Int) -> Bool {
+  decreases index
+
+  item = items.get(index) else return false
+  item.has_literal
+    or (item.parent is some(group) and 0 <= group < index and is_spelled_out(items, group))
+}
+
+// Says of each item whether it's true filler: bytes that the program has no use for. That leaves
+// out a constant, bytes that a condition or a group's value describes, and all that a group has.
+// A field with one of the spare names is judged as if it were a FILLER.
+pub fn classify(items: [Item], spares: [Text]) -> List<Bool> {
+  claim result.size == items.size
+  claim every i in 0..items.size {
+    if result[i] { not has_a_use(items, i, spares) }
+  }
+
+  var is_filler = items.map(
+    item => (if item.name is some(name) { spares.has(name) } else { true })
+      and not item.has_literal
+      and not item.has_conditions
+      and item.field?.is_plain() == true
+  )
+
+  holds_data = find_holders(items, index => not is_filler[index])
+  holds_name = find_holders(items, index => items[index].name is not none)
+
+  spec plain = is_filler
+  var is_described = items.map(item => item.has_literal)
+  for index, item in items {
+    invariant every i in 0..items.size {
+      (if items[i].has_literal or (i < index and is_spelled_out(items, i)) { is_described[i] })
+        and if is_filler[i] { plain[i] and (i >= index or not is_spelled_out(items, i)) }
+    }
+
+    group = item.parent else continue
+    if is_described[group] { is_described[index] = true }
+
+    // In a group that has no data, a spare field stays a field, so a FILLER isn't all that it has.
+    has_more = holds_data[group] or (item.name is none and holds_name[group])
+    if is_described[index] or not has_more { is_filler[index] = false }
+  }
+
+  for index in find_renamed_alone(items, holds_data) { is_filler[index] = false }
+  is_filler
+}
+
+// Says of each item whether it's one of the chosen fields, or a group that has one at any depth.
+fn find_holders(items: [Item], is_chosen: fn(Int) -> Bool) -> List<Bool> {
+  var holds = List.filled(items.size, false)
+  for index, item in reverse items {
+    if item.field is not none and is_chosen(index) { holds[index] = true }
+    if item.parent is some(group) and holds[index] { holds[group] = true }
+  }
+
+  holds
+}
+
+// Finds the named items in each run that a level 66 renames, if that run has no data.
+fn find_renamed_alone(items: [Item], holds_data: [Bool]) -> List<Int> {
+  var found = List<Int>()
+  for item in items {
+    (first, last) = item.renames else continue
+    (from, to) = (min(first, last), max(first, last))
+
+    // A group that begins within the run may end after it, so only its fields count.
+    if holds_data[to] or (any at in from..to { holds_data[at] and items[at].field is not none }) {
+      continue
+    }
+
+    for at in from..=to {
+      if items[at].name is not none { found.push(at) }
+    }
+  }
+
+  found
+}
+
 // A named group that has to keep its shape, since a program may move bytes into it as a whole. No
-// byte is spare from its start to that of its last data. Both are indexes of items.
+// byte is free from its start to that of its last data. Both are indexes of items.
 pub data Rigid { group: Int, last_data: Int }
 
 // Returns the named groups that hold none of these fields, which are being widened.
@@ -24,8 +119,8 @@ pub fn find_rigid(layout: Layout, is_filler: [Bool], targets: [Int]) -> List<Rig
 }
 
 // Returns the stretches of filler after the target that can help records of these lengths to keep
-// them, nearest first. No two of them overlap, and each is spare in all of its repetitions.
-pub fn find(
+// them, nearest first. No two of them overlap, and each is free in all of its repetitions.
+pub fn find_free_bytes(
   layout: Layout,
   is_filler: [Bool],
   rigid: [Rigid],
@@ -34,7 +129,7 @@ pub fn find(
 ) -> List<Place> {
   var stretches = List<Place>()
   for index, filler in layout.items {
-    // Filler that defines an index has to stay, so it's spared as a field would be.
+    // Filler that defines an index has to stay, so it's treated as a field would be.
     if not is_filler[index] or filler.is_indexed or filler.place.size == 0 { continue }
 
     own = filler.place
@@ -78,14 +173,14 @@ pub fn find(
   stretches
 }
 
-// Returns the places of the filler that has a name, in the order that they end.
-pub fn find_named(layout: Layout, is_filler: [Bool]) -> List<Place> {
-  var named = List<Place>()
+// Returns the places of the spare fields that count as filler, in the order that they end.
+pub fn find_spare_fields(layout: Layout, is_filler: [Bool]) -> List<Place> {
+  var fields = List<Place>()
   for index, item in layout.items {
-    if is_filler[index] and item.name is not none { named.push(item.place) }
+    if is_filler[index] and item.name is not none { fields.push(item.place) }
   }
 
-  named.sorted_by(own => own.end())
+  fields.sorted_by(own => own.end())
 }
 
 // Whether these stretches have all of a field's bytes.
@@ -94,8 +189,8 @@ pub fn is_used_up(own: Place, stretches: [Place]) -> Bool {
 }
 
 // Leaves out the last byte of each of these fields that the stretches could use up.
-pub fn keep_last_bytes(named: [Place], take stretches: List<Place>) -> List<Place> {
-  for own in named {
+pub fn keep_last_bytes(spare_fields: [Place], take stretches: List<Place>) -> List<Place> {
+  for own in spare_fields {
     if not is_used_up(own, stretches) { continue }
 
     last = Range { from: own.end() - 1, to: own.end() }

@@ -128,11 +128,10 @@ pub fn find_free_bytes(
   lengths: [Int],
 ) -> List<Place> {
   var stretches = List<Place>()
-  for index, filler in layout.items {
-    // Filler that defines an index has to stay, so it's treated as a field would be.
-    if not is_filler[index] or filler.is_indexed or filler.place.size == 0 { continue }
+  for index, item in layout.items {
+    if not can_give(item, is_filler[index]) or item.place.size == 0 { continue }
 
-    own = filler.place
+    own = item.place
     var used = List<Range>()
     mark(Range { from: 0, to: target.end() }, own.repeats, edit used)
     for length in lengths {
@@ -140,30 +139,16 @@ pub fn find_free_bytes(
     }
 
     for each in rigid {
-      group = layout.items[each.group].place
-      before_data = Range { from: group.start, to: layout.items[each.last_data].place.start }
-      if before_data.overlaps(own.reach_beside(group)) {
-        mark(before_data, own.repeats_without(group), edit used)
-      }
+      range = each.kept_from(own, layout.items) else continue
+      mark(range, own.repeats_without(layout.items[each.group].place), edit used)
     }
 
     for other_index, other in layout.items {
-      stored = other.field else continue
-      var reach = other.place.reach_beside(own)
-      if not reach.overlaps(own.reach_beside(other.place)) { continue }
+      if other.field is none or not other.place.reaches(own) { continue }
 
-      // Bytes can only leave a table from every repetition, so its own filler has to offer them.
-      // Where two fillers repeat alike, the first one does.
-      own_repeats = own.repeats_without(other.place)
-      if other.place.repeats_without(own).is_empty() {
-        if is_filler[other_index] and not other.is_indexed {
-          if other_index >= index or not own_repeats.is_empty() { continue }
-        } else if stored.form is :text {
-          reach.to = min(reach.to, start_of_room(other.place, own, target))
-        }
-      }
-
-      mark(reach, own_repeats, edit used)
+      range =
+        kept_by_view(other, is_filler[other_index], other_index < index, own, target) else continue
+      mark(range, own.repeats_without(other.place), edit used)
     }
 
     stretches.append(unused_parts(own, used))
@@ -171,6 +156,66 @@ pub fn find_free_bytes(
 
   stretches.sort_by_int(stretch => stretch.start)
   stretches
+}
+
+// Filler that defines an index has to stay, so it's treated as a field would be.
+fn can_give(item: Item, is_filler: Bool) -> Bool { is_filler and not item.is_indexed }
+
+// Returns the bytes that the group keeps, or none if this filler is nowhere near them.
+fn Rigid.kept_from(self, filler: Place, items: [Item]) -> Range? {
+  group = items[@group].place
+  before_data = Range { from: group.start, to: items[@last_data].place.start }
+  if before_data.overlaps(filler.reach_beside(group)) { before_data } else { none }
+}
+
+// Returns the bytes that this filler can't offer, because of a field that it overlaps.
+fn kept_by_view(
+  other: Item,
+  is_filler: Bool,
+  comes_first: Bool,
+  filler: Place,
+  target: Place,
+) -> Range? {
+  reach = other.place.reach_beside(filler)
+
+  // Bytes can only leave a table from every repetition, so its own filler has to offer them.
+  if not other.place.repeats_without(filler).is_empty() { return reach }
+
+  // Where two fillers repeat alike, the first one offers the bytes.
+  if can_give(other, is_filler) {
+    repeats_alike = filler.repeats_without(other.place).is_empty()
+    return if repeats_alike and comes_first { reach } else { none }
+  }
+
+  // Data keeps all of its bytes, unless it's text that holds the target too.
+  if other.field?.form != :text { return reach }
+  Range { ..reach, to: min(reach.to, start_of_room(other.place, filler, target)) }
+}
+
+// Returns the offset up to which this filler helps a record to keep its length. A record that ends
+// among the target's repetitions needs as large a share of the filler's as it has of those.
+fn end_of_room(length: Int, filler: Place, target: Place) -> Int {
+  share = target.ends_between(0, length) * filler.count()
+  if share == 0 { return filler.end() }
+  if share % target.count() != 0 { return 0 }
+
+  length - place.distance_of(share / target.count() - 1, filler.repeats)
+}
+
+// Returns the offset from which this filler may be taken from under a text field. Filler serves the
+// targets in its own repetition of the tables that it shares with them. Text that holds all of
+// those gains at least as many bytes as it gives up.
+fn start_of_room(text: Place, filler: Place, target: Place) -> Int {
+  served = Place {
+    start: target.start,
+    size: target.reach_beside(filler).to - target.start,
+    repeats: target.repeats[..target.repeats.size - target.repeats_without(filler).size],
+  }
+
+  begun = served.bytes_before(text.start).ceil_div(served.size)
+  if begun == served.count() or not text.repeats_without(target).is_empty() { return text.end() }
+
+  served.start + place.distance_of(begun, served.repeats)
 }
 
 // Returns the places of the spare fields that count as filler, in the order that they end.
@@ -204,32 +249,6 @@ pub fn keep_last_bytes(spare_fields: [Place], take stretches: List<Place>) -> Li
 
   stretches.sort_by_int(stretch => stretch.start)
   stretches
-}
-
-// Returns the offset up to which this filler helps a record to keep its length. A record that ends
-// among the target's repetitions needs as large a share of the filler's as it has of those.
-fn end_of_room(length: Int, filler: Place, target: Place) -> Int {
-  share = target.ends_between(0, length) * filler.count()
-  if share == 0 { return filler.end() }
-  if share % target.count() != 0 { return 0 }
-
-  length - place.distance_of(share / target.count() - 1, filler.repeats)
-}
-
-// Returns the offset from which this filler may be taken from under a text field. Filler serves the
-// targets in its own repetition of the tables that it shares with them. Text that holds all of
-// those gains at least as many bytes as it gives up.
-fn start_of_room(text: Place, filler: Place, target: Place) -> Int {
-  served = Place {
-    start: target.start,
-    size: target.reach_beside(filler).to - target.start,
-    repeats: target.repeats[..target.repeats.size - target.repeats_without(filler).size],
-  }
-
-  begun = served.bytes_before(text.start).ceil_div(served.size)
-  if begun == served.count() or not text.repeats_without(target).is_empty() { return text.end() }
-
-  served.start + place.distance_of(begun, served.repeats)
 }
 
 // Records a range as used, after moving each part of it into the first repetition of these tables.

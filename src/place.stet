@@ -75,6 +75,11 @@ pub fn Place.reach_beside(self, other: Place) -> Range {
   Range { from: outer.start, to: outer.end() }
 }
 
+// Whether they overlap, if each is taken for all of the bytes within which it repeats.
+pub fn Place.reaches(self, other: Place) -> Bool {
+  @reach_beside(other).overlaps(other.reach_beside(self))
+}
+
 // How far a repetition is from the first, if those of these tables are numbered in order.
 pub fn distance_of(repetition: Int, repeats: [Repeat]) -> Int {
   var distance = 0, left = repetition

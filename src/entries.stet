@@ -23,10 +23,10 @@ pub data Entry {
   is_justified: Bool = false,
   occurs: Count = 1,
   index_names: List<Text> = [],
-  has_literal: Bool = false,      // It has a value other than one that fills a field of any size.
-  has_sized_value: Bool = false,  // It has a value that may have been written for the field's size.
-  obstacle: Text? = none,         // Why the record that it's in can't be widened.
-  states_length: Bool = false,    // It's a file's entry, and says how long the records are.
+  spells_out_bytes: Bool = false,    // It has a value that makes its bytes data.
+  has_value_to_check: Bool = false,  // It has one that may depend on the field's size.
+  obstacle: Text? = none,            // Why the record that it's in can't be widened.
+  states_length: Bool = false,       // It's a file's entry, and says how long the records are.
 }
 
 pub fn Entry.line(self) -> Int { @spans[0].line }
@@ -56,10 +56,13 @@ table usage_named(word: Str) -> Usage? {
   else                                  => none
 }
 
-const clause_words: List<Text> = [
-  "PIC", "PICTURE", "USAGE", "REDEFINES", "OCCURS", "VALUE", "VALUES", "SIGN", "LEADING",
-  "TRAILING", "JUST", "JUSTIFIED", "BLANK", "SYNC", "SYNCHRONIZED", "GLOBAL", "EXTERNAL",
+// Each of these can be a whole clause, as a usage can.
+const one_word_clauses: List<Text> = [
+  "LEADING", "TRAILING", "JUST", "JUSTIFIED", "SYNC", "SYNCHRONIZED", "GLOBAL", "EXTERNAL",
 ]
+
+const clause_words: List<Text> = one_word_clauses
+  + ["PIC", "PICTURE", "USAGE", "REDEFINES", "OCCURS", "VALUE", "VALUES", "SIGN", "BLANK"]
 
 // These change a field's size in ways that aren't supported, so they mustn't pass for names.
 const unsupported_words: List<Text> = [
@@ -70,32 +73,50 @@ fn starts_clause(word: Str) -> Bool {
   clause_words.has(word) or unsupported_words.has(word) or usage_named(word) is not none
 }
 
-// Whether the word is a whole clause that filler could have, and so may be meant for a name.
-fn may_be_a_name(word: Str) -> Bool {
-  usage_named(word) is not none
-    or word is "JUST" | "JUSTIFIED" | "LEADING" | "TRAILING" | "SYNC" | "SYNCHRONIZED"
-    or word is "GLOBAL" | "EXTERNAL"
+// In a name's place, a whole clause would leave the entry with no name, and so pass it for filler.
+fn is_refused_as_name(word: Str) -> Bool {
+  one_word_clauses.has(word) or usage_named(word) is not none
 }
 
-fn is_fill_word(word: Str) -> Bool {
-  word is "SPACE" | "SPACES" | "ZERO" | "ZEROS" | "ZEROES" | "LOW-VALUE" | "LOW-VALUES"
-    or word is "HIGH-VALUE" | "HIGH-VALUES" | "NULL" | "NULLS"
+fn starts_occurs_phrase(word: Str) -> Bool {
+  word is "DEPENDING" | "ASCENDING" | "DESCENDING" | "INDEXED"
 }
 
-// Whether a value means the same in a field of any size.
-fn is_fill(word: Str) -> Bool { is_fill_word(word) or word is "' '" | `" "` | "0" | "+0" }
+// What a keyword does in a VALUE clause.
+type ValueKeyword =
+  | blank   // It fills a field of any size with bytes that mean nothing.
+  | quotes  // It fills a field of any size too, but with data.
+  | starts_phrase
+  | within_phrase  // It only comes within WHEN SET TO FALSE IS, and never straight after a value.
 
-// Whether any of a clause's values is more than a word like ZERO, an unquoted zero or ALL with one
-// character. That decides what's pointed out, where `is_fill` decides what's spare or refused.
-fn has_sized_value(words: [Text], starts_with_all: Bool) -> Bool {
+table value_keyword(word: Str) -> ValueKeyword? {
+  "SPACE" or "SPACES"           => :blank
+  "ZERO" or "ZEROS" or "ZEROES" => :blank
+  "LOW-VALUE" or "LOW-VALUES"   => :blank
+  "HIGH-VALUE" or "HIGH-VALUES" => :blank
+  "NULL" or "NULLS"             => :blank
+  "QUOTE" or "QUOTES"           => :quotes
+  "ALL" or "THRU" or "THROUGH"  => :starts_phrase
+  "WHEN" or "FALSE"             => :starts_phrase
+  "SET" or "TO" or "IS"         => :within_phrase
+  else                          => none
+}
+
+// Such a value keeps an item from being filler, and refuses a layout if its bytes would shift. A
+// mistake here could lose data, so only the plainest blanks are let off.
+fn spells_out_bytes(value: Str) -> Bool {
+  value_keyword(value) != :blank and value is not "' '" | `" "` | "0" | "+0"
+}
+
+// Such values are pointed out if their field is widened. That's another question: ALL '9' is data
+// but suits any size, while ' ' is blank but is written for one byte.
+fn may_depend_on_size(words: [Text], starts_with_all: Bool) -> Bool {
   var follows_all = starts_with_all
   for word in words {
-    is_harmless = is_fill_word(word)
-      or word is "QUOTE" | "QUOTES"
-      or word is "ALL" | "THRU" | "THROUGH" | "WHEN" | "SET" | "TO" | "FALSE" | "IS"
+    suits_any_size = value_keyword(word) is not none
       or (word.has('0') and word.bytes.all(c => c is '0' | '+' | '-' | '.' | ','))
       or (follows_all and is_one_character(word))
-    if not is_harmless { return true }
+    if not suits_any_size { return true }
     follows_all = word == "ALL"
   }
 
@@ -165,8 +186,7 @@ fn Cursor.is_at_next_entry(self) -> Bool {
   next.kind is :word
     and word.bytes.any(c => c.is_letter())
     and word.to_float() is none
-    and not is_fill(word)
-    and word is not "THRU" | "THROUGH" | "ALL" | "QUOTE" | "QUOTES" | "WHEN" | "FALSE"
+    and value_keyword(word) is none | some(:within_phrase)
 }
 
 // Returns the words up to the next clause, where a list may have any number of them.
@@ -197,7 +217,7 @@ fn read_entry(all: [Token]) -> Entry {
   if level is not 1..=49 | 66 | 77 | 88 { fail cursor.error("level {level} isn't supported") }
 
   cursor.at += 1
-  if may_be_a_name(cursor.word()) {
+  if is_refused_as_name(cursor.word()) {
     fail cursor.error("{cursor.word()} is a reserved word, so put a name or FILLER before it")
   }
 
@@ -245,8 +265,8 @@ fn read_clause(edit cursor: Cursor, edit entry: Entry) {
       }
 
       if values.is_empty() { fail cursor.error("expected a value") }
-      entry.has_literal = not values.all(value => is_fill(value))
-      if has_sized_value(values, starts_with_all) { entry.has_sized_value = true }
+      entry.spells_out_bytes = values.any(value => spells_out_bytes(value))
+      if may_depend_on_size(values, starts_with_all) { entry.has_value_to_check = true }
     }
     "SIGN" => {
       cursor.skip("IS")
@@ -298,7 +318,7 @@ fn read_occurs(edit cursor: Cursor, edit entry: Entry) {
   var varies = cursor.eat("TO")
   if varies { _ = cursor.next_word("a repeat count") }
   cursor.skip("TIMES")
-  if cursor.word() is "DEPENDING" | "ASCENDING" | "DESCENDING" | "INDEXED" {
+  if starts_occurs_phrase(cursor.word()) {
     words = cursor.operands()
     if words.has("DEPENDING") { varies = true }
     entry.index_names.append(index_names_in(words))
@@ -320,7 +340,7 @@ fn read_occurs(edit cursor: Cursor, edit entry: Entry) {
 fn index_names_in(words: [Text]) -> List<Text> {
   var names = List<Text>(), is_indexing = false
   for word in words {
-    if word is "DEPENDING" | "ASCENDING" | "DESCENDING" | "INDEXED" {
+    if starts_occurs_phrase(word) {
       is_indexing = word == "INDEXED"
     } else if is_indexing and word != "BY" {
       names.push(word)

@@ -13,7 +13,7 @@ test "clauses come in any order and case, over several lines" {
   )
   expect entry.level == 5 and entry.name == "AMOUNTS" and entry.redefines == "RAW"
   expect entry.occurs == 12 and entry.usage == :packed and entry.picture?.text == "s9(7)v99"
-  expect not entry.has_literal and entry.obstacle is none
+  expect not entry.spells_out_bytes and entry.obstacle is none
 }
 
 test "index names are told from the rest of an OCCURS clause" {
@@ -33,13 +33,13 @@ test "sign clauses are read, and so are those that don't affect the size" {
   expect entry_of("01 A IS GLOBAL PIC 9 BLANK WHEN ZERO JUST RIGHT.").name == "A"
 }
 
-test "a literal is told from a value that fills any size" {
+test "a value that spells out bytes is told from a blank one" {
   expect not entry_of(
     "05 A PIC X(4) VALUE {each("SPACES", "ALL ' '", "IS LOW-VALUES", "0")}."
-  ).has_literal
+  ).spells_out_bytes
   expect entry_of(
     "88 A VALUES {each("'AB'", "'  '", "ZERO 1", "1\n2 THRU 5\n7 8\n9")}."
-  ).has_literal
+  ).spells_out_bytes
 }
 
 test "what makes a record's length uncertain is an obstacle" {
@@ -129,7 +129,7 @@ test "any list of values is read" {
     "1 ALL '9'",
     "'A' TAB-CHAR",
   )
-  expect entry_of("88 A VALUES ARE {values} {each("", "WHEN SET TO FALSE IS 0")}.").has_literal
+  expect entry_of("88 A VALUES ARE {values} {each("", "WHEN SET TO FALSE IS 0")}.").spells_out_bytes
 }
 
 test "no word in the place of a name leaves a field free to be taken for filler" {

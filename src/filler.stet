@@ -24,7 +24,7 @@ spec fn is_spelled_out(items: [Item], index: Int) -> Bool {
   decreases index
 
   item = items.get(index) else return false
-  item.has_literal
+  item.spells_out_bytes
     or (item.parent is some(group) and 0 <= group < index and is_spelled_out(items, group))
 }
 
@@ -39,7 +39,7 @@ pub fn classify(items: [Item], spares: [Text]) -> List<Bool> {
 
   var is_filler = items.map(
     item => (if item.name is some(name) { spares.has(name) } else { true })
-      and not item.has_literal
+      and not item.spells_out_bytes
       and not item.has_conditions
       and item.field?.is_plain() == true
   )
@@ -48,10 +48,10 @@ pub fn classify(items: [Item], spares: [Text]) -> List<Bool> {
   holds_name = find_holders(items, index => items[index].name is not none)
 
   spec plain = is_filler
-  var is_described = items.map(item => item.has_literal)
+  var is_described = items.map(item => item.spells_out_bytes)
   for index, item in items {
     invariant every i in 0..items.size {
-      (if items[i].has_literal or (i < index and is_spelled_out(items, i)) { is_described[i] })
+      (if items[i].spells_out_bytes or (i < index and is_spelled_out(items, i)) { is_described[i] })
         and if is_filler[i] { plain[i] and (i >= index or not is_spelled_out(items, i)) }
     }
 

@@ -16,13 +16,13 @@ pub data Item {
   parent: Int?,
   is_view: Bool,  // It starts where the item before it on its level does.
   occurs: Count,
-  field: Field?,      // This is none for a group.
-  has_literal: Bool,  // Its value, or that of one of its conditions, spells out its bytes.
+  field: Field?,           // This is none for a group.
+  spells_out_bytes: Bool,  // Its value does, or that of one of its conditions.
   has_conditions: Bool = false,
   is_indexed: Bool = false,
   is_justified: Bool = false,
   has_leading_sign: Bool = false,  // This only matters to a signed displayed number.
-  sized_value_lines: List<Int> = [],  // Where each of its entries that has a sized value begins.
+  value_lines_to_check: List<Int> = [],  // Where each entry with such a value begins.
   renames: (Int, Int)? = none,  // A level 66 has no bytes of its own, but names a run of items.
   place: Place = Place {},
 }
@@ -116,8 +116,8 @@ fn Builder.add_condition(edit self, entry: Entry) {
     else fail Unreadable { line: entry.line(), reason: "a condition needs a field" }
   edit item = @layouts[@layouts.size - 1].items[owner.index]
   item.has_conditions = true
-  if entry.has_literal { item.has_literal = true }
-  if entry.has_sized_value { item.sized_value_lines.push(entry.line()) }
+  if entry.spells_out_bytes { item.spells_out_bytes = true }
+  if entry.has_value_to_check { item.value_lines_to_check.push(entry.line()) }
 }
 
 fn Builder.add_renaming(edit self, entry: Entry) {
@@ -181,11 +181,11 @@ fn Builder.add_item(edit self, entry: Entry) {
     is_view: entry.redefines is not none or (parent is none and not layout.items.is_empty()),
     occurs: entry.occurs,
     field: stored,
-    has_literal: entry.has_literal,
+    spells_out_bytes: entry.spells_out_bytes,
     is_indexed: not entry.index_names.is_empty(),
     is_justified: entry.is_justified,
     has_leading_sign: sign.is_leading,
-    sized_value_lines: if entry.has_sized_value { [line] } else { [] },
+    value_lines_to_check: if entry.has_value_to_check { [line] } else { [] },
   })
 }
 

@@ -20,7 +20,7 @@ pub fn on_values(before: Layout, request: Request) -> List<Note> {
   targets = plan.find_narrow(before, request).map(index => before.items[index].place)
   var found = List<Note>()
   for item in before.items {
-    for line in item.sized_value_lines {
+    for line in item.value_lines_to_check {
       if targets.any(target => item.place.lies_on(target)) {
         found.push(Note { line, remark: :narrow_value })
       }

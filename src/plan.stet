@@ -30,7 +30,7 @@ pub type Reason =
   | cuts_across
   | repeats_unevenly
   | cannot_follow
-  | has_literal
+  | value_would_shift
   | has_stated_length
   | no_room(missing_bytes: Int)
 
@@ -239,7 +239,9 @@ fn new_field(item: Item, is_filler: Bool, change: Change) -> Field? {
 
   is_alias = held == 1 and item.place.size == target.size
   removed = removals.sum(removal => removal.bytes_between(start, end))
-  if item.has_literal and ((held > 0 and not is_alias) or removed > 0) { fail Reason.has_literal }
+  if item.spells_out_bytes and ((held > 0 and not is_alias) or removed > 0) {
+    fail Reason.value_would_shift
+  }
 
   current = try item.field
   growth = held * (wide.bytes - target.size) - removed

@@ -107,7 +107,7 @@ test "a view whose bytes mean something else can't grow with the field" {
 
 test "a value that spells out the field among other bytes would no longer line up" {
   members = each("05 C PIC X(8) VALUE 'AB1234CD'.", "88 IS-BANK VALUE 'AB1234'. 05 C PIC X(8).")
-  expect with_view(members) fails Refusal { reason: :has_literal, .. }
+  expect with_view(members) fails Refusal { reason: :value_would_shift, .. }
   expect with_view("05 C PIC X(8). 88 IS-END VALUE HIGH-VALUES.") == "X(10)"
 }
 

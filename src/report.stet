@@ -67,7 +67,7 @@ fn explain(reason: Reason, request: Request) -> Text {
     :cuts_across => "cuts across {name} in another view"
     :repeats_unevenly => "repeats in another view, and its repetitions don't hold {name} alike"
     :cannot_follow => "holds {name} in another view, and its picture can't be widened to match"
-    :has_literal => "has a value that would no longer line up with its fields"
+    :value_would_shift => "has a value that would no longer line up with its fields"
     :has_stated_length => "would grow, but its FD's RECORD clause fixes its length"
     :no_room(missing) => "needs {missing.with_noun("more byte", "more bytes")} than later filler can give (--grow permits that)"
   }

@@ -42,7 +42,7 @@ fn loses_nothing(before: Item, after: Item) -> Bool {
   after.name == before.name
     and after.occurs == before.occurs
     and after.place.count() == before.place.count()
-    and after.has_literal == before.has_literal
+    and after.spells_out_bytes == before.spells_out_bytes
     and after.has_conditions == before.has_conditions
     and now.form == was.form
     and now.number == was.number

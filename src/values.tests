@@ -130,5 +130,5 @@ test "a field that gains digits but no bytes has its values pointed out too" {
 test "a harmless value that spells out the field among other bytes still refuses the layout" {
   code = "01 R VALUE {each("ALL '9'", "QUOTES", "00")}. 05 NO PIC X. 05 A PIC X."
   done = widening.widen(copybook(code), Request { names: ["NO"], positions: 9, may_grow: true })
-  expect done.outcomes is [:refused(plan.Refusal { reason: :has_literal, .. })]
+  expect done.outcomes is [:refused(plan.Refusal { reason: :value_would_shift, .. })]
 }

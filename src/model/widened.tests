@@ -244,7 +244,7 @@ fn check_widening(
         if records.size == 1 { expect missing == least[0] }
       }
       :repeats_unevenly => expect is_uneven(before)
-      :has_literal => expect is_spelled_out(before)
+      :value_would_shift => expect is_spelled_out(before)
       :cannot_follow => expect before.any(
         cell => cell.kind is :digits | :packed
           and not cell.is_target
@@ -343,7 +343,7 @@ test "layouts with constants are widened, and refused for their values" {
   shape = Shape { has_views: true, has_tables: true, has_records: false, has_constants: true }
   reasons = List.filled_by(1000, seed => check_case(u64(seed), shape))
   expect reasons.count(reason => reason is none) >= 250
-  expect reasons.count(reason => reason == :has_literal) >= 10
+  expect reasons.count(reason => reason == :value_would_shift) >= 10
 }
 
 test "layouts with indexes are widened" {

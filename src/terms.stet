@@ -163,6 +163,7 @@ pub fn names_in(text: [u8]) -> List<Text> {
 // Puts a space in place of all but these letters, digits, hyphens and underscores.
 fn space_out(text: [u8], is_letter: fn(Char) -> Bool) -> Text {
   var spaced = ""
+  spaced.reserve(text.size)
   for c in text.utf8_lossy().chars {
     spaced.push_char(if c is '0'..='9' | '-' | '_' or is_letter(c) { c } else { ' ' })
   }

@@ -66,6 +66,8 @@ fn Counting.reading(self, comment: Comment, owner: Owner) -> List<Int>? {
 
 // Whether another owner fits as well as the best, and would make something else of the comment.
 fn Counting.is_ambiguous(self, comment: Comment, best: Owner) -> Bool {
+  if comment.owners.size == 1 { return false }
+
   score = @score(comment, best)
   score > 0
     and comment.owners.any(

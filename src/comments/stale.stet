@@ -25,7 +25,7 @@ fn Distant.named_in(self, text: [u8]) -> List<Owner> {
 }
 
 // Its first and last bytes, counted from 0 and from 1, and its length.
-fn Extent.figures(self) -> List<Int> {
+fn Extent.figures(self) -> [Int; 8] {
   (end, whole_end) = (@start + @size, @start + @whole)
   [@start, @start + 1, end - 1, end, whole_end - 1, whole_end, @size, @whole]
 }

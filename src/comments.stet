@@ -19,8 +19,7 @@ pub data Refresh {
   notes: List<Note> = [],
 }
 
-// `drop_with_code` takes no work here, since the rewrite drops all that's on deleted filler's
-// lines.
+// `drop_with_code` takes no work here, since the rewrite deletes filler's lines whole.
 type Action = leave | refresh(List<u8>) | delete | drop_with_code
 
 // What's done to a comment, and what the report says of it.

@@ -22,7 +22,7 @@ pub data Item {
   is_indexed: Bool = false,
   is_justified: Bool = false,
   has_leading_sign: Bool = false,  // This only matters to a signed displayed number.
-  value_lines_to_check: List<Int> = [],  // Where each entry with such a value begins.
+  value_lines_to_check: List<Int> = [],  // Its entries whose values may depend on its size.
   renames: (Int, Int)? = none,  // A level 66 has no bytes of its own, but names a run of items.
   place: Place = Place {},
 }

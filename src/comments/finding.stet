@@ -18,9 +18,9 @@ data Comment {
   line: Int,
   spot: Spot,
   text: List<u8>,
-  in_full: List<u8>,  // The text, and any more of it on the other side of column 72.
-  start: Int = 0,     // Where the text is in that.
-  touches_tag: Bool = false,
+  in_full: List<u8>,          // The text, and any more of it on the other side of column 72.
+  start: Int = 0,             // Where the text is in that.
+  touches_tag: Bool = false,  // No space parts it from what's in column 73.
   terms: Terms,
   owners: List<Owner>,  // This is empty beside an entry that has no place, such as an FD.
   nearby: List<Owner>,  // The entries on its line or else around it, and their records.

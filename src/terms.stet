@@ -153,12 +153,9 @@ pub fn words_in(text: [u8]) -> List<Text> {
   spaced.words().map(word => "{word.trim_chars(joiners)}").filter(word => not word.is_empty())
 }
 
-// All that could be an entry's name, in capitals. Unlike a word, a name ends where another alphabet
-// begins, and keeps any hyphens at its ends, so the suffix -KEY doesn't name KEY.
-pub fn names_in(text: [u8]) -> List<Text> {
-  spaced = space_out(text.upper_ascii(), c => c is 'A'..='Z')
-  spaced.words().map(word => "{word}")
-}
+// Keeps what could be entries' names, in capitals. Unlike a word, a name ends where another
+// alphabet begins, and keeps any hyphens at its ends, so the suffix -KEY doesn't name KEY.
+pub fn only_names(text: [u8]) -> Text { space_out(text.upper_ascii(), c => c is 'A'..='Z') }
 
 // Puts a space in place of all but these letters, digits, hyphens and underscores.
 fn space_out(text: [u8], is_letter: fn(Char) -> Bool) -> Text {

@@ -17,7 +17,7 @@ fn find_distant(entries: [Entry]) -> Distant {
 
 fn Distant.named_in(self, text: [u8]) -> List<Owner> {
   var named = List<Owner>()
-  for word in terms.names_in(text) {
+  for word in terms.only_names(text).words() {
     if @by_name.get(word) is some(owners) { named.extend(owners) }
   }
 
